@@ -1,0 +1,110 @@
+// The pipes. Each piece holds exactly one unit of liquid, so the network is always full.
+import ./grid { Spot }
+import ./liquid { Liquid }
+
+// A piece with several exits is a valve, and only the first of them is open. A piece with none is
+// capped. The pieces that came with a puzzle are fixed.
+pub data Pipe { holds: Liquid = :water, exits: List<Spot> = [], is_fixed: Bool = false }
+
+// The pump's chamber is a piece of pipe like any other.
+pub type Network { pub readonly pump: Spot, pub readonly pipes: Map<Spot, Pipe> }
+  claim @pipes.has(@pump)
+
+// The pieces that a stroke of the pump would move, in order. `end` is where the last one leads,
+// which is none if it's capped, and one of `spots` if the pipes go round in a ring.
+pub data Route { spots: List<Spot>, end: Spot? }
+
+pub fn Network.new(pump: Spot, take pipes: Map<Spot, Pipe>) -> Network {
+  if not pipes.has(pump) { pipes[pump] = Pipe { is_fixed: true } }
+  Network { pump, pipes }
+}
+
+// What's in the piece at this spot, or none if there's no pipe there.
+pub fn Network.holds(self, spot: Spot) -> Liquid? { @pipes.get(spot)?.holds }
+
+// Where the open exit of the piece at this spot leads.
+pub fn Network.next(self, spot: Spot) -> Spot? { (try @pipes.get(spot)).exits.first() }
+
+pub fn Network.amount(self, liquid: Liquid) -> Int {
+  @pipes.values().count(pipe => pipe.holds == liquid)
+}
+
+// Whether these are pieces of pipe, none of which is listed twice.
+pub spec fn Network.is_line(self, spots: [Spot]) -> Bool {
+  spots.size > 0 and every i in 0..spots.size {
+    @pipes.has(spots[i]) and every earlier in 0..i { spots[earlier] != spots[i] }
+  }
+}
+
+pub fn Network.route(self) -> Route {
+  // It starts at the pump, follows the open exits, and goes as far as it can.
+  claim @is_line(result.spots) and result.spots[0] == @pump
+  claim every i in 1..result.spots.size { @next(result.spots[i - 1]) == result.spots[i] }
+  claim result.end == @next(result.spots[result.spots.size - 1])
+  claim if result.end is some(end) { not @pipes.has(end) or result.spots.has(end) }
+
+  var spots: List<Spot> = [@pump]
+  loop {
+    end = @next(spots[spots.size - 1])
+    if end is some(spot) and @pipes.has(spot) and not spots.has(spot) {
+      spots.push(spot)
+    } else {
+      return Route { spots, end }
+    }
+  }
+}
+
+// Pushes one unit into the first of these pieces, and returns the one that leaves the last.
+pub fn Network.push(edit self, spots: [Spot], liquid: Liquid) -> Liquid {
+  proved require @is_line(spots)
+
+  // Each unit moves up by one piece, so none can overtake another.
+  claim @holds(spots[0]) == liquid
+  claim every i in 1..spots.size { @holds(spots[i]) == (old self).holds(spots[i - 1]) }
+  claim (old self).holds(spots[spots.size - 1]) == result
+
+  // Nothing else moves, and nothing is made or lost.
+  claim every spot: Spot { spots.has(spot) or @holds(spot) == (old self).holds(spot) }
+  claim every spot: Spot { @next(spot) == (old self).next(spot) }
+  claim every kind: Liquid {
+    @amount(kind) + units(result, kind) == (old self).amount(kind) + units(liquid, kind)
+  }
+
+  claim @pump == old @pump
+
+  var carried = liquid
+  for done, spot in spots {
+    invariant if done == 0 {
+      carried == liquid
+    } else {
+      @holds(spots[0]) == liquid and (old self).holds(spots[done - 1]) == carried
+    }
+
+    invariant every i in 1..done { @holds(spots[i]) == (old self).holds(spots[i - 1]) }
+    invariant every i in done..spots.size { @holds(spots[i]) == (old self).holds(spots[i]) }
+
+    edit pipe = @pipes.get(spot) else panic("a route is made of pipes")
+    swap(edit pipe.holds, edit carried)
+  }
+
+  carried
+}
+
+// How many units of `kind` one unit of `liquid` is.
+pub spec fn units(liquid: Liquid, kind: Liquid) -> Int {
+  if liquid == kind { 1 } else { 0 }
+}
+
+// Opens one exit of a valve, which shuts the others. It does nothing if there's no such exit.
+pub fn Network.turn(edit self, valve: Spot, exit: Spot) {
+  claim every spot: Spot { @holds(spot) == (old self).holds(spot) }
+  claim every kind: Liquid { @amount(kind) == (old self).amount(kind) }
+  claim @pump == old @pump
+
+  edit pipe = @pipes.get(valve) else return
+  place = pipe.exits.find(exit) else return
+
+  // The exits keep their order round the valve, so opening the second one again and again visits
+  // them all.
+  pipe.exits = pipe.exits[place..] + pipe.exits[..place]
+}
