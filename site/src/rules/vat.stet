@@ -1,0 +1,29 @@
+// A vat is an outlet. Whatever reaches it leaves a stripe on its bolt of cloth.
+import ./grid { Spot }
+import ./liquid { Liquid }
+
+// `order` is the dyes that its bolt has to get. With none, it's a rag vat, which takes anything.
+pub data Vat { spot: Spot, order: List<Liquid>? = none }
+
+pub type Progress = rags | waiting | filled | spoiled
+
+// Water only leaves a thin undyed line, which a customer doesn't mind.
+pub fn dyes_in(stripes: [Liquid]) -> List<Liquid> { stripes.filter(stripe => stripe != :water) }
+
+// How many of the order's stripes the bolt has, up to its first wrong one.
+pub fn Vat.matched(self, stripes: [Liquid]) -> Size {
+  order = @order else return 0
+  dyed = dyes_in(stripes)
+  var count: Size = 0
+  while count < order.size and count < dyed.size and dyed[count] == order[count] { count += 1 }
+  count
+}
+
+pub fn Vat.progress(self, stripes: [Liquid]) -> Progress {
+  claim (result == :filled) == (@order == dyes_in(stripes))
+
+  order = @order else return :rags
+  dyed = dyes_in(stripes)
+  if dyed == order { return :filled }
+  if @matched(stripes) == dyed.size { :waiting } else { :spoiled }
+}

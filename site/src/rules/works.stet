@@ -1,0 +1,168 @@
+// The dye works: a pump and its tanks, the pipes, and the vats. Other modules can only change one
+// through these methods, so the rules here hold whatever they do.
+import ./grid { Spot }
+import ./liquid { Liquid, clashes }
+import ./network { Network, Route }
+import ./vat { Vat }
+
+// The dye that the tanks start with. Water comes from the river, and never runs out.
+pub type Supply = endless | tanks(Map<Liquid, Size>)
+
+// One stroke of the pump: the unit that went in, the unit that came out, and the vat that got it.
+pub data Stroke { pumped: Liquid, emerged: Liquid, vat: Size }
+
+// Why the pump can't make a stroke.
+pub type Stall = dead_end(Spot) | ring(Spot) | clash(behind: Spot, ahead: Spot) | empty_tank(Liquid)
+
+// `yesterday` is what stood in the pipes at the start.
+pub type Works {
+  pub readonly network: Network,
+  pub readonly vats: List<Vat>,
+  pub readonly strokes: List<Stroke>,
+  supply: Supply,
+  yesterday: List<Liquid>,
+}
+  // All the dye that has gone in is still in the pipes, or else on the cloth.
+  claim every dye: Liquid {
+    dye == :water
+      or @yesterday.count(unit => unit == dye) + count_pumped(@strokes, dye)
+        == @network.amount(dye) + @strokes.count(stroke => stroke.emerged == dye)
+  }
+  // No tank gives more than it had.
+  claim every dye: Liquid {
+    if stock_of(@supply, dye) is some(stock) { count_pumped(@strokes, dye) <= stock }
+  }
+  // The pump never sends a color straight after one that it clashes with.
+  claim every i in 1..@strokes.size { not clashes(@strokes[i - 1].pumped, @strokes[i].pumped) }
+  claim if @strokes.last() is some(last) { @network.holds(@network.pump) == last.pumped }
+
+fn count_pumped(strokes: [Stroke], liquid: Liquid) -> Int {
+  strokes.count(stroke => stroke.pumped == liquid)
+}
+
+fn stock_of(supply: Supply, liquid: Liquid) -> Size? {
+  :tanks(tanks) = supply else return none
+  if liquid == :water { none } else { tanks.get(liquid) else 0 }
+}
+
+pub fn Works.new(take network: Network, take vats: List<Vat>, take supply: Supply) -> Works {
+  yesterday = network.pipes.values().map(pipe => pipe.holds)
+  Works { network, vats, strokes: [], supply, yesterday }
+}
+
+// The units that a tank started with, or none if it never runs out.
+pub fn Works.stock(self, liquid: Liquid) -> Size? { stock_of(@supply, liquid) }
+
+pub fn Works.left_in_tank(self, liquid: Liquid) -> Int? {
+  (try @stock(liquid)) - count_pumped(@strokes, liquid)
+}
+
+// The stripes on one vat's bolt, from the oldest.
+pub fn Works.bolt(self, vat: Size) -> List<Liquid> {
+  @strokes.filter(stroke => stroke.vat == vat).map(stroke => stroke.emerged)
+}
+
+pub fn Works.are_orders_filled(self) -> Bool {
+  for index, vat in @vats {
+    if vat.progress(@bolt(index)) is :waiting | :spoiled { return false }
+  }
+
+  @vats.any(vat => vat.order is not none)
+}
+
+// The unit that the pump took in last, which is still in its chamber.
+pub fn Works.last_pumped(self) -> Liquid {
+  @network.holds(@network.pump) else panic("the pump is a piece of the network")
+}
+
+// Whether the units in two pieces of pipe clash.
+fn clash_at(network: Network, behind: Spot, ahead: Spot) -> Bool {
+  clashes(network.holds(behind) else :water, network.holds(ahead) else :water)
+}
+
+// The vat that the open route leads to. A valve can point one color at another that it clashes
+// with, and the route is then blocked, since the pump won't push them together.
+pub fn Works.outlet(self, route: Route) -> Size {
+  require route.spots.size > 0
+  spec is_clear = every i in 1..route.spots.size {
+    not clash_at(@network, route.spots[i - 1], route.spots[i])
+  }
+
+  claim if succeeds {
+    is_clear and result < @vats.size and @vats[result].spot == route.end
+  }
+
+  claim if fails { not is_clear or not @vats.any(vat => vat.spot == route.end) }
+
+  spots = route.spots
+  vat = @vats.find_where(vat => vat.spot == route.end) else {
+    last = spots[spots.size - 1]
+    fail if route.end is some(end) and spots.has(end) {
+      Stall.ring(last)
+    } else {
+      Stall.dead_end(last)
+    }
+  }
+
+  for i in 1..spots.size {
+    if clash_at(@network, spots[i - 1], spots[i]) { fail Stall.clash(spots[i - 1], spots[i]) }
+  }
+
+  vat
+}
+
+// Makes one stroke, and returns it. The pump takes in `wanted`, unless that would clash with the
+// last unit, when it takes in a plug of water instead.
+pub fn Works.pump(edit self, wanted: Liquid) -> Stroke {
+  spec before = old @network
+  spec route = before.route()
+  spec spots = route.spots
+
+  claim if fails { identical(self, old self) }
+  claim if succeeds {
+    result.pumped == (if clashes((old self).last_pumped(), wanted) { :water } else { wanted })
+  }
+
+  // One unit goes in, each unit on the route moves up by one, and the last comes out at its vat.
+  claim if succeeds { @network.holds(before.pump) == result.pumped }
+  claim if succeeds {
+    every i in 1..spots.size { @network.holds(spots[i]) == before.holds(spots[i - 1]) }
+  }
+
+  claim if succeeds { before.holds(spots[spots.size - 1]) == result.emerged }
+  claim if succeeds {
+    @vats[result.vat].spot == route.end and @strokes == old @strokes + [result]
+  }
+
+  claim every spot: Spot {
+    spots.has(spot) or @network.holds(spot) == before.holds(spot)
+  }
+
+  // No stroke leaves clashing colors next to each other in the pipes that it moved.
+  claim if succeeds {
+    every i in 1..spots.size { not clash_at(@network, spots[i - 1], spots[i]) }
+  }
+
+  // The pump only stalls if its route is blocked or leads to no vat, or if the tank is empty.
+  claim if fails {
+    not @vats.any(vat => vat.spot == route.end)
+      or (any i in 1..spots.size { clash_at(before, spots[i - 1], spots[i]) })
+      or @left_in_tank(wanted) == 0
+  }
+
+  open_route = @network.route()
+  vat = @outlet(open_route)
+  if @left_in_tank(wanted) == 0 { fail Stall.empty_tank(wanted) }
+
+  pumped = if clashes(@last_pumped(), wanted) { Liquid.water } else { wanted }
+  stroke = Stroke { pumped, emerged: @network.push(open_route.spots, pumped), vat }
+  @strokes.push(stroke)
+  stroke
+}
+
+pub fn Works.turn(edit self, valve: Spot, exit: Spot) {
+  claim every spot: Spot { @network.holds(spot) == (old @network).holds(spot) }
+  claim @strokes == old @strokes
+
+  @network.turn(valve, exit)
+}
