@@ -36,6 +36,10 @@ pub spec fn Network.is_line(self, spots: [Spot]) -> Bool {
   }
 }
 
+spec fn Network.count_outside(self, spots: [Spot]) -> Int {
+  @pipes.keys().count(spot => not spots.has(spot))
+}
+
 pub fn Network.route(self) -> Route {
   // It starts at the pump, follows the open exits, and goes as far as it can.
   claim @is_line(result.spots) and result.spots[0] == @pump
@@ -45,6 +49,9 @@ pub fn Network.route(self) -> Route {
 
   var spots: List<Spot> = [@pump]
   loop {
+    invariant spots.size + @count_outside(spots) <= @pipes.size + 1
+    decreases @count_outside(spots)
+
     end = @next(spots[spots.size - 1])
     if end is some(spot) and @pipes.has(spot) and not spots.has(spot) {
       spots.push(spot)

@@ -1,0 +1,42 @@
+// What the player has asked the pump and the valves to do, in order.
+import ./grid { Spot }
+import ./liquid { Liquid }
+
+pub type Action = pump(Liquid) | turn(valve: Spot, exit: Spot)
+pub type Count = Int where it >= 1
+
+// An action that's done `count` times, such as a batch of one dye.
+pub data Step { key id: Int, action: Action, count: Count = 1 }
+
+pub data Plan { steps: List<Step> = [], next_id: Int = 0 }
+
+// More of the same liquid makes the last batch longer, and a valve that's turned twice running
+// only needs to go to its final setting.
+pub fn Plan.add(edit self, action: Action, count: Count = 1) {
+  if edit @steps.last() is some(last) {
+    match (last.action, action) {
+      (:pump(batch), :pump(liquid)) if batch == liquid => {
+        last.count += count
+        return
+      }
+      (:turn(turned, _), :turn(valve, _)) if turned == valve => {
+        last.action = action
+        return
+      }
+      else => {}
+    }
+  }
+
+  @steps.push(Step { id: @next_id, action, count })
+  @next_id += 1
+}
+
+// Takes one unit off a batch, or takes a turn out of the plan.
+pub fn Plan.shorten(edit self, index: Size) {
+  require index < @steps.size
+  claim @size() == (old self).size() - 1
+
+  if @steps[index].count > 1 { @steps[index].count -= 1 } else { _ = @steps.remove(index) }
+}
+
+pub spec fn Plan.size(self) -> Int { @steps.sum(step => step.count) }
