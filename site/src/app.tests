@@ -1,0 +1,13 @@
+import test_tabs
+import ./looking { hue_at, open_page }
+
+with test_tabs
+
+test "the pipes show what's in them, lying down or standing up" {
+  set_time_limit(2m)
+  (width, height) = each((900, 640), (480, 900))
+  tab = open_page(width, height)
+  expect hue_at(tab, 1.25, 3) == "red" and hue_at(tab, 2.25, 3) == "violet"
+  expect hue_at(tab, 4, 4.25) == "blue" and hue_at(tab, 4.25, 3) == "gray"
+  expect hue_at(tab, 7.2, 3.8) != "dark" and hue_at(tab, 1, 4) == "dark"
+}

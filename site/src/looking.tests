@@ -1,0 +1,39 @@
+// What the page's tests use to open the works, and to look at places in it.
+import shading { vec2 }
+import test_tabs { BrowserTab, css, open_blank_tab, wait }
+import ./scene/lens { Lens }
+
+pub fn open_page(width: Int = 900, height: Int = 640) -> BrowserTab {
+  tab = open_blank_tab()
+  tab.add_gpu()
+  tab.resize(width, height)
+  tab.visit("/")
+  wait(50ms)
+  tab
+}
+
+// The pixel of the canvas that shows a place in the works, which is measured in cells.
+fn pixel_at(tab: BrowserTab, x: F32, y: F32) -> (F64, F64) {
+  canvas = tab.bounding_box(css("canvas"))
+  pixel = Lens(F32(canvas.width), F32(canvas.height)).to_window(vec2(x, y))
+  (F64(pixel.x), F64(pixel.y))
+}
+
+// A rough name for the color at a place in the works.
+pub fn hue_at(tab: BrowserTab, x: F32, y: F32) -> Text {
+  (across, down) = pixel_at(tab, x, y)
+  color = tab.color_at(css("canvas"), across, down)
+  (r, g, b) = (color.r, color.g, color.b)
+  (most, least) = (max(r, max(g, b)), min(r, min(g, b)))
+  if most < 110 { return "dark" }
+  if (most - least) * 5 < most * 2 {
+    return if least > 165 { "white" } else { "gray" }
+  }
+
+  if most == g { return "green" }
+  if most == b {
+    return if r > g { "violet" } else { "blue" }
+  }
+
+  if g * 5 < r * 2 { "red" } else if g * 4 < r * 3 { "orange" } else { "yellow" }
+}

@@ -1,0 +1,68 @@
+// Works out the tubes and fittings that show a network.
+import shading { Vec2 }
+import ../rules/grid { Spot }
+import ../rules/liquid { Liquid }
+import ../rules/network { Network, Pipe }
+import ./fittings { Fitting }
+import ./paint { center_of }
+import ./tubes { Bend, Tube }
+
+pub data Plumbing { tubes: List<Tube> = [], fittings: List<Fitting> = [] }
+
+// `pushed_out` has the unit that left each piece in the stroke that's being shown.
+pub fn Plumbing.of(network: Network, pushed_out: Map<Spot, Liquid>) -> Plumbing {
+  route = network.route().spots
+  var plumbing = Plumbing {}
+  for spot, pipe in network.pipes {
+    if spot == network.pump { continue }
+    inlets = inlets_of(network, spot, route)
+    bend = bend_at(spot, inlets.first(), pipe.exits.first())
+    plumbing.add_fittings(spot, inlets, pipe.exits)
+    plumbing.tubes.push(Tube {
+      bend,
+      holds: pipe.holds,
+      pushed_out: pushed_out.get(spot) else pipe.holds,
+      is_moving: pushed_out.has(spot),
+      is_on_route: route.has(spot),
+      is_fixed: pipe.is_fixed,
+      is_bridge: spot.layer != :floor,
+    })
+  }
+
+  plumbing.tubes.sort_by(tube => tube.is_bridge)
+  plumbing
+}
+
+// The pieces that lead into this one. If one of them is feeding it, that comes first.
+fn inlets_of(network: Network, spot: Spot, route: [Spot]) -> List<Spot> {
+  network.pipes.keys()
+    .filter(other => network.pipes[other].exits.has(spot))
+    .sorted_by(other => (network.next(other) != spot, not route.has(other)))
+}
+
+fn Plumbing.add_fittings(edit self, spot: Spot, inlets: [Spot], exits: [Spot]) {
+  bend = bend_at(spot, inlets.first(), exits.first())
+  if exits.size > 1 or inlets.size > 1 {
+    @fittings.push(Fitting { kind: if exits.size > 1 { :valve } else { :join }, bend })
+    for inlet in inlets {
+      for exit in exits {
+        @fittings.push(Fitting { kind: :groove, bend: bend_at(spot, inlet, exit) })
+      }
+    }
+  }
+
+  if exits.is_empty() { @fittings.push(Fitting { kind: :cap, bend }) }
+  if inlets.is_empty() {
+    @fittings.push(Fitting { kind: :cap, bend: Bend { ..bend, to: bend.from } })
+  }
+}
+
+// A piece that's loose at one end is drawn straight.
+pub fn bend_at(spot: Spot, inlet: Spot?, exit: Spot?) -> Bend {
+  center = center_of(spot.cell)
+  from = inlet.map(other => center_of(other.cell) - center)
+  to = exit.map(other => center_of(other.cell) - center)
+  alone = if spot.layer == :north_south_bridge { shading.vec2(0, 1) } else { shading.vec2(-1, 0) }
+  heading = to else from.map(side => side * -1) else alone
+  Bend { center, from: from else heading * -1, to: heading }
+}
