@@ -3,7 +3,8 @@ import browser
 import gpu
 import graphics
 import ./puzzles/open_works
-import ./scene/plumbing { Plumbing }
+import ./rules/vat { Vat }
+import ./rules/works { Works }
 import ./scene/scene { Scene }
 
 var screen: HTMLCanvasElement? = none
@@ -25,7 +26,9 @@ task find_gpu {
 task draw {
   run while @has_gpu == true and @screen is some(canvas)
 
-  scene = Scene { plumbing: Plumbing.of(open_works.floor_plan().network, Map()) }
+  chart = open_works.floor_plan()
+  scene =
+    Scene.of(Works(chart.network, chart.vats.map(spot => Vat { spot }), :endless), chart.clutter)
   loop {
     now = await Window.next_frame()
     graphics.resize_to_display(canvas)

@@ -11,3 +11,12 @@ test "the pipes show what's in them, lying down or standing up" {
   expect hue_at(tab, 4, 4.25) == "blue" and hue_at(tab, 4.25, 3) == "gray"
   expect hue_at(tab, 7.2, 3.8) != "dark" and hue_at(tab, 1, 4) == "dark"
 }
+
+test "the tanks, the pump, the tubs and the clutter are where they belong" {
+  set_time_limit(2m)
+  tab = open_page()
+  tanks = [2, 3, 4, 5, 6, 7].map(row => hue_at(tab, 12.2, F32(row)))
+  expect tanks == ["red", "orange", "yellow", "green", "blue", "violet"]
+  expect hue_at(tab, 9.65, 3.65) == "yellow" and hue_at(tab, -0.1, 3.1) == "gray"
+  expect hue_at(tab, 7, 0) == "orange" and hue_at(tab, 6, 8) == "dark"
+}

@@ -4,7 +4,7 @@ import shading { Camera2d, Vec2, vec2 }
 import ../rules/grid { Cell }
 
 const top_left: Vec2 = vec2(-7.9, -0.8)
-const extent: Vec2 = vec2(20.4, 9.6)
+const extent: Vec2 = vec2(20.6, 9.6)
 
 // `window` is in any pixels, and `scale` is how many of them a cell takes.
 pub type Lens { window: Vec2, pub readonly is_upright: Bool, pub readonly scale: F32 }

@@ -1,11 +1,17 @@
 // What the shaders share. Every shape is cut out of a flat quad, by its distance from the pixel,
 // which is negative inside it. The unit of length is one cell.
-import shading { Rgb, Rgba, Vec2, black, smoothstep, vec2 }
+import shading { Quad, Rgb, Rgba, Vec2, black, smoothstep, vec2 }
 import ../rules/grid { Cell }
 
 // What changes from frame to frame. `stroke` goes from 0.0 to 1.0 as the pump makes a stroke, and
 // then stays there. `pixel` is the width of one pixel.
 pub data Instant { time: F32, stroke: F32, pixel: F32 }
+
+// A thing that's painted on a quad, one pixel at a time.
+pub trait Drawn {
+  quad(self) -> Quad
+  color_at(self, point: Vec2, now: Instant) -> Rgba
+}
 
 // Daylight comes from the top left, and shadows fall the other way.
 pub const toward_light: Vec2 = vec2(-0.6, -0.8)

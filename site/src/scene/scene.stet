@@ -3,12 +3,26 @@ import browser
 import gpu
 import graphics { Frame, RenderPass }
 import shading
+import ../rules/grid { Cell }
+import ../rules/works { Works }
+import ./clutter { Clutter }
 import ./lens { Lens }
-import ./paint { Instant }
+import ./paint { Drawn, Instant }
 import ./plumbing { Plumbing }
 import ./room
+import ./tubes { Shadow }
+import ./vessels { Feed, Vessel }
 
-pub data Scene { plumbing: Plumbing }
+pub type Scene { clutter: List<Clutter>, plumbing: Plumbing, feed: Feed, vessels: List<Vessel> }
+
+pub fn Scene.of(works: Works, clutter: [Cell]) -> Scene {
+  Scene {
+    clutter: clutter.map(Clutter.at),
+    plumbing: Plumbing.of(works.network, Map()),
+    feed: Feed.of(works, none),
+    vessels: vessels.of(works, none),
+  }
+}
 
 pub fn Scene.draw(self, canvas: HTMLCanvasElement, time: F32, stroke: F32) {
   var frame = Frame.new(canvas)
@@ -21,7 +35,12 @@ pub fn Scene.draw(self, canvas: HTMLCanvasElement, time: F32, stroke: F32) {
   picture = frame.render_to_texture(long, short, shading.transparent, (edit pass) => {
     pass.camera = camera
     pass.fill(pixel => room.floor_color(pixel.position_2d(), now))
-    @draw_plumbing(edit pass, now)
+    draw_all(edit pass, @clutter, now)
+    draw_all(edit pass, @plumbing.tubes.map(tube => Shadow { tube }), now)
+    draw_all(edit pass, @plumbing.fittings, now)
+    draw_all(edit pass, @plumbing.tubes, now)
+    draw_all(edit pass, [@feed], now)
+    draw_all(edit pass, @vessels, now)
   })
 
   frame.render_to_screen(shading.black, (edit pass) => pass.fill(pixel => {
@@ -30,24 +49,11 @@ pub fn Scene.draw(self, canvas: HTMLCanvasElement, time: F32, stroke: F32) {
   }))
 }
 
-fn Scene.draw_plumbing(self, edit pass: RenderPass, now: Instant) {
-  tubes = gpu.Buffer.of(@plumbing.tubes)
+fn draw_all<T: Drawn + Plain>(edit pass: RenderPass, things: [T], now: Instant) {
   pass.draw_quads(
-    tubes,
+    gpu.Buffer.of(things),
     :premultiplied,
-    tube => tube.shadow_quad(),
-    (pixel, tube) => tube.shadow_at(pixel.position_2d(), now),
-  )
-  pass.draw_quads(
-    gpu.Buffer.of(@plumbing.fittings),
-    :premultiplied,
-    fitting => fitting.quad(),
-    (pixel, fitting) => fitting.color_at(pixel.position_2d(), now),
-  )
-  pass.draw_quads(
-    tubes,
-    :premultiplied,
-    tube => tube.quad(),
-    (pixel, tube) => tube.color_at(pixel.position_2d(), now),
+    thing => thing.quad(),
+    (pixel, thing) => thing.color_at(pixel.position_2d(), now),
   )
 }

@@ -3,7 +3,7 @@
 import math { pi }
 import shading { Quad, Rgb, Rgba, Vec2, black, noise, smoothstep, vec2, white }
 import ../rules/liquid { Liquid }
-import ./paint { Instant, Paint }
+import ./paint { Drawn, Instant, Paint }
 import ./palette
 
 const radius: F32 = 0.215
@@ -44,30 +44,32 @@ pub data Tube {
   is_bridge: Bool,
 }
 
-pub fn Tube.quad(self) -> Quad { Quad.square(@bend.center, 0.5) }
+pub Tube is Drawn {
+  fn quad(self) -> Quad { Quad.square(@bend.center, 0.5) }
 
-pub fn Tube.color_at(self, at: Vec2, now: Instant) -> Rgba {
-  (along, offset) = @bend.locate(at)
-  (side, across) = (offset.normalize_or_zero(), offset.length() / radius)
-  var coat = Paint(now)
+  fn color_at(self, at: Vec2, now: Instant) -> Rgba {
+    (along, offset) = @bend.locate(at)
+    (side, across) = (offset.normalize_or_zero(), offset.length() / radius)
+    var coat = Paint(now)
 
-  // A bridge swells as it rises, and shades the pipe that it crosses.
-  rise = if @is_bridge { (along * pi).sin() } else { 0 }
-  coat.wash(black, smoothstep(0.46, 0.22, offset.length()) * rise * 0.85)
-  glass = offset.length() - radius - rise * 0.035
-  coat.fill(glass, palette.soot.mix(palette.color_of(:water), 0.12))
-  @paint_liquid(edit coat, at, glass + 0.028, now)
+    // A bridge swells as it rises, and shades the pipe that it crosses.
+    rise = if @is_bridge { (along * pi).sin() } else { 0 }
+    coat.wash(black, smoothstep(0.46, 0.22, offset.length()) * rise * 0.85)
+    glass = offset.length() - radius - rise * 0.035
+    coat.fill(glass, palette.soot.mix(palette.color_of(:water), 0.12))
+    @paint_liquid(edit coat, at, glass + 0.028, now)
 
-  // The glass has a long glint on the side that faces the light, and a faint one opposite.
-  tilt = side.dot(paint.toward_light) * across
-  coat.fill(glass, white, smoothstep(0.13, 0, (tilt - 0.5).abs()) * 0.3)
-  coat.fill(glass, white, smoothstep(0.1, 0, (tilt + 0.62).abs()) * 0.07)
+    // The glass has a long glint on the side that faces the light, and a faint one opposite.
+    tilt = side.dot(paint.toward_light) * across
+    coat.fill(glass, white, smoothstep(0.13, 0, (tilt - 0.5).abs()) * 0.3)
+    coat.fill(glass, white, smoothstep(0.1, 0, (tilt + 0.62).abs()) * 0.07)
 
-  // Pipes that came with the puzzle have iron collars, and the player's have copper ones.
-  metal = if @is_fixed { palette.iron } else { palette.copper }
-  collar = max(min(along, 1 - along) - 0.045, offset.length() - radius - 0.035)
-  coat.fill(collar, paint.rounded(metal, side, across * 0.85))
-  coat.color
+    // Pipes that came with the puzzle have iron collars, and the player's have copper ones.
+    metal = if @is_fixed { palette.iron } else { palette.copper }
+    collar = max(min(along, 1 - along) - 0.045, offset.length() - radius - 0.035)
+    coat.fill(collar, paint.rounded(metal, side, across * 0.85))
+    coat.color
+  }
 }
 
 fn Tube.paint_liquid(self, edit coat: Paint, at: Vec2, bore: F32, now: Instant) {
@@ -95,15 +97,19 @@ fn Tube.paint_liquid(self, edit coat: Paint, at: Vec2, bore: F32, now: Instant) 
   }
 }
 
-pub fn Tube.shadow_quad(self) -> Quad { Quad.square(@bend.center + paint.shadow_offset, 0.5) }
+pub data Shadow { tube: Tube }
 
-// Light that has come through the glass leaves a streak of the liquid's color in the shadow.
-pub fn Tube.shadow_at(self, at: Vec2, now: Instant) -> Rgba {
-  (along, offset) = @bend.locate(at - paint.shadow_offset)
-  liquid = if @is_moving and along > now.stroke { @pushed_out } else { @holds }
-  var coat = Paint(now)
-  coat.shadow(offset.length() - radius, 0.09)
-  spill: F32 = if liquid == :water { 0.03 } else { 0.16 }
-  coat.wash(palette.color_of(liquid) * 0.6, smoothstep(0.48, 0.1, offset.length()) * spill)
-  coat.color
+pub Shadow is Drawn {
+  fn quad(self) -> Quad { Quad.square(@tube.bend.center + paint.shadow_offset, 0.5) }
+
+  // Light that has come through the glass leaves a streak of the liquid's color in the shadow.
+  fn color_at(self, at: Vec2, now: Instant) -> Rgba {
+    (along, offset) = @tube.bend.locate(at - paint.shadow_offset)
+    liquid = if @tube.is_moving and along > now.stroke { @tube.pushed_out } else { @tube.holds }
+    var coat = Paint(now)
+    coat.shadow(offset.length() - radius, 0.09)
+    spill: F32 = if liquid == :water { 0.03 } else { 0.16 }
+    coat.wash(palette.color_of(liquid) * 0.6, smoothstep(0.48, 0.1, offset.length()) * spill)
+    coat.color
+  }
 }
