@@ -1,5 +1,5 @@
 import test_tabs
-import ./looking { hue_at, open_page }
+import ./looking { hue_at, let_pass, open_page }
 
 with test_tabs
 
@@ -19,4 +19,12 @@ test "the tanks, the pump, the tubs and the clutter are where they belong" {
   expect tanks == ["red", "orange", "yellow", "green", "blue", "violet"]
   expect hue_at(tab, 9.65, 3.65) == "yellow" and hue_at(tab, -0.1, 3.1) == "gray"
   expect hue_at(tab, 7, 0) == "orange" and hue_at(tab, 6, 8) == "dark"
+}
+
+test "the foreman's batches push yesterday's along the pipes" {
+  set_time_limit(2m)
+  tab = open_page()
+  expect hue_at(tab, 8, 2.25) == "red"
+  let_pass(tab, 1s)
+  expect hue_at(tab, 8, 2.25) != "red"
 }

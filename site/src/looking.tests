@@ -37,3 +37,12 @@ pub fn hue_at(tab: BrowserTab, x: F32, y: F32) -> Text {
 
   if g * 5 < r * 2 { "red" } else if g * 4 < r * 3 { "orange" } else { "yellow" }
 }
+
+// Drawing is slow in a test, so this only draws the last few frames.
+pub fn let_pass(tab: BrowserTab, time: Duration) {
+  tab.set_gpu_drawing(false)
+  tab.set_frame_rate(8)
+  wait(time)
+  tab.set_gpu_drawing(true)
+  wait(250ms)
+}

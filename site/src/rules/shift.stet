@@ -1,6 +1,6 @@
 // A shift at the works: a plan that's carried out one beat at a time, and the preview of its end.
 import ./liquid { clashes }
-import ./plan { Plan }
+import ./plan { Action, Count, Plan }
 import ./works { Stall, Works }
 
 pub data Shift { works: Works, plan: Plan = Plan {} }
@@ -43,6 +43,17 @@ pub fn Shift.preview(self) -> Shift {
 
     if not future.beat() { return future }
   }
+}
+
+// Adds to the end of the plan, unless the pump would then stall.
+pub fn Shift.request(edit self, action: Action, count: Count = 1) {
+  claim identical(@works, old @works)
+  claim if fails { identical(self, old self) }
+
+  var longer = copy self
+  longer.plan.add(action, count)
+  if longer.preview().stall() is some(stall) { fail stall }
+  @plan = longer.plan
 }
 
 // The preview matches what's delivered. It doesn't change while the pump runs, and once the pump

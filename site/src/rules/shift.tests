@@ -70,3 +70,12 @@ test "a shift delivers what three plain queues would, as its preview said" (wish
   expect [shift.works.bolt(0), shift.works.bolt(1)] == bolts
   expect (shift.stall() is not none) == is_stalled
 }
+
+test "a request that would stall the pump is refused" {
+  var shift = fork()
+  shift.request(:turn(valve, exits[1]))
+  expect shift.request(:pump(:water)) fails Stall.clash(_, _)
+  shift.request(:turn(valve, exits[0]))
+  shift.request(:pump(:water), 3)
+  expect shift.preview().works.strokes.size == 3
+}

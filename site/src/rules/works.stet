@@ -82,7 +82,7 @@ fn clash_at(network: Network, behind: Spot, ahead: Spot) -> Bool {
 
 // The vat that the open route leads to. A valve can point one color at another that it clashes
 // with, and the route is then blocked, since the pump won't push them together.
-pub fn Works.outlet(self, route: Route) -> Size {
+fn Works.outlet(self, route: Route) -> Size {
   require route.spots.size > 0
   spec is_clear = every i in 1..route.spots.size {
     not clash_at(@network, route.spots[i - 1], route.spots[i])
@@ -158,6 +158,12 @@ pub fn Works.pump(edit self, wanted: Liquid) -> Stroke {
   stroke = Stroke { pumped, emerged: @network.push(open_route.spots, pumped), vat }
   @strokes.push(stroke)
   stroke
+}
+
+// Why the pump couldn't even push water now, if it couldn't.
+pub fn Works.blockage(self) -> Stall? {
+  _ = @outlet(@network.route()) catch stall { return stall }
+  none
 }
 
 pub fn Works.turn(edit self, valve: Spot, exit: Spot) {

@@ -3,14 +3,15 @@ import shading { Vec2 }
 import ../rules/grid { Spot }
 import ../rules/liquid { Liquid }
 import ../rules/network { Network, Pipe }
+import ../rules/works { Stroke }
 import ./fittings { Fitting }
 import ./paint { center_of }
 import ./tubes { Bend, Tube }
 
 pub data Plumbing { tubes: List<Tube> = [], fittings: List<Fitting> = [] }
 
-// `pushed_out` has the unit that left each piece in the stroke that's being shown.
-pub fn Plumbing.of(network: Network, pushed_out: Map<Spot, Liquid>) -> Plumbing {
+// `stroke` is the one that's being shown, which the network has already made.
+pub fn Plumbing.of(network: Network, stroke: Stroke?) -> Plumbing {
   route = network.route().spots
   var plumbing = Plumbing {}
   for spot, pipe in network.pipes {
@@ -21,8 +22,8 @@ pub fn Plumbing.of(network: Network, pushed_out: Map<Spot, Liquid>) -> Plumbing 
     plumbing.tubes.push(Tube {
       bend,
       holds: pipe.holds,
-      pushed_out: pushed_out.get(spot) else pipe.holds,
-      is_moving: pushed_out.has(spot),
+      pushed_out: held_next(network, spot) else stroke?.emerged else :water,
+      is_moving: stroke is not none and route.has(spot),
       is_on_route: route.has(spot),
       is_fixed: pipe.is_fixed,
       is_bridge: spot.layer != :floor,
@@ -32,6 +33,8 @@ pub fn Plumbing.of(network: Network, pushed_out: Map<Spot, Liquid>) -> Plumbing 
   plumbing.tubes.sort_by(tube => tube.is_bridge)
   plumbing
 }
+
+fn held_next(network: Network, spot: Spot) -> Liquid? { network.holds(try network.next(spot)) }
 
 // The pieces that lead into this one. If one of them is feeding it, that comes first.
 fn inlets_of(network: Network, spot: Spot, route: [Spot]) -> List<Spot> {

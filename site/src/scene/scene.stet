@@ -4,7 +4,7 @@ import gpu
 import graphics { Frame, RenderPass }
 import shading
 import ../rules/grid { Cell }
-import ../rules/works { Works }
+import ../rules/works { Stroke, Works }
 import ./clutter { Clutter }
 import ./lens { Lens }
 import ./paint { Drawn, Instant }
@@ -15,12 +15,12 @@ import ./vessels { Feed, Vessel }
 
 pub type Scene { clutter: List<Clutter>, plumbing: Plumbing, feed: Feed, vessels: List<Vessel> }
 
-pub fn Scene.of(works: Works, clutter: [Cell]) -> Scene {
+pub fn Scene.of(works: Works, clutter: [Cell], stroke: Stroke?) -> Scene {
   Scene {
     clutter: clutter.map(Clutter.at),
-    plumbing: Plumbing.of(works.network, Map()),
-    feed: Feed.of(works, none),
-    vessels: vessels.of(works, none),
+    plumbing: Plumbing.of(works.network, stroke),
+    feed: Feed.of(works, stroke),
+    vessels: vessels.of(works, stroke),
   }
 }
 
