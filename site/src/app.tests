@@ -28,3 +28,12 @@ test "the foreman's batches push yesterday's along the pipes" {
   let_pass(tab, 1s)
   expect hue_at(tab, 8, 2.25) != "red"
 }
+
+test "what arrives at a vat colors its tub, and dyes its cloth from west to east" {
+  set_time_limit(2m)
+  tab = open_page()
+  expect hue_at(tab, -2, 3.14) == "white"
+  let_pass(tab, 40s)
+  for row in [1, 3, 5, 7] { expect hue_at(tab, -0.9, F32(row) + 0.14) != "dark" }
+  expect [1, 3, 5, 7].any(row => hue_at(tab, -2, F32(row) + 0.14) != "white")
+}

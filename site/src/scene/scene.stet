@@ -5,6 +5,7 @@ import graphics { Frame, RenderPass }
 import shading
 import ../rules/grid { Cell }
 import ../rules/works { Stroke, Works }
+import ./cloth { Cloth }
 import ./clutter { Clutter }
 import ./lens { Lens }
 import ./paint { Drawn, Instant }
@@ -13,12 +14,19 @@ import ./room
 import ./tubes { Shadow }
 import ./vessels { Feed, Vessel }
 
-pub type Scene { clutter: List<Clutter>, plumbing: Plumbing, feed: Feed, vessels: List<Vessel> }
+pub type Scene {
+  clutter: List<Clutter>,
+  plumbing: Plumbing,
+  feed: Feed,
+  vessels: List<Vessel>,
+  cloth: Cloth,
+}
 
 pub fn Scene.of(works: Works, clutter: [Cell], stroke: Stroke?) -> Scene {
   Scene {
     clutter: clutter.map(Clutter.at),
     plumbing: Plumbing.of(works.network, stroke),
+    cloth: Cloth.of(works, stroke),
     feed: Feed.of(works, stroke),
     vessels: vessels.of(works, stroke),
   }
@@ -40,7 +48,10 @@ pub fn Scene.draw(self, canvas: HTMLCanvasElement, time: F32, stroke: F32) {
     draw_all(edit pass, @plumbing.fittings, now)
     draw_all(edit pass, @plumbing.tubes, now)
     draw_all(edit pass, [@feed], now)
+    draw_all(edit pass, @cloth.benches, now)
     draw_all(edit pass, @vessels, now)
+    draw_all(edit pass, @cloth.bolts, now)
+    draw_all(edit pass, @cloth.stripes, now)
   })
 
   frame.render_to_screen(shading.black, (edit pass) => pass.fill(pixel => {
