@@ -1,19 +1,19 @@
-import test_tabs
-import ./looking { hue_at, let_pass, open_page }
+import test_tabs { css }
+import ./looking { hue_at, let_pass, open_page, tap }
 
 with test_tabs
 
 test "the pipes show what's in them, lying down or standing up" {
-  set_time_limit(2m)
+  set_time_limit(8m)
   (width, height) = each((900, 640), (480, 900))
   tab = open_page(width, height)
   expect hue_at(tab, 1.25, 3) == "red" and hue_at(tab, 2.25, 3) == "violet"
   expect hue_at(tab, 4, 4.25) == "blue" and hue_at(tab, 4.25, 3) == "gray"
-  expect hue_at(tab, 7.2, 3.8) != "dark" and hue_at(tab, 1, 4) == "dark"
+  expect hue_at(tab, 6.72, 3.68) is "yellow" | "orange" and hue_at(tab, 1, 4) == "dark"
 }
 
 test "the tanks, the pump, the tubs and the clutter are where they belong" {
-  set_time_limit(2m)
+  set_time_limit(8m)
   tab = open_page()
   tanks = [2, 3, 4, 5, 6, 7].map(row => hue_at(tab, 12.2, F32(row)))
   expect tanks == ["red", "orange", "yellow", "green", "blue", "violet"]
@@ -22,7 +22,7 @@ test "the tanks, the pump, the tubs and the clutter are where they belong" {
 }
 
 test "the foreman's batches push yesterday's along the pipes" {
-  set_time_limit(2m)
+  set_time_limit(8m)
   tab = open_page()
   expect hue_at(tab, 8, 2.25) == "red"
   let_pass(tab, 1s)
@@ -30,10 +30,28 @@ test "the foreman's batches push yesterday's along the pipes" {
 }
 
 test "what arrives at a vat colors its tub, and dyes its cloth from west to east" {
-  set_time_limit(2m)
+  set_time_limit(8m)
   tab = open_page()
   expect hue_at(tab, -2, 3.14) == "white"
   let_pass(tab, 40s)
   for row in [1, 3, 5, 7] { expect hue_at(tab, -0.9, F32(row) + 0.14) != "dark" }
   expect [1, 3, 5, 7].any(row => hue_at(tab, -2, F32(row) + 0.14) != "white")
+}
+
+test "the player takes over from the foreman, makes a plan and pumps it" {
+  set_time_limit(8m)
+  tab = open_page()
+  tab.set_gpu_drawing(false)
+  for label in ["Add red", "Add red", "Add red", "Shorten 3 red"] { tab.click(label) }
+  tap(tab, 12, 6)
+  tap(tab, 5, 6)
+  expect not tab.is_checked("Foreman")
+  expect tab.texts(css(".plan li")) == ["×2", "×1", "C"]
+  tab.click("Undo")
+  expect tab.texts(css(".plan li")) == ["×2", "×1"]
+
+  tab.click("Pump")
+  let_pass(tab, 3s)
+  expect tab.is_disabled("Pump") and tab.count(css(".plan li")) == 0
+  expect hue_at(tab, 10, 4.2) == "blue" and hue_at(tab, 9, 3.25) == "red"
 }

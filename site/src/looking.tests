@@ -46,3 +46,14 @@ pub fn let_pass(tab: BrowserTab, time: Duration) {
   tab.set_gpu_drawing(true)
   wait(250ms)
 }
+
+pub fn point_at(tab: BrowserTab, x: F32, y: F32) {
+  (across, down) = pixel_at(tab, x, y)
+  tab.point_at(css("canvas"), across, down)
+}
+
+pub fn tap(tab: BrowserTab, x: F32, y: F32) {
+  point_at(tab, x, y)
+  tab.pointer_down()
+  tab.pointer_up()
+}

@@ -1,12 +1,19 @@
 // The game that's being played, and the pump that runs it.
+import extra/undo
+import widgets/toasts
 import ../puzzles/open_works
+import ../rules/controls
 import ../rules/foreman { Foreman }
+import ../rules/grid { Spot }
+import ../rules/liquid { Liquid }
+import ../rules/plan { Plan }
 import ../rules/shift { Shift }
 import ../rules/vat { Vat }
-import ../rules/works { Stroke, Works }
+import ../rules/works { Stall, Stroke, Works }
+import ./words
 
-const stroke_time = 520.0
-const turn_time = 350.0
+const stroke_ms = 520.0
+const turn_ms = 350.0
 
 pub const floor = open_works.floor_plan()
 
@@ -14,34 +21,104 @@ pub var shift = Shift {
   works: Works(floor.network, floor.vats.map(spot => Vat { spot }), :endless),
 }
 
+pub var history = undo.History<Shift>.new(max_steps: 200)
+pub var foreman: Foreman? = Foreman(1)
 pub var is_running = true
-var foreman = Foreman(1)
+pub var is_fast = false
 
 // The works make a stroke all at once, and it's then shown while `progress` goes from 0.0 to 1.0.
 pub var stroke: Stroke? = none
 pub var progress = 1.0
 
-task run_pump {
-  run while @is_running
+pub live future = @shift.preview()
+pub live stall = @future.stall() else @future.works.blockage()
+
+// ## Planning
+
+// Makes a change that can be undone, or says why it can't be made.
+fn change(make: fn(edit Shift) fails Stall) {
+  if @foreman is not none { dismiss_foreman() }
+  @history.change(edit @shift, make) catch refusal {
+    toasts.show(words.explain(refusal), kind: :warning)
+  }
+}
+
+pub fn add(liquid: Liquid) { change((edit shift) => shift.request(:pump(liquid))) }
+
+pub fn flush() { change((edit shift) => controls.flush(edit shift)) }
+
+pub fn turn_valve(valve: Spot) {
+  change((edit shift) => controls.turn_valve(edit shift, valve))
+}
+
+pub fn revise(plan: Plan) {
+  @foreman = none
+  @history.change(edit @shift, (edit shift) => shift.plan = plan)
+}
+
+pub fn undo() {
+  halt()
+  @history.undo(edit @shift)
+}
+
+pub fn redo() {
+  halt()
+  @history.redo(edit @shift)
+}
+
+// The foreman takes his plan with him, so that what the player asks for comes next.
+pub fn dismiss_foreman() {
+  @foreman = none
+  @is_running = false
+  @shift.plan = Plan {}
+}
+
+pub fn call_foreman() {
+  @foreman = Foreman(Random.below(1_000_000))
+  start()
+}
+
+// ## Pumping
+
+pub fn start() {
+  @history.record(@shift)
+  @is_running = true
+  run_pump()
+}
+
+// The stroke that's under way is still shown to its end.
+pub fn pause() { @is_running = false }
+
+pub fn set_fast(is_fast: Bool) { @is_fast = is_fast }
+
+fn halt() {
+  (@is_running, @foreman) = (false, none)
+  (@stroke, @progress) = (none, 1.0)
+}
+
+task open_for_the_day { run_pump() }
+
+action run_pump() {
+  skip if running
 
   var last_frame = await Window.next_frame()
-  while beat() {
+  while @is_running and beat() {
     @progress = 0.0
     while @progress < 1.0 {
       // A hidden tab gets no frames, so the gap is limited.
       now = await Window.next_frame()
-      elapsed = min(now - last_frame, 250.0)
+      elapsed = min(now - last_frame, 250.0) * (if @is_fast { 3.0 } else { 1.0 })
       last_frame = now
       @progress =
-        min(@progress + elapsed / (if @stroke is none { turn_time } else { stroke_time }), 1.0)
+        min(@progress + elapsed / (if @stroke is none { turn_ms } else { stroke_ms }), 1.0)
     }
   }
 
-  @is_running = false
+  (@is_running, @stroke) = (false, none)
 }
 
 fn beat() -> Bool {
-  @foreman.top_up(edit @shift)
+  if edit @foreman is some(foreman) { foreman.top_up(edit @shift) }
   strokes_before = @shift.works.strokes.size
   has_moved = @shift.beat()
   @stroke = @shift.works.strokes.get(strokes_before)

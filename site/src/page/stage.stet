@@ -2,13 +2,29 @@
 import browser
 import gpu
 import graphics
+import shading { vec2 }
+import ../rules/controls
+import ../rules/grid { Cell }
+import ../scene/lens { Lens }
 import ../scene/scene { Scene }
+import ./hand
+import ./labels { Labels }
 import ./session
 
 var screen: HTMLCanvasElement? = none
 var has_gpu: Bool? = none
 
-live scene = Scene.of(session.shift.works, session.floor.clutter, session.stroke)
+// This lens measures the canvas in the page's pixels.
+pub var lens = Lens(1280, 600)
+
+// While a plan is being made, the valves stand as they will at its end.
+live shown_works = if session.is_running or session.stroke is not none {
+  session.shift.works
+} else {
+  controls.with_valves_of(session.shift.works, session.future.works)
+}
+
+live scene = Scene.of(@shown_works, session.floor.clutter, session.stroke)
 
 // A browser may take its GPU away, as after a long sleep, and then have none for a while.
 task find_gpu {
@@ -29,6 +45,8 @@ task draw {
   loop {
     now = await Window.next_frame()
     graphics.resize_to_display(canvas)
+    fitted = Lens(F32(canvas.client_width), F32(canvas.client_height))
+    if fitted != @lens { @lens = fitted }
     @scene.draw(canvas, F32(now / 1000.0), F32(surge(session.progress)))
   }
 }
@@ -36,9 +54,17 @@ task draw {
 // A stroke starts and ends slowly, but the liquid never quite stops.
 fn surge(progress: F64) -> F64 { progress * (0.4 + progress * (3.0 - 2.0 * progress) * 0.6) }
 
+fn cell_under(event: PointerEvent) -> Cell { @lens.cell_at(vec2(F32(event.x), F32(event.y))) }
+
 pub view Stage() {
   <section class="stage">
-    <canvas role="img" aria-label="The dye works" on.mount={@screen = element}></canvas>
+    <canvas
+      role="img"
+      aria-label="The dye works"
+      on.mount={@screen = element}
+      on.pointerdown={hand.tap(cell_under(event))}
+    ></canvas>
+    if @has_gpu == true { <Labels lens={@lens}/> }
     if @has_gpu == false {
       <p class="notice">"This page needs WebGPU to draw the works."</p>
     }

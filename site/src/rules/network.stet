@@ -25,6 +25,10 @@ pub fn Network.holds(self, spot: Spot) -> Liquid? { @pipes.get(spot)?.holds }
 // Where the open exit of the piece at this spot leads.
 pub fn Network.next(self, spot: Spot) -> Spot? { (try @pipes.get(spot)).exits.first() }
 
+pub fn Network.valves(self) -> List<Spot> {
+  @pipes.keys().filter(spot => @pipes[spot].exits.size > 1)
+}
+
 pub fn Network.amount(self, liquid: Liquid) -> Int {
   @pipes.values().count(pipe => pipe.holds == liquid)
 }

@@ -1,0 +1,127 @@
+// The desk under the works, where the plan is made and the pump is started.
+import icons { Icon }
+import extra/sortable { Move, Sortable }
+import ../rules/grid { Spot }
+import ../rules/liquid { Liquid }
+import ../rules/plan { Step }
+import ../scene/paint { center_of }
+import ./session
+import ./stage
+import ./swatch { Swatch }
+import ./words
+
+pub view Desk() {
+  <footer class="desk">
+    <div class="plan">
+      if session.shift.plan.steps.is_empty() {
+        <p class="muted">"The plan is empty. Choose what to pump, or tap a valve."</p>
+      } else {
+        <Steps/>
+      }
+    </div>
+    <div class="taps" role="group" aria-label="Add to the plan">
+      for liquid in Liquid.all { <Tap liquid={liquid}/> }
+      <button data-tip="Add enough water to empty the open pipe" on.click={session.flush()}>
+        "Flush"
+      </button>
+    </div>
+    <PumpSwitch/>
+  </footer>
+}
+
+view Tap(liquid: Liquid) {
+  left = session.future.works.left_in_tank(liquid)
+
+  <button
+    class="tap"
+    aria-label="Add {liquid.name}"
+    data-tip="Add {liquid.name}"
+    data-tip-keys={liquid.name[..1].upper_ascii()}
+    disabled={left == 0}
+    on.click={session.add(liquid)}
+  >
+    <Swatch liquid={liquid}/>
+    if left is some(units) { <span class="number">{units}</span> }
+  </button>
+}
+
+view PumpSwitch() {
+  <div class="row switch">
+    <button
+      class="ghost icon"
+      aria-label="Fast"
+      data-tip="Pump faster"
+      aria-pressed={session.is_fast}
+      on.click={session.set_fast(not session.is_fast)}
+    >
+      <Icon name={icons.fast_forward}/>
+    </button>
+    <button
+      class="primary"
+      disabled={
+        not session.is_running and session.foreman is none and session.shift.plan.steps.is_empty()
+      }
+      on.click={if session.is_running { session.pause() } else { session.start() }}
+    >
+      if session.is_running {
+        <Icon name={icons.pause}/>"Pause"
+      } else {
+        <Icon name={icons.play}/>"Pump"
+      }
+    </button>
+  </div>
+}
+
+view Steps() {
+  <Sortable
+    items={session.shift.plan.steps}
+    id={step => step.id}
+    name={step => describe(step)}
+    label="Plan"
+    flow={:across}
+    on.move={reorder(value)}
+  >
+    view row(step) {
+      match step.action {
+        :pump(liquid) => {
+          <Swatch liquid={liquid}/><span class="number">"×{step.count}"</span>
+        }
+        :turn(valve, exit) => <Turn valve={valve} exit={exit}/>
+      }
+      <button
+        class="ghost icon small"
+        aria-label="Shorten {describe(step)}"
+        on.click={shorten(step.id)}
+      >
+        <Icon name={icons.minus}/>
+      </button>
+    }
+  </Sortable>
+}
+
+view Turn(valve: Spot, exit: Spot) {
+  way = stage.lens.turn(center_of(exit.cell) - center_of(valve.cell))
+
+  <span class="valve-name">{words.valve_name(session.shift.works.network, valve)}</span>
+  <Icon name={icons.arrow_right} style.rotate="{way.y.atan2(way.x)}rad"/>
+}
+
+fn describe(step: Step) -> Text {
+  match step.action {
+    :pump(liquid) => "{step.count} {liquid.name}"
+    :turn(valve, _) => "turn of valve {words.valve_name(session.shift.works.network, valve)}"
+  }
+}
+
+fn reorder(move: Move<Int>) {
+  var plan = copy session.shift.plan
+  move.apply(edit plan.steps, step => step.id)
+  session.revise(plan)
+}
+
+pub fn shorten(id: Int) {
+  var plan = copy session.shift.plan
+  index = plan.steps.find_where(step => step.id == id) else return
+  plan.shorten(index)
+  session.revise(plan)
+}
