@@ -50,8 +50,14 @@ test "the player takes over from the foreman, makes a plan and pumps it" {
   tab.click("Undo")
   expect tab.texts(css(".plan li")) == ["×2", "×1"]
 
+  // The foreman has had time to pump one green, so the red needs a plug, and four units come out.
+  let_pass(tab, 1s)
+  expect tab.texts(css(".coming"))[1] == "Coming : 2 violet, 1 water, 1 blue"
+  expect hue_at(tab, -5.66, 3.72) == "violet" and hue_at(tab, -5.66, 5.72) == "dark"
+
   tab.click("Pump")
   let_pass(tab, 3s)
+  expect hue_at(tab, -1.4, 3.14) == "violet" and hue_at(tab, -5.66, 3.72) == "dark"
   expect tab.is_disabled("Pump") and tab.count(css(".plan li")) == 0
   expect hue_at(tab, 10, 4.2) == "blue" and hue_at(tab, 9, 3.25) == "red"
 }

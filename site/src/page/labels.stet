@@ -1,18 +1,44 @@
 // The words that lie over the canvas.
 import shading { Vec2, vec2 }
+import ../rules/vat { Vat }
+import ../scene/forecast { row_offset }
 import ../scene/lens { Lens }
 import ../scene/paint { center_of }
 import ./session
 import ./words
 
+const caption_x: F32 = -6.52
+
 pub view Labels(lens: Lens) {
-  <div class="labels" style.font-size="{lens.scale}px">
+  <div class="labels" class.upright={lens.is_upright} style.font-size="{lens.scale}px">
     for valve in session.shift.works.network.valves() key valve {
       <Label lens={lens} at={center_of(valve.cell) + vec2(-0.45, 0.45)} class="valve-name">
         {words.valve_name(session.shift.works.network, valve)}
       </Label>
     }
+    for index, vat in session.shift.works.vats key index {
+      <BenchLabels lens={lens} vat={vat} index={index}/>
+    }
   </div>
+}
+
+// The canvas shows the order and the preview as rows of tokens, and these spell them out as well.
+view BenchLabels(lens: Lens, vat: Vat, index: Size) {
+  row = F32(vat.spot.cell.y)
+  coming = session.future.works.strokes[session.shift.works.strokes.size..]
+    .filter(stroke => stroke.vat == index)
+    .map(stroke => stroke.emerged)
+
+  <Label lens={lens} at={vec2(caption_x, row - row_offset)} class="caption order">
+    if vat.order is some(order) {
+      "Order {index + 1}"<span class="sr-only">": {words.batches(order)}"</span>
+    } else {
+      "Anything"
+    }
+  </Label>
+  <Label lens={lens} at={vec2(caption_x, row + row_offset)} class="caption coming">
+    "Coming"<span class="sr-only">": {words.batches(coming)}"</span>
+  </Label>
 }
 
 view Label(lens: Lens, at: Vec2, children: view(), ...span) {

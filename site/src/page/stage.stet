@@ -5,8 +5,10 @@ import graphics
 import shading { vec2 }
 import ../rules/controls
 import ../rules/grid { Cell }
+import ../scene/forecast
 import ../scene/lens { Lens }
 import ../scene/scene { Scene }
+import ../scene/tokens { Token }
 import ./hand
 import ./labels { Labels }
 import ./session
@@ -17,14 +19,26 @@ var has_gpu: Bool? = none
 // This lens measures the canvas in the page's pixels.
 pub var lens = Lens(1280, 600)
 
+live is_planning = not session.is_running and session.stroke is none
+
 // While a plan is being made, the valves stand as they will at its end.
-live shown_works = if session.is_running or session.stroke is not none {
-  session.shift.works
-} else {
+live shown_works = if @is_planning {
   controls.with_valves_of(session.shift.works, session.future.works)
+} else {
+  session.shift.works
 }
 
-live scene = Scene.of(@shown_works, session.floor.clutter, session.stroke)
+live scene = Scene.of(@shown_works, session.floor.clutter, session.stroke, list_tokens())
+
+fn list_tokens() -> List<Token> {
+  var tokens = forecast.on_benches(session.shift.works, session.future.works)
+  if @is_planning {
+    tokens.append(forecast.beside_pipes(session.shift.works, session.future.works))
+    if session.stall is some(stall) { tokens.push(forecast.warning(stall)) }
+  }
+
+  tokens
+}
 
 // A browser may take its GPU away, as after a long sleep, and then have none for a while.
 task find_gpu {

@@ -1,5 +1,6 @@
 // How the page puts things.
 import ../rules/grid { Spot }
+import ../rules/liquid { Liquid }
 import ../rules/network { Network }
 import ../rules/works { Stall }
 
@@ -11,6 +12,19 @@ pub fn explain(stall: Stall) -> Text {
     :empty_tank(dye) => "There's no more {dye.name} in the tanks."
   }
 }
+
+// A row of units, as in "2 red, 1 water".
+pub fn batches(units: [Liquid]) -> Text {
+  var runs = List<Text>(), count = 0
+  for i, unit in units {
+    count += 1
+    if units.get(i + 1) != unit { runs.push("{replace(edit count, 0)} {unit.name}") }
+  }
+
+  if runs.is_empty() { "nothing" } else { runs.join(", ") }
+}
+
+expect batches([:red, :red, :water, :red]) == "2 red, 1 water, 1 red"
 
 const letters = "ABCDEFGHIJKLMNOPQRSTUVWXYZ"
 

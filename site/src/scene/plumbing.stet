@@ -16,11 +16,9 @@ pub fn Plumbing.of(network: Network, stroke: Stroke?) -> Plumbing {
   var plumbing = Plumbing {}
   for spot, pipe in network.pipes {
     if spot == network.pump { continue }
-    inlets = inlets_of(network, spot, route)
-    bend = bend_at(spot, inlets.first(), pipe.exits.first())
-    plumbing.add_fittings(spot, inlets, pipe.exits)
+    plumbing.add_fittings(spot, inlets_of(network, spot, route), pipe.exits)
     plumbing.tubes.push(Tube {
-      bend,
+      bend: open_bend(network, spot, route),
       holds: pipe.holds,
       pushed_out: held_next(network, spot) else stroke?.emerged else :water,
       is_moving: stroke is not none and route.has(spot),
@@ -32,6 +30,11 @@ pub fn Plumbing.of(network: Network, stroke: Stroke?) -> Plumbing {
 
   plumbing.tubes.sort_by(tube => tube.is_bridge)
   plumbing
+}
+
+// The way that liquid takes through a piece, as the valves stand.
+pub fn open_bend(network: Network, spot: Spot, route: [Spot]) -> Bend {
+  bend_at(spot, inlets_of(network, spot, route).first(), network.next(spot))
 }
 
 fn held_next(network: Network, spot: Spot) -> Liquid? { network.holds(try network.next(spot)) }

@@ -11,6 +11,7 @@ import ./lens { Lens }
 import ./paint { Drawn, Instant }
 import ./plumbing { Plumbing }
 import ./room
+import ./tokens { Token }
 import ./tubes { Shadow }
 import ./vessels { Feed, Vessel }
 
@@ -20,13 +21,15 @@ pub type Scene {
   feed: Feed,
   vessels: List<Vessel>,
   cloth: Cloth,
+  tokens: List<Token>,
 }
 
-pub fn Scene.of(works: Works, clutter: [Cell], stroke: Stroke?) -> Scene {
+pub fn Scene.of(works: Works, clutter: [Cell], stroke: Stroke?, take tokens: List<Token>) -> Scene {
   Scene {
     clutter: clutter.map(Clutter.at),
     plumbing: Plumbing.of(works.network, stroke),
     cloth: Cloth.of(works, stroke),
+    tokens,
     feed: Feed.of(works, stroke),
     vessels: vessels.of(works, stroke),
   }
@@ -52,6 +55,7 @@ pub fn Scene.draw(self, canvas: HTMLCanvasElement, time: F32, stroke: F32) {
     draw_all(edit pass, @vessels, now)
     draw_all(edit pass, @cloth.bolts, now)
     draw_all(edit pass, @cloth.stripes, now)
+    draw_all(edit pass, @tokens, now)
   })
 
   frame.render_to_screen(shading.black, (edit pass) => pass.fill(pixel => {

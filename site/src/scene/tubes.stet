@@ -21,6 +21,12 @@ fn Bend.point(self, along: F32) -> Vec2 {
   @center + (@from * (1 - turn.y) + @to * (1 - turn.x)) / 2 + beyond
 }
 
+// A place that touches the middle of the tube, on the outside of its bend.
+pub fn Bend.beside(self) -> Vec2 {
+  outward = if @is_straight() { @to.perpendicular().abs() * -1 } else { (@from + @to) * -0.707 }
+  @point(0.5) + outward * 0.31
+}
+
 // How far along the bend a point is, and its offset from the middle.
 pub fn Bend.locate(self, at: Vec2) -> (F32, Vec2) {
   from_corner = at - @center - (@from + @to) / 2

@@ -1,0 +1,102 @@
+// Lays out the tokens that show the orders and the preview.
+import shading { Vec2, vec2 }
+import ../rules/liquid { Liquid }
+import ../rules/vat { Vat, dyes_in }
+import ../rules/works { Stall, Works }
+import ./paint { center_of }
+import ./plumbing
+import ./tokens { Token }
+import ./vessels
+
+// Each bench has its order in a row above the cloth, and what's coming in a row below.
+pub const row_offset: F32 = 0.705
+const row_start: F32 = -5.95
+const row_length: F32 = 4.75
+const pitch: F32 = 0.4
+
+pub fn on_benches(works: Works, future: Works) -> List<Token> {
+  var tokens = List<Token>()
+  for index, vat in works.vats {
+    (dyed, promised) = (works.bolt(index), future.bolt(index))
+    tokens.append(order_row(vat, dyed, promised))
+    tokens.append(coming_row(vat, dyed, promised))
+  }
+
+  tokens
+}
+
+fn order_row(vat: Vat, dyed: [Liquid], promised: [Liquid]) -> List<Token> {
+  order = vat.order else return []
+  spacing = min(pitch, row_length / F32(order.size))
+  List.filled_by(order.size, i => Token {
+    kind: if i < vat.matched(dyed) {
+      :delivered_swatch
+    } else if i < vat.matched(promised) {
+      :promised_swatch
+    } else {
+      :swatch
+    },
+    center: vec2(row_start + (F32(i) + 0.5) * spacing, F32(vat.spot.cell.y) - row_offset),
+    radius: 0.155,
+    liquid: order[i],
+  })
+}
+
+// Water's beads are small, and a long row is squeezed to fit.
+fn coming_row(vat: Vat, dyed: [Liquid], promised: [Liquid]) -> List<Token> {
+  coming = promised[dyed.size..]
+  squeeze = min(row_length / max(coming.sum(room_for), pitch), 1.0)
+  matched = vat.matched(promised)
+  var tokens = List<Token>(), x = row_start, dyes_so_far = dyes_in(dyed).size
+  for liquid in coming {
+    if liquid != :water { dyes_so_far += 1 }
+    is_wrong = liquid != :water and vat.order is not none and dyes_so_far > matched
+    room = room_for(liquid) * squeeze
+    tokens.push(Token {
+      kind: if is_wrong { :wrong_bead } else { :bead },
+      center: vec2(x + room / 2, F32(vat.spot.cell.y) + row_offset),
+      radius: room_for(liquid) * 0.39,
+      liquid,
+    })
+
+    x += room
+  }
+
+  tokens
+}
+
+fn room_for(liquid: Liquid) -> F32 {
+  if liquid == :water { pitch * 0.42 } else { pitch }
+}
+
+// A bead beside each piece of pipe whose liquid will have changed, and beside all the dye that will
+// be on the open route.
+pub fn beside_pipes(works: Works, future: Works) -> List<Token> {
+  var tokens = List<Token>()
+  if future.strokes.size == works.strokes.size { return tokens }
+  route = future.network.route().spots
+  for spot, pipe in future.network.pipes {
+    is_dye_on_route = pipe.holds != :water and route.has(spot)
+    if works.network.holds(spot) == pipe.holds and not is_dye_on_route { continue }
+    bend = plumbing.open_bend(future.network, spot, route)
+    tokens.push(Token {
+      kind: :bead,
+      center: bend.beside() + bend.to * (if spot.layer == :floor { 0 } else { 0.36 }),
+      radius: if pipe.holds == :water { 0.08 } else { 0.14 },
+      liquid: pipe.holds,
+    })
+  }
+
+  tokens
+}
+
+// A warning at the place where the pump will be held up.
+pub fn warning(stall: Stall) -> Token {
+  center = match stall {
+    :dead_end(spot) | :ring(spot) => center_of(spot.cell) + vec2(-0.35, -0.42)
+    :clash(behind, ahead) => (center_of(behind.cell) + center_of(ahead.cell)) / 2
+    :empty_tank(dye) => center_of(vessels.tank_cell(dye))
+  }
+
+  Token { kind: :warning, center, radius: 0.21 }
+}

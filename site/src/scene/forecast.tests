@@ -1,0 +1,22 @@
+import ../rules/chart { liquids }
+import ../rules/grid { spot }
+
+const waiting = Vat { spot: spot(0, 3), order: liquids("rrby") }
+
+test "an order shows what's delivered, what the plan promises, and what's still wanted" {
+  row = order_row(waiting, liquids("~r"), liquids("~r~rbg"))
+  expect row.map(token => token.kind)
+    == [:delivered_swatch, :promised_swatch, :promised_swatch, :swatch]
+  expect row.map(token => token.liquid) == liquids("rrby")
+}
+
+test "the preview crosses out every dye from the first wrong one" {
+  row = coming_row(waiting, liquids("r"), liquids("rr~gb"))
+  expect row.map(token => token.kind) == [:bead, :bead, :wrong_bead, :wrong_bead]
+  expect row.map(token => token.liquid) == liquids("r~gb")
+}
+
+test "a preview of any length stays on its bench, in order" (coming: List<Liquid>) {
+  places = coming_row(waiting, [], coming).map(token => token.center.x)
+  expect places == places.sorted() and places.all(x => row_start < x < row_start + row_length)
+}
