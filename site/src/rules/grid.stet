@@ -15,3 +15,11 @@ pub data Spot { cell: Cell, layer: Layer = :floor }
 pub fn cell(x: Int, y: Int) -> Cell { Cell { x, y } }
 
 pub fn spot(x: Int, y: Int) -> Spot { Spot { cell: Cell { x, y } } }
+
+pub fn Cell.is_on_grid(self) -> Bool { 0 <= @x < columns and 0 <= @y < rows }
+
+// The next cell on the way to another, along whichever axis it's further off.
+pub fn Cell.toward(self, goal: Cell) -> Cell {
+  (east, south) = (goal.x - @x, goal.y - @y)
+  if east.abs() >= south.abs() { cell(@x + east.clamp(-1, 1), @y) } else { cell(@x, @y + south.clamp(-1, 1)) }
+}

@@ -25,6 +25,11 @@ pub fn Network.holds(self, spot: Spot) -> Liquid? { @pipes.get(spot)?.holds }
 // Where the open exit of the piece at this spot leads.
 pub fn Network.next(self, spot: Spot) -> Spot? { (try @pipes.get(spot)).exits.first() }
 
+// The pieces that have an exit to this spot, whether it's open or shut.
+pub fn Network.inlets(self, spot: Spot) -> List<Spot> {
+  @pipes.keys().filter(other => @pipes[other].exits.has(spot))
+}
+
 pub fn Network.valves(self) -> List<Spot> {
   @pipes.keys().filter(spot => @pipes[spot].exits.size > 1)
 }
@@ -118,4 +123,49 @@ pub fn Network.turn(edit self, valve: Spot, exit: Spot) {
   // The exits keep their order round the valve, so opening the second one again and again visits
   // them all.
   pipe.exits = pipe.exits[place..] + pipe.exits[..place]
+}
+
+// Puts down a piece of pipe, full of water, unless there's one there already.
+pub fn Network.add_piece(edit self, spot: Spot) {
+  claim keeps_dye(old self, self) and @pipes.has(spot)
+
+  if not @pipes.has(spot) { @pipes[spot] = Pipe {} }
+}
+
+// Gives a piece another exit. If it had one already, the new one starts shut.
+pub fn Network.add_exit(edit self, spot: Spot, exit: Spot) {
+  claim keeps_dye(old self, self)
+
+  edit pipe = @pipes.get(spot) else return
+  if not pipe.exits.has(exit) { pipe.exits.push(exit) }
+}
+
+// Takes up a piece, unless it's fixed or it has dye in it, which would be spilled.
+pub fn Network.lift(edit self, spot: Spot) -> Bool {
+  claim keeps_dye(old self, self)
+
+  pipe = @pipes.get(spot) else return false
+  if pipe.is_fixed or pipe.holds != :water or spot == @pump { return false }
+  _ = @pipes.swap_remove(spot)
+  for other in @pipes.keys() {
+    invariant keeps_dye(old self, self)
+
+    @remove_exit(other, spot)
+  }
+
+  true
+}
+
+fn Network.remove_exit(edit self, spot: Spot, exit: Spot) {
+  claim keeps_dye(old self, self)
+
+  edit pipe = @pipes.get(spot) else return
+  pipe.exits.retain(other => other != exit)
+}
+
+// Whether every unit of dye is just where it was, and so is the unit in the pump.
+pub spec fn keeps_dye(before: Network, after: Network) -> Bool {
+  after.pump == before.pump and after.holds(after.pump) == before.holds(before.pump)
+    and (every spot: Spot { (after.holds(spot) else :water) == (before.holds(spot) else :water) })
+    and (every dye: Liquid { dye == :water or after.amount(dye) == before.amount(dye) })
 }

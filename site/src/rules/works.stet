@@ -2,7 +2,7 @@
 // through these methods, so the rules here hold whatever they do.
 import ./grid { Spot }
 import ./liquid { Liquid, clashes }
-import ./network { Network, Route }
+import ./network { Network, Route, keeps_dye }
 import ./vat { Vat }
 
 // The dye that the tanks start with. Water comes from the river, and never runs out.
@@ -171,4 +171,20 @@ pub fn Works.turn(edit self, valve: Spot, exit: Spot) {
   claim @strokes == old @strokes
 
   @network.turn(valve, exit)
+}
+
+// Joins these spots in a line, and puts down new pipe wherever there's neither a pipe nor a vat.
+pub fn Works.join(edit self, spots: [Spot]) {
+  claim keeps_dye(old @network, @network) and @strokes == old @strokes
+
+  for i, spot in spots {
+    if not @vats.any(vat => vat.spot == spot) { @network.add_piece(spot) }
+    if i > 0 { @network.add_exit(spots[i - 1], spot) }
+  }
+}
+
+pub fn Works.lift(edit self, spot: Spot) -> Bool {
+  claim keeps_dye(old @network, @network) and @strokes == old @strokes
+
+  @network.lift(spot)
 }

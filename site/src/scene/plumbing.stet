@@ -41,9 +41,7 @@ fn held_next(network: Network, spot: Spot) -> Liquid? { network.holds(try networ
 
 // The pieces that lead into this one. If one of them is feeding it, that comes first.
 fn inlets_of(network: Network, spot: Spot, route: [Spot]) -> List<Spot> {
-  network.pipes.keys()
-    .filter(other => network.pipes[other].exits.has(spot))
-    .sorted_by(other => (network.next(other) != spot, not route.has(other)))
+  network.inlets(spot).sorted_by(other => (network.next(other) != spot, not route.has(other)))
 }
 
 fn Plumbing.add_fittings(edit self, spot: Spot, inlets: [Spot], exits: [Spot]) {
