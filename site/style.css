@@ -35,6 +35,9 @@ main {
 
 .stage { position: relative; overflow: hidden; border-block: 1px solid #4a3820; }
 .stage canvas { position: absolute; inset: 0; width: 100%; height: 100%; touch-action: none; }
+.stage canvas:focus-visible { outline-offset: -2px; }
+.stage canvas.can-tap { cursor: pointer; }
+.stage canvas.has-wrench { cursor: crosshair; }
 .notice { position: absolute; inset: 40% 1rem auto; text-align: center; }
 
 /* One em of the labels is one cell of the works. */

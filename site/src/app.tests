@@ -1,5 +1,5 @@
 import test_tabs { css }
-import ./looking { hue_at, let_pass, open_page, tap }
+import ./looking { drag_through, hue_at, let_pass, open_page, tap }
 
 with test_tabs
 
@@ -60,4 +60,24 @@ test "the player takes over from the foreman, makes a plan and pumps it" {
   expect hue_at(tab, -1.4, 3.14) == "violet" and hue_at(tab, -5.66, 3.72) == "dark"
   expect tab.is_disabled("Pump") and tab.count(css(".plan li")) == 0
   expect hue_at(tab, 10, 4.2) == "blue" and hue_at(tab, 9, 3.25) == "red"
+}
+
+test "pipe is laid by dragging or by the keys, and is lifted with the wrench" {
+  set_time_limit(8m)
+  tab = open_page()
+  tab.set_gpu_drawing(false)
+  tab.click("Foreman")
+  drag_through(tab, [(1, 1), (1, 2), (3, 2)])
+  tab.key_down("shift")
+  for _ in 0..2 { tab.press("shift+up") }
+  tab.key_up("shift")
+  let_pass(tab, 1s)
+  expect tab.texts(css(".valve-name")) == ["A", "B", "C", "D"]
+  expect hue_at(tab, 2.25, 2) is "gray" | "blue"
+
+  tab.click("Lift pipe")
+  tap(tab, 2, 2)
+  tap(tab, 1, 3)
+  let_pass(tab, 1s)
+  expect hue_at(tab, 2.25, 2) == "dark" and tab.is_visible("That pipe is bolted down.")
 }

@@ -57,3 +57,11 @@ pub fn tap(tab: BrowserTab, x: F32, y: F32) {
   tab.pointer_down()
   tab.pointer_up()
 }
+
+// Drags from the first of these cells through the others.
+pub fn drag_through(tab: BrowserTab, corners: [(F32, F32)]) {
+  point_at(tab, corners[0].0, corners[0].1)
+  tab.pointer_down()
+  for (x, y) in corners[1..] { point_at(tab, x, y) }
+  tab.pointer_up()
+}

@@ -5,6 +5,7 @@ import ../rules/grid { Spot }
 import ../rules/liquid { Liquid }
 import ../rules/plan { Step }
 import ../scene/paint { center_of }
+import ./hand
 import ./session
 import ./stage
 import ./swatch { Swatch }
@@ -47,6 +48,18 @@ view Tap(liquid: Liquid) {
 
 view PumpSwitch() {
   <div class="row switch">
+    <button
+      class="ghost"
+      aria-label="Lift pipe"
+      data-tip="Lift pipe that you've laid, as the right button also does"
+      aria-pressed={hand.has_wrench}
+      on.click={hand.toggle_wrench()}
+    >
+      <Icon name={icons.wrench}/>
+      if session.yard.spare(hand.sketch.works.network) is some(spare) {
+        <span class="spare number">"{spare} spare"</span>
+      }
+    </button>
     <button
       class="ghost icon"
       aria-label="Fast"

@@ -1,13 +1,77 @@
-// What the player does to the works with the pointer.
+// What the player does to the works with a pointer, or with the arrow keys.
 import ../rules/grid { Cell, Spot }
+import ../rules/laying
 import ../rules/liquid { Liquid }
 import ../scene/vessels
 import ./session
 
-pub fn tap(cell: Cell) {
-  if session.shift.works.network.valves().has(Spot { cell }) {
-    session.turn_valve(Spot { cell })
-  } else if Liquid.all.first_where(liquid => vessels.tank_cell(liquid) == cell) is some(liquid) {
-    session.add(liquid)
+// A press is a tap until it leaves its cell.
+type Grip = open | tapping | drawing | lifting
+
+var grip = Grip.open
+pub var cursor: Cell? = none
+pub var trail: List<Cell> = []
+pub var has_wrench = false
+
+pub live sketch = laying.sketch(session.shift.works, session.yard, @trail)
+
+pub fn toggle_wrench() { @has_wrench = not @has_wrench }
+
+pub fn press(cell: Cell, lifts: Bool = false) {
+  @cursor = cell
+  if (lifts or @has_wrench) and cell.is_on_grid() {
+    @grip = :lifting
+    session.lift(cell)
+  } else {
+    (@grip, @trail) = (:tapping, [cell])
   }
 }
+
+pub fn move_to(cell: Cell) {
+  if @cursor == cell { return }
+  @cursor = cell
+  match @grip {
+    :open => {}
+    :lifting => session.lift(cell, is_quiet: true)
+    :tapping | :drawing => if @trail[0].is_on_grid() {
+      @grip = :drawing
+      laying.extend(edit @trail, cell.nearest_on_grid())
+    }
+  }
+}
+
+pub fn release() {
+  if @grip == :tapping { tap(@trail[0]) }
+  if @grip == :drawing { session.lay(@sketch) }
+  let_go()
+}
+
+pub fn let_go() { (@grip, @trail) = (:open, []) }
+
+pub fn leave() {
+  let_go()
+  @cursor = none
+}
+
+fn tap(cell: Cell) {
+  if session.shift.works.network.valves().has(Spot { cell }) { session.turn_valve(Spot { cell }) }
+  if tank_at(cell) is some(liquid) { session.add(liquid) }
+}
+
+fn tank_at(cell: Cell) -> Liquid? {
+  Liquid.all.first_where(liquid => vessels.tank_cell(liquid) == cell)
+}
+
+pub live can_tap = @cursor is some(cell)
+  and (tank_at(cell) is not none or session.shift.works.network.valves().has(Spot { cell }))
+
+// An arrow key moves the cursor by one cell, and draws while Shift is held.
+pub fn nudge(east: Int, south: Int, draws: Bool) {
+  from = (@cursor else session.shift.works.network.pump.cell).nearest_on_grid()
+  if draws and @grip == :open { press(from) }
+  move_to(grid.cell(from.x + east, from.y + south).nearest_on_grid())
+}
+
+pub fn tap_cursor() { tap(@cursor else return) }
+
+pub fn lift_cursor() { session.lift(@cursor else return) }

@@ -4,7 +4,8 @@ import widgets/toasts
 import ../puzzles/open_works
 import ../rules/controls
 import ../rules/foreman { Foreman }
-import ../rules/grid { Spot }
+import ../rules/grid { Cell, Spot }
+import ../rules/laying { Sketch, Yard }
 import ../rules/liquid { Liquid }
 import ../rules/plan { Plan }
 import ../rules/shift { Shift }
@@ -16,6 +17,8 @@ const stroke_ms = 520.0
 const turn_ms = 350.0
 
 pub const floor = open_works.floor_plan()
+
+pub const yard = Yard { clutter: floor.clutter }
 
 pub var shift = Shift {
   works: Works(floor.network, floor.vats.map(spot => Vat { spot }), :endless),
@@ -76,6 +79,23 @@ pub fn dismiss_foreman() {
 pub fn call_foreman() {
   @foreman = Foreman(Random.below(1_000_000))
   start()
+}
+
+// ## Laying pipe
+
+pub fn lay(sketch: Sketch) {
+  @history.change(edit @shift, (edit shift) => shift.works = sketch.works)
+  if sketch.snag is some(snag) { toasts.show(words.excuse(snag), kind: :warning) }
+}
+
+pub fn lift(cell: Cell, is_quiet: Bool = false) {
+  @history.change(edit @shift, (edit shift) => controls.lift(edit shift, cell)) catch snag {
+    if not is_quiet { toasts.show(words.excuse(snag), kind: :warning) }
+    return
+  }
+
+  // The stroke that's being shown may have gone by way of that piece.
+  @stroke = none
 }
 
 // ## Pumping

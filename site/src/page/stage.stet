@@ -7,6 +7,7 @@ import ../rules/controls
 import ../rules/grid { Cell }
 import ../scene/forecast
 import ../scene/lens { Lens }
+import ../scene/paint { center_of }
 import ../scene/scene { Scene }
 import ../scene/tokens { Token }
 import ./hand
@@ -23,18 +24,28 @@ live is_planning = not session.is_running and session.stroke is none
 
 // While a plan is being made, the valves stand as they will at its end.
 live shown_works = if @is_planning {
-  controls.with_valves_of(session.shift.works, session.future.works)
+  controls.with_valves_of(hand.sketch.works, session.future.works)
 } else {
-  session.shift.works
+  hand.sketch.works
 }
 
-live scene = Scene.of(@shown_works, session.floor.clutter, session.stroke, list_tokens())
+live scene = Scene.of(@shown_works, session.yard.clutter, session.stroke, list_tokens())
 
 fn list_tokens() -> List<Token> {
   var tokens = forecast.on_benches(session.shift.works, session.future.works)
   if @is_planning {
     tokens.append(forecast.beside_pipes(session.shift.works, session.future.works))
-    if session.stall is some(stall) { tokens.push(forecast.warning(stall)) }
+    if session.stall is some(stall) and hand.sketch.reach < 2 {
+      tokens.push(forecast.warning(stall))
+    }
+  }
+
+  for cell in hand.trail[hand.sketch.reach..] {
+    tokens.push(Token { kind: :refused, center: center_of(cell), radius: 0.15 })
+  }
+
+  if hand.cursor is some(cell) and cell.is_on_grid() {
+    tokens.push(Token { kind: :cursor, center: center_of(cell), radius: 0.47 })
   }
 
   tokens
@@ -70,13 +81,43 @@ fn surge(progress: F64) -> F64 { progress * (0.4 + progress * (3.0 - 2.0 * progr
 
 fn cell_under(event: PointerEvent) -> Cell { @lens.cell_at(vec2(F32(event.x), F32(event.y))) }
 
+fn press_key(event: KeyEvent) {
+  match event.key {
+    "ArrowLeft" => nudge(-1, 0, event.shift)
+    "ArrowRight" => nudge(1, 0, event.shift)
+    "ArrowUp" => nudge(0, -1, event.shift)
+    "ArrowDown" => nudge(0, 1, event.shift)
+    "Enter" => hand.tap_cursor()
+    "Delete" => hand.lift_cursor()
+    "Escape" => hand.let_go()
+    else => return
+  }
+
+  event.prevent_default()
+}
+
+fn nudge(right: Int, down: Int, draws: Bool) {
+  if @lens.is_upright { hand.nudge(down, right, draws) } else { hand.nudge(right, down, draws) }
+}
+
 pub view Stage() {
   <section class="stage">
     <canvas
-      role="img"
-      aria-label="The dye works"
+      role="application"
+      aria-label="The dye works. The arrows move, Shift draws pipe, Enter turns a valve and Delete lifts a piece."
+      tabindex="0"
+      class.can-tap={hand.can_tap}
+      class.has-wrench={hand.has_wrench}
       on.mount={@screen = element}
-      on.pointerdown={hand.tap(cell_under(event))}
+      on.pointerdown={hand.press(cell_under(event), lifts: event.button == 2)}
+      on.pointermove={hand.move_to(cell_under(event))}
+      on.pointerup={hand.release()}
+      on.pointercancel={hand.leave()}
+      on.pointerleave={hand.leave()}
+      on.blur={hand.leave()}
+      on.contextmenu={event.prevent_default()}
+      on.keydown={press_key(event)}
+      on.keyup={if event.key == "Shift" { hand.release() }}
     ></canvas>
     if @has_gpu == true { <Labels lens={@lens}/> }
     if @has_gpu == false {

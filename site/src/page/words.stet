@@ -1,5 +1,6 @@
 // How the page puts things.
 import ../rules/grid { Spot }
+import ../rules/laying { Snag }
 import ../rules/liquid { Liquid }
 import ../rules/network { Network }
 import ../rules/works { Stall }
@@ -11,6 +12,18 @@ pub fn explain(stall: Stall) -> Text {
     :clash(_, _) => "Clashing colors would meet. Turn the valve when there's water between them."
     :empty_tank(dye) => "There's no more {dye.name} in the tanks."
   }
+}
+
+pub table excuse(snag: Snag) -> Str {
+  :loose_start      => "To lay pipe, drag from the pump, a pipe or a vat."
+  :in_the_way       => "Something is in the way there."
+  :against_the_flow => "That would run against the flow."
+  :single_outlet    => "The pump and the bridges have only one way out."
+  :both_fixed       => "It takes a piece of your own pipe to join two fixed ones."
+  :bend_on_bridge   => "A pipe has to go straight through a crossing."
+  :out_of_pipe      => "You've run out of pipe. Lift some with the wrench, or undo."
+  :fixed            => "That pipe is bolted down."
+  :holds_dye        => "That would spill dye. Flush the pipe with water first."
 }
 
 // A row of units, as in "2 red, 1 water".

@@ -1,5 +1,6 @@
-// What the player can add to a plan. Each of these acts at the end of the plan so far.
-import ./grid { Spot }
+// What the player's controls do to a shift. Additions to the plan act at its end so far.
+import ./grid { Cell, Spot }
+import ./laying
 import ./plan { Count }
 import ./shift { Shift }
 import ./works { Works }
@@ -25,6 +26,16 @@ pub fn flush(edit shift: Shift) {
   route = network.route().spots
   last_dye = route.find_where(spot => network.holds(spot) != :water) else return
   shift.request(:pump(:water), Count(route.size - last_dye))
+}
+
+// Lifting a piece also takes from the plan any turn that has lost its valve or its exit.
+pub fn lift(edit shift: Shift, cell: Cell) {
+  laying.lift(edit shift.works, cell)
+  network = shift.works.network
+  shift.plan.steps.retain(step => match step.action {
+    :pump(_) => true
+    :turn(valve, exit) => network.valves().has(valve) and network.pipes[valve].exits.has(exit)
+  })
 }
 
 // The works as they are now, but with the valves as they'll be in the future.

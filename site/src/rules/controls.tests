@@ -32,3 +32,12 @@ test "a flush pushes the last of the dye out, and no more" {
   flush(edit shift)
   expect shift.preview().works.bolt(1) == liquids("~b")
 }
+
+test "a turn toward a branch goes when the branch does" {
+  var shift = three_ways()
+  shift.works.join([spot(3, 1), spot(3, 2)])
+  shift.request(:pump(:red))
+  turn_valve(edit shift, spot(3, 1))
+  lift(edit shift, grid.cell(3, 2))
+  expect shift.plan.steps.map(step => step.action) == [:pump(:red)]
+}

@@ -16,8 +16,10 @@ pub type Foreman { rng: random.Rng, bands: Deque<Band> = Deque() }
 
 pub fn Foreman.new(seed: Int) -> Foreman { Foreman { rng: random.new(seed) } }
 
-// Plans some way ahead. He gives up if the pipes lead nowhere.
+// Plans some way ahead, and starts again if the pipes have been changed so that his plan won't
+// work. He gives up if they lead nowhere.
 pub fn Foreman.top_up(edit self, edit shift: Shift) {
+  if shift.stall() is not none { shift.plan.steps.clear() }
   for _ in shift.plan.steps.size..batches_ahead { @add_batch(edit shift) }
 }
 

@@ -18,8 +18,14 @@ pub fn spot(x: Int, y: Int) -> Spot { Spot { cell: Cell { x, y } } }
 
 pub fn Cell.is_on_grid(self) -> Bool { 0 <= @x < columns and 0 <= @y < rows }
 
+pub fn Cell.nearest_on_grid(self) -> Cell { cell(@x.clamp(0, columns - 1), @y.clamp(0, rows - 1)) }
+
 // The next cell on the way to another, along whichever axis it's further off.
 pub fn Cell.toward(self, goal: Cell) -> Cell {
   (east, south) = (goal.x - @x, goal.y - @y)
-  if east.abs() >= south.abs() { cell(@x + east.clamp(-1, 1), @y) } else { cell(@x, @y + south.clamp(-1, 1)) }
+  if east.abs() >= south.abs() {
+    cell(@x + east.clamp(-1, 1), @y)
+  } else {
+    cell(@x, @y + south.clamp(-1, 1))
+  }
 }

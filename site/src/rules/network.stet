@@ -165,7 +165,10 @@ fn Network.remove_exit(edit self, spot: Spot, exit: Spot) {
 
 // Whether every unit of dye is just where it was, and so is the unit in the pump.
 pub spec fn keeps_dye(before: Network, after: Network) -> Bool {
-  after.pump == before.pump and after.holds(after.pump) == before.holds(before.pump)
-    and (every spot: Spot { (after.holds(spot) else :water) == (before.holds(spot) else :water) })
+  after.pump == before.pump
+    and after.holds(after.pump) == before.holds(before.pump)
+    and (every spot: Spot {
+      (after.holds(spot) else :water) == (before.holds(spot) else :water)
+    })
     and (every dye: Liquid { dye == :water or after.amount(dye) == before.amount(dye) })
 }

@@ -5,8 +5,17 @@ import ../rules/liquid { Liquid }
 import ./paint { Drawn, Instant, Paint, box, circle, line, outline }
 import ./palette { alarm, color_of, lamplight, linen }
 
-// A promised swatch is one that the plan will deliver.
-pub type Kind = bead | wrong_bead | swatch | promised_swatch | delivered_swatch | warning
+// A promised swatch is one that the plan will deliver, and a refused cell is on a trail that can't
+// be laid.
+pub type Kind =
+  | bead
+  | wrong_bead
+  | swatch
+  | promised_swatch
+  | delivered_swatch
+  | warning
+  | cursor
+  | refused
 
 pub data Token { kind: Kind, center: Vec2, radius: F32, liquid: Liquid = :water }
 
@@ -20,6 +29,12 @@ pub Token is Drawn {
     match @kind {
       :bead | :wrong_bead => @paint_bead(edit coat, at)
       :warning => paint_warning(edit coat, at, now.time)
+      :cursor => coat.fill(
+        outline(box(at, vec2(1, 1), 0.2), 0.035),
+        lamplight,
+        smoothstep(0.45, 0.7, min(at.x.abs(), at.y.abs())),
+      )
+      :refused => coat.fill(line(at.abs(), Vec2.zero(), vec2(0.8, 0.8)) - 0.3, alarm)
       else => @paint_swatch(edit coat, at)
     }
 
