@@ -8,6 +8,11 @@ import ./vat { Vat }
 // The dye that the tanks start with. Water comes from the river, and never runs out.
 pub type Supply = endless | tanks(Map<Liquid, Size>)
 
+// Tanks that hold just these units.
+pub fn Supply.of(units: [Liquid]) -> Supply {
+  :tanks(Map.of(liquid.dyes, dye => (dye, units.count(unit => unit == dye))))
+}
+
 // One stroke of the pump: the unit that went in, the unit that came out, and the vat that got it.
 pub data Stroke { pumped: Liquid, emerged: Liquid, vat: Size }
 
