@@ -49,14 +49,13 @@ main {
 
 .desk {
   display: grid;
-  grid-template-columns: minmax(0, 1fr) auto;
+  grid-template-columns: minmax(0, 1fr) 24rem;
   align-items: center;
   gap: 0.5rem 1rem;
   padding: 0.6rem 1.25rem 0.75rem;
 }
 
 .plan {
-  grid-column: 1 / -1;
   display: flex;
   align-items: center;
   height: 2.9rem;
@@ -68,16 +67,73 @@ main {
   background: #0f0b09;
 }
 
-.plan p { margin: 0 0.4rem; }
-.plan ul { display: flex; flex-wrap: nowrap; gap: 0.35rem; margin: 0; padding: 0; }
+/* While a plan is being made, the strip stays scrolled to its newest step. */
+.plan.is-idle { flex-direction: row-reverse; }
+.plan > * { flex: none; }
+.plan p { margin: 0 auto 0 0.4rem; }
+.plan ul { display: flex; flex-wrap: nowrap; gap: 0.35rem; margin: 0 auto 0 0; padding: 0; }
 .plan li { display: flex; align-items: center; gap: 0.3rem; padding: 0.1rem 0.2rem; border-radius: 2rem; background: #2e251f; }
 .plan li button { width: 1.6rem; min-width: 0; height: 1.8rem; min-height: 0; padding: 0; }
 .plan li > button:first-child { width: 0.6rem; height: 1.1rem; margin-inline-start: 0.4rem; opacity: 0.5; }
 
+.verdict { display: flex; align-items: center; justify-content: end; gap: 0.9rem; height: 2.9rem; }
+.verdict p { margin: 0; font-size: 0.85rem; line-height: 1.15; text-align: end; }
+.verdict .tally { flex: none; }
+.verdict .tally b { display: block; font-size: 1.05rem; }
+
+.rating { display: inline-flex; flex: none; gap: 0.1em; color: #6a5a48; }
+.rating .earned { color: #f8c840; fill: currentColor; }
+.verdict .rating { font-size: 1.4rem; }
+
 .taps { display: flex; gap: 0.4rem; }
 .taps button, .switch button { height: 2.75rem; }
 .tap { gap: 0.4rem; padding-inline: 0.6rem; font-size: 1.1rem; touch-action: manipulation; }
-.switch { flex-wrap: nowrap; }
+.switch { flex-wrap: nowrap; justify-content: end; }
 .switch .primary { min-width: 7rem; font-size: 1.05rem; }
 
 .toasts { --toasts-inset: auto 1rem 8.5rem auto; }
+
+.order-book { width: min(50rem, 100% - 1.5rem); max-width: none; }
+.order-book header { display: flex; align-items: center; justify-content: space-between; }
+.order-book ol { display: grid; grid-template-columns: repeat(auto-fill, minmax(9.5rem, 1fr)); gap: 0.6rem; padding: 0; list-style: none; }
+.order-book li { margin: 0; }
+.docket { display: grid; grid-template: auto 1fr auto / 1fr; align-items: start; gap: 0.4rem; width: 100%; height: 100%; padding: 0.7rem; text-align: start; border-radius: var(--radius); background: #2e251f; }
+.docket:hover { background: #40342a; }
+.docket[aria-current="true"] { box-shadow: inset 0 0 0 1px var(--primary); }
+.sample { display: flex; height: 1.8rem; overflow: hidden; border-radius: 3px; }
+.sample span { flex: 1; background: var(--liquid); }
+
+@media (width < 60rem) {
+  .masthead { flex-wrap: wrap; gap: 0.1rem 0.5rem; padding: 0.4rem 0.75rem; }
+  .masthead hgroup { display: contents; }
+  .masthead h1 { flex: 1; font-size: 1.05rem; line-height: 1.1; }
+  .masthead p { order: 1; width: 100%; font-size: 0.8rem; }
+  .tools { --gap: 0; }
+
+  .desk { grid-template: "plan plan" "taps taps" "verdict switch" / minmax(0, 1fr) auto; gap: 0.35rem; padding: 0.4rem 0.6rem; }
+  .plan { grid-area: plan; }
+  .plan p { font-size: 0.85rem; }
+  .taps { grid-area: taps; gap: 0.25rem; }
+  .taps button { flex: 1; min-width: 0; gap: 0.1rem; padding-inline: 0.2rem; font-size: 0.9rem; }
+  .verdict { grid-area: verdict; flex-direction: row-reverse; gap: 0.5rem; }
+  .verdict p { font-size: 0.7rem; text-align: start; }
+  .verdict .tally b { font-size: 0.8rem; }
+  .verdict .rating { font-size: 1rem; }
+  .switch { grid-area: switch; --gap: 0.1rem; }
+  .switch button { padding-inline: 0.5rem; }
+  .switch .primary { min-width: 5.2rem; }
+  .toasts { --toasts-inset: auto 0.5rem 10.5rem auto; }
+}
+
+/* A phone on its side has no height to spare. */
+@media (height < 30rem) {
+  .masthead { padding-block: 0.1rem; }
+  .masthead p { order: 0; flex: 3; width: auto; font-size: 0.7rem; line-height: 1.1; }
+  .masthead h1 { flex: none; }
+  .desk { grid-template: "plan verdict" "taps switch" / minmax(0, 1fr) 19rem; gap: 0.15rem 0.5rem; padding-block: 0.2rem; }
+  .plan { grid-area: plan; }
+  .taps { grid-area: taps; }
+  .verdict { grid-area: verdict; }
+  .switch { grid-area: switch; }
+  .plan, .verdict, .taps button, .switch button { height: 2.1rem; min-height: 0; }
+}

@@ -1,83 +1,149 @@
-import test_tabs { css }
-import ./looking { drag_through, hue_at, let_pass, open_page, tap }
+import test_tabs { css, open_tab, role, wait }
+import ./looking { choose, click_all, drag_through, hue_at, look, open_page, tap }
 
 with test_tabs
 
-test "the pipes show what's in them, lying down or standing up" {
-  set_time_limit(8m)
-  (width, height) = each((900, 640), (480, 900))
-  tab = open_page(width, height)
-  expect hue_at(tab, 1.25, 3) == "red" and hue_at(tab, 2.25, 3) == "violet"
-  expect hue_at(tab, 4, 4.25) == "blue" and hue_at(tab, 4.25, 3) == "gray"
-  expect hue_at(tab, 6.72, 3.68) is "yellow" | "orange" and hue_at(tab, 1, 4) == "dark"
-}
-
-test "the tanks, the pump, the tubs and the clutter are where they belong" {
+test "the page opens on the foreman at work, until the player takes over" {
   set_time_limit(8m)
   tab = open_page()
-  tanks = [2, 3, 4, 5, 6, 7].map(row => hue_at(tab, 12.2, F32(row)))
-  expect tanks == ["red", "orange", "yellow", "green", "blue", "violet"]
-  expect hue_at(tab, 9.65, 3.65) == "yellow" and hue_at(tab, -0.1, 3.1) == "gray"
-  expect hue_at(tab, 7, 0) == "orange" and hue_at(tab, 6, 8) == "dark"
-}
+  look(tab, () => {
+    tanks = [2, 3, 4, 5, 6, 7].map(row => hue_at(tab, 12.2, F32(row)))
+    expect tanks == ["red", "orange", "yellow", "green", "blue", "violet"]
+    expect hue_at(tab, 9.72, 3.72) is "yellow" | "orange"
+    expect hue_at(tab, 7, 0) == "orange" and hue_at(tab, 6, 8) == "dark"
+    for row in [1, 3, 5, 7] {
+      expect [-1.5, -2.0, -2.5].any(
+        x => hue_at(tab, F32(x), F32(row) + 0.14) is not "white" | "gray" | "dark"
+      )
+    }
+  })
 
-test "the foreman's batches push yesterday's along the pipes" {
-  set_time_limit(8m)
-  tab = open_page()
-  expect hue_at(tab, 8, 2.25) == "red"
-  let_pass(tab, 1s)
-  expect hue_at(tab, 8, 2.25) != "red"
-}
+  coming = tab.texts(css(".coming"))
+  wait(3s)
+  expect tab.is_checked("Foreman") and tab.texts(css(".coming")) != coming
 
-test "what arrives at a vat colors its tub, and dyes its cloth from west to east" {
-  set_time_limit(8m)
-  tab = open_page()
-  expect hue_at(tab, -2, 3.14) == "white"
-  let_pass(tab, 40s)
-  for row in [1, 3, 5, 7] { expect hue_at(tab, -0.9, F32(row) + 0.14) != "dark" }
-  expect [1, 3, 5, 7].any(row => hue_at(tab, -2, F32(row) + 0.14) != "white")
-}
-
-test "the player takes over from the foreman, makes a plan and pumps it" {
-  set_time_limit(8m)
-  tab = open_page()
-  tab.set_gpu_drawing(false)
-  for label in ["Add red", "Add red", "Add red", "Shorten 3 red"] { tab.click(label) }
+  click_all(tab, ["Add red", "Add red", "Add red", "Shorten 3 red"])
   tap(tab, 12, 6)
-  tap(tab, 5, 6)
-  expect not tab.is_checked("Foreman")
-  expect tab.texts(css(".plan li")) == ["×2", "×1", "C"]
+  expect not tab.is_checked("Foreman") and tab.texts(css(".plan li")) == ["×2", "×1"]
   tab.click("Undo")
-  expect tab.texts(css(".plan li")) == ["×2", "×1"]
+  expect tab.texts(css(".plan li")) == ["×2"]
+  tab.click("Redo")
+  tab.click("Pump")
+  wait(4s)
+  expect tab.is_disabled("Pump") and tab.count(css(".plan li")) == 0
+  look(tab, () => { expect hue_at(tab, 10.05, 4.2) == "blue" })
+}
 
-  // The foreman has had time to pump one green, so the red needs a plug, and four units come out.
-  let_pass(tab, 1s)
-  expect tab.texts(css(".coming"))[1] == "Coming : 2 violet, 1 water, 1 blue"
-  expect hue_at(tab, -5.66, 3.72) == "violet" and hue_at(tab, -5.66, 5.72) == "dark"
+test "a puzzle is previewed, pumped and scored, lying down or standing up" {
+  set_time_limit(8m)
+  (width, height) = each((1000, 660), (640, 1100))
+  tab = open_page(width, height)
+  choose(tab, "Always Full")
+  click_all(tab, ["Add blue", "Add blue", "Flush"])
+  expect tab.is_disabled("Add blue") and tab.is_visible("This plan fills every order.")
+  expect tab.texts(css(".order"))
+    == ["Order 1 : 2 red, 1 orange, 2 yellow, 1 orange, 2 red, 2 blue"]
+  expect tab.texts(css(".coming"))
+    == ["Coming : 2 red, 1 orange, 2 yellow, 1 orange, 2 red, 4 water, 2 blue"]
+  look(tab, () => {
+    expect [1, 3, 4].map(x => hue_at(tab, F32(x) + 0.25, 4)) == ["red", "orange", "yellow"]
+    expect hue_at(tab, -4.85, 3.39) == "orange" and hue_at(tab, -5.68, 4.76) == "red"
+    expect hue_at(tab, -3, 4.14) == "white" and hue_at(tab, 12.22, 6) == "blue"
+  })
 
   tab.click("Pump")
-  let_pass(tab, 3s)
-  expect hue_at(tab, -1.4, 3.14) == "violet" and hue_at(tab, -5.66, 3.72) == "dark"
-  expect tab.is_disabled("Pump") and tab.count(css(".plan li")) == 0
-  expect hue_at(tab, 10, 4.2) == "blue" and hue_at(tab, 9, 3.25) == "red"
+  wait(9s)
+  look(tab, () => {
+    // Fourteen stripes have moved west: two blue, four thin lines of water, and then the rest.
+    stripes = [-1.2, -2.1, -3.05, -3.6, -4.55, -5.1].map(x => hue_at(tab, F32(x), 4.14))
+    expect stripes == ["blue", "red", "orange", "yellow", "orange", "red"]
+    expect hue_at(tab, 0.1, 4) == "blue" and hue_at(tab, 12.22, 6) == "dark"
+    expect hue_at(tab, 1.25, 4) == "water" and hue_at(tab, -5.68, 4.76) == "dark"
+  })
+
+  expect tab.is_visible("Every order is filled.") and tab.is_visible(role(:img, "3 stars"))
+  expect tab.texts(css(".tally b")) == ["14 strokes"]
+  tab.click("Next")
+  expect tab.texts(css("h1")) == ["The Missing Length"]
 }
 
-test "pipe is laid by dragging or by the keys, and is lifted with the wrench" {
+test "a valve sends a batch elsewhere, and a plan that would spoil an order says so" {
   set_time_limit(8m)
   tab = open_page()
-  tab.set_gpu_drawing(false)
-  tab.click("Foreman")
-  drag_through(tab, [(1, 1), (1, 2), (3, 2)])
+  choose(tab, "Yesterday's Leavings")
+  tab.click("Flush")
+  expect tab.is_visible("This plan would spoil order 1.")
+  tab.click("Undo")
+  tap(tab, 4, 4)
+  click_all(tab, ["Add green", "Add green", "Add yellow", "Add water"])
+  expect tab.texts(css(".plan li")) == ["A", "×2", "×1", "×1"]
+  expect tab.texts(css(".coming")) == ["Coming : nothing", "Coming : 4 water"]
+  look(tab, () => {
+    // The valve bends south, and beads show that violet will be in the south branch.
+    expect hue_at(tab, 4.03, 4.38) == "water" and hue_at(tab, 3.75, 3.8) is "yellow" | "orange"
+    expect hue_at(tab, 3.61, 5) == "violet" and hue_at(tab, 3.61, 3) == "dark"
+  })
+}
+
+test "the pump won't push clashing colors together, and a warning shows where" {
+  set_time_limit(8m)
+  tab = open_page()
+  choose(tab, "Keep Them Apart")
+  tab.click("Add water")
+  tap(tab, 4, 4)
+  tab.click("Add water")
+  expect tab.texts(css(".plan li")) == ["×1", "A"]
+  expect tab.has_text(css(".verdict"), "Clashing colors would meet.")
+  expect tab.has_text(css(".toast"), "Clashing colors would meet.")
+  look(tab, () => { expect hue_at(tab, 4.11, 3.5) == "dark" })
+}
+
+test "pipe is laid by dragging or by the keys, bridges what it crosses, and can be lifted" {
+  set_time_limit(8m)
+  tab = open_page()
+  choose(tab, "Over the Top")
+  drag_through(tab, [(7, 3), (7, 4), (0, 4)])
+  drag_through(tab, [(9, 7), (9, 6)])
   tab.key_down("shift")
   for _ in 0..2 { tab.press("shift+up") }
   tab.key_up("shift")
-  let_pass(tab, 1s)
-  expect tab.texts(css(".valve-name")) == ["A", "B", "C", "D"]
-  expect hue_at(tab, 2.25, 2) is "gray" | "blue"
+  tab.press("down")
+  tab.press("down")
+  tab.press("down")
+  tab.press("enter")
+  tab.click("Flush")
+  expect tab.texts(css(".spare")) == ["1 spare"]
+  expect tab.texts(css(".coming"))[1] == "Coming : 7 water, 2 green, 1 yellow, 2 green, 1 blue"
+  look(tab, () => {
+    expect hue_at(tab, 2.25, 4) == "water" and hue_at(tab, 5.3, 4) == "water"
+  })
 
   tab.click("Lift pipe")
-  tap(tab, 2, 2)
-  tap(tab, 1, 3)
-  let_pass(tab, 1s)
-  expect hue_at(tab, 2.25, 2) == "dark" and tab.is_visible("That pipe is bolted down.")
+  tap(tab, 2, 4)
+  tap(tab, 5, 3)
+  expect tab.is_visible("That pipe is bolted down.") and tab.texts(css(".spare")) == ["2 spare"]
+  expect tab.has_text(css(".verdict"), "The open pipe reaches no vat.")
+  look(tab, () => {
+    expect hue_at(tab, 2, 4.1) == "dark" and hue_at(tab, 2.46, 4.1) is "yellow" | "orange"
+  })
+}
+
+test "stars are kept after a reload, and a solution that's been shown earns none" {
+  tab = open_tab("/")
+  tab.set_frame_rate(4)
+  choose(tab, "Always Full")
+  click_all(tab, ["Add water", "Add blue", "Add blue", "Flush", "Pump"])
+  wait(15s)
+  choose(tab, "The Siding")
+  click_all(tab, ["Show a solution", "Fast", "Pump"])
+  wait(15s)
+  expect tab.is_visible("Every order is filled.")
+
+  tab.reload()
+  tab.click("Puzzles")
+  expect tab.count(role(:img, "2 stars")) == 1 and tab.count(role(:img, "0 stars")) == 11
+}
+
+test "a browser with no GPU is told so" {
+  expect open_tab("/").is_visible("This page needs WebGPU to draw the works.")
 }

@@ -3,13 +3,34 @@ import shading { vec2 }
 import test_tabs { BrowserTab, css, open_blank_tab, wait }
 import ./scene/lens { Lens }
 
-pub fn open_page(width: Int = 900, height: Int = 640) -> BrowserTab {
+// Drawing is slow in a test, so nothing is drawn except by `look`.
+pub fn open_page(width: Int = 1000, height: Int = 660) -> BrowserTab {
   tab = open_blank_tab()
   tab.add_gpu()
   tab.resize(width, height)
+  tab.set_frame_rate(8)
   tab.visit("/")
-  wait(50ms)
+  tab.set_gpu_drawing(false)
+  wait(250ms)
   tab
+}
+
+pub fn choose(tab: BrowserTab, title: Str) {
+  tab.click("Puzzles")
+  tab.click(css(".docket", showing: title))
+  wait(250ms)
+}
+
+pub fn click_all(tab: BrowserTab, labels: [Str]) {
+  for label in labels { tab.click(label) }
+}
+
+// Draws a couple of frames, and checks them.
+pub fn look(tab: BrowserTab, check: fn()) {
+  tab.set_gpu_drawing(true)
+  wait(250ms)
+  check()
+  tab.set_gpu_drawing(false)
 }
 
 // The pixel of the canvas that shows a place in the works, which is measured in cells.
@@ -26,6 +47,7 @@ pub fn hue_at(tab: BrowserTab, x: F32, y: F32) -> Text {
   (r, g, b) = (color.r, color.g, color.b)
   (most, least) = (max(r, max(g, b)), min(r, min(g, b)))
   if most < 110 { return "dark" }
+  if r * 9 < g * 8 and g * 4 > b * 3 and b * 10 > g * 9 { return "water" }
   if (most - least) * 5 < most * 2 {
     return if least > 165 { "white" } else { "gray" }
   }
@@ -36,15 +58,6 @@ pub fn hue_at(tab: BrowserTab, x: F32, y: F32) -> Text {
   }
 
   if g * 5 < r * 2 { "red" } else if g * 4 < r * 3 { "orange" } else { "yellow" }
-}
-
-// Drawing is slow in a test, so this only draws the last few frames.
-pub fn let_pass(tab: BrowserTab, time: Duration) {
-  tab.set_gpu_drawing(false)
-  tab.set_frame_rate(8)
-  wait(time)
-  tab.set_gpu_drawing(true)
-  wait(250ms)
 }
 
 pub fn point_at(tab: BrowserTab, x: F32, y: F32) {

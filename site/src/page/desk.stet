@@ -9,19 +9,23 @@ import ./hand
 import ./session
 import ./stage
 import ./swatch { Swatch }
+import ./verdict { Verdict }
 import ./words
 
 pub view Desk() {
   <footer class="desk">
-    <div class="plan">
+    <div class="plan" class.is-idle={session.is_idle}>
       if session.shift.plan.steps.is_empty() {
         <p class="muted">"The plan is empty. Choose what to pump, or tap a valve."</p>
       } else {
         <Steps/>
       }
     </div>
+    <Verdict/>
     <div class="taps" role="group" aria-label="Add to the plan">
-      for liquid in Liquid.all { <Tap liquid={liquid}/> }
+      for liquid in Liquid.all {
+        if session.shift.works.stock(liquid) != 0 { <Tap liquid={liquid}/> }
+      }
       <button data-tip="Add enough water to empty the open pipe" on.click={session.flush()}>
         "Flush"
       </button>
@@ -48,18 +52,8 @@ view Tap(liquid: Liquid) {
 
 view PumpSwitch() {
   <div class="row switch">
-    <button
-      class="ghost"
-      aria-label="Lift pipe"
-      data-tip="Lift pipe that you've laid, as the right button also does"
-      aria-pressed={hand.has_wrench}
-      on.click={hand.toggle_wrench()}
-    >
-      <Icon name={icons.wrench}/>
-      if session.yard.spare(hand.sketch.works.network) is some(spare) {
-        <span class="spare number">"{spare} spare"</span>
-      }
-    </button>
+    if session.place == :open_works { <ForemanSwitch/> }
+    if session.puzzle.yard.stock != 0 { <Wrench/> }
     <button
       class="ghost icon"
       aria-label="Fast"
@@ -69,20 +63,57 @@ view PumpSwitch() {
     >
       <Icon name={icons.fast_forward}/>
     </button>
-    <button
-      class="primary"
-      disabled={
-        not session.is_running and session.foreman is none and session.shift.plan.steps.is_empty()
-      }
-      on.click={if session.is_running { session.pause() } else { session.start() }}
-    >
-      if session.is_running {
-        <Icon name={icons.pause}/>"Pause"
-      } else {
-        <Icon name={icons.play}/>"Pump"
-      }
-    </button>
+    if session.is_solved {
+      <button class="primary" on.click={session.go_on()}>
+        "Next"<Icon name={icons.arrow_right}/>
+      </button>
+    } else {
+      <PumpButton/>
+    }
   </div>
+}
+
+view PumpButton() {
+  <button
+    class="primary"
+    disabled={
+      not session.is_running and session.foreman is none and session.shift.plan.steps.is_empty()
+    }
+    on.click={if session.is_running { session.pause() } else { session.start() }}
+  >
+    if session.is_running {
+      <Icon name={icons.pause}/>"Pause"
+    } else {
+      <Icon name={icons.play}/>"Pump"
+    }
+  </button>
+}
+
+view ForemanSwitch() {
+  <label class="foreman">
+    <input
+      type="checkbox"
+      role="switch"
+      checked={session.foreman is not none}
+      on.change={if checked { session.call_foreman() } else { session.dismiss_foreman() }}
+    />
+    "Foreman"
+  </label>
+}
+
+view Wrench() {
+  <button
+    class="ghost"
+    aria-label="Lift pipe"
+    data-tip="Lift pipe that you've laid, as the right button also does"
+    aria-pressed={hand.has_wrench}
+    on.click={hand.toggle_wrench()}
+  >
+    <Icon name={icons.wrench}/>
+    if session.puzzle.yard.spare(hand.sketch.works.network) is some(spare) {
+      <span class="spare number">"{spare} spare"</span>
+    }
+  </button>
 }
 
 view Steps() {

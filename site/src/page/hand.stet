@@ -13,7 +13,7 @@ pub var cursor: Cell? = none
 pub var trail: List<Cell> = []
 pub var has_wrench = false
 
-pub live sketch = laying.sketch(session.shift.works, session.yard, @trail)
+pub live sketch = laying.sketch(session.shift.works, session.puzzle.yard, @trail)
 
 pub fn toggle_wrench() { @has_wrench = not @has_wrench }
 

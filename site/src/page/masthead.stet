@@ -1,30 +1,36 @@
 // The bar above the works, which says what's being played.
 import icons { Icon }
+import ./order_book { OrderBook }
 import ./session
 
 pub view Masthead() {
+  var is_choosing = false
+
   <header class="masthead">
     <hgroup>
-      <h1>"Colors in the Pipeline"</h1>
-      <p>"The pipes are always full, so each unit that's pumped in pushes another out."</p>
+      <h1>{session.puzzle.title}</h1>
+      <p>{session.puzzle.brief}</p>
     </hgroup>
     <div class="row tools">
-      <label class="foreman">
-        <input
-          type="checkbox"
-          role="switch"
-          checked={session.foreman is not none}
-          on.change={if checked { session.call_foreman() } else { session.dismiss_foreman() }}
-        />
-        "Foreman"
-      </label>
       <Tool label="Undo" disabled={not session.history.can_undo()} on.click={session.undo()}>
         <Icon name={icons.undo_2}/>
       </Tool>
       <Tool label="Redo" disabled={not session.history.can_redo()} on.click={session.redo()}>
         <Icon name={icons.redo_2}/>
       </Tool>
+      <Tool label="Start over" on.click={session.go_to(session.place)}>
+        <Icon name={icons.rotate_ccw}/>
+      </Tool>
+      if session.puzzle.solution is not none {
+        <Tool label="Show a solution" on.click={session.show_solution()}>
+          <Icon name={icons.lightbulb}/>
+        </Tool>
+      }
+      <button class.primary={session.place == :open_works} on.click={@is_choosing = true}>
+        "Puzzles"
+      </button>
     </div>
+    if @is_choosing { <OrderBook on.close={@is_choosing = false}/> }
   </header>
 }
 

@@ -1,33 +1,34 @@
 // The game that's being played, and the pump that runs it.
 import extra/undo
 import widgets/toasts
+import ../puzzles/book
 import ../puzzles/open_works
+import ../puzzles/puzzle { Stars, stars_for }
 import ../rules/controls
 import ../rules/foreman { Foreman }
 import ../rules/grid { Cell, Spot }
-import ../rules/laying { Sketch, Yard }
+import ../rules/laying { Sketch }
 import ../rules/liquid { Liquid }
 import ../rules/plan { Plan }
 import ../rules/shift { Shift }
-import ../rules/vat { Vat }
-import ../rules/works { Stall, Stroke, Works }
+import ../rules/works { Stall, Stroke }
+import ./ledger
 import ./words
 
 const stroke_ms = 520.0
 const turn_ms = 350.0
+const seeds = 1_000_000
 
-pub const floor = open_works.floor_plan()
+pub type Place = open_works | docket(index: Size)
 
-pub const yard = Yard { clutter: floor.clutter }
-
-pub var shift = Shift {
-  works: Works(floor.network, floor.vats.map(spot => Vat { spot }), :endless),
-}
-
+pub var place = Place.open_works
+pub var puzzle = open_works.puzzle(Random.below(seeds))
+pub var shift = @puzzle.start
 pub var history = undo.History<Shift>.new(max_steps: 200)
-pub var foreman: Foreman? = Foreman(1)
+pub var foreman: Foreman? = Foreman(Random.below(seeds))
 pub var is_running = true
 pub var is_fast = false
+var has_seen_solution = false
 
 // The works make a stroke all at once, and it's then shown while `progress` goes from 0.0 to 1.0.
 pub var stroke: Stroke? = none
@@ -35,6 +36,48 @@ pub var progress = 1.0
 
 pub live future = @shift.preview()
 pub live stall = @future.stall() else @future.works.blockage()
+
+pub live is_idle = not @is_running and @stroke is none
+pub live is_solved = @is_idle and @shift.works.are_orders_filled()
+pub live par = @puzzle.par()
+
+pub live stars: Stars = if @par is some(par) and @is_solved and not @has_seen_solution {
+  stars_for(@shift.works.strokes.size, par)
+} else {
+  0
+}
+
+// ## Choosing what to play
+
+pub fn go_to(place: Place) {
+  halt()
+  @place = place
+  @puzzle = match place {
+    :open_works => open_works.puzzle(Random.below(seeds))
+    :docket(index) => book.dockets[index].puzzle()
+  }
+
+  (@shift, @has_seen_solution) = (@puzzle.start, false)
+  if place == :open_works { call_foreman() }
+  @history.clear()
+}
+
+pub fn go_on() {
+  go_to(
+    if @place is :docket(index) and index + 1 < book.dockets.size {
+      :docket(index + 1)
+    } else {
+      :open_works
+    }
+  )
+}
+
+pub fn show_solution() {
+  solution = @puzzle.solution else return
+  halt()
+  @history.change(edit @shift, (edit shift) => shift = copy solution)
+  @has_seen_solution = true
+}
 
 // ## Planning
 
@@ -77,7 +120,7 @@ pub fn dismiss_foreman() {
 }
 
 pub fn call_foreman() {
-  @foreman = Foreman(Random.below(1_000_000))
+  @foreman = Foreman(Random.below(seeds))
   start()
 }
 
@@ -135,6 +178,7 @@ action run_pump() {
   }
 
   (@is_running, @stroke) = (false, none)
+  if @place is :docket(_) { ledger.record(@puzzle.title, @stars) }
 }
 
 fn beat() -> Bool {

@@ -20,20 +20,18 @@ var has_gpu: Bool? = none
 // This lens measures the canvas in the page's pixels.
 pub var lens = Lens(1280, 600)
 
-live is_planning = not session.is_running and session.stroke is none
-
 // While a plan is being made, the valves stand as they will at its end.
-live shown_works = if @is_planning {
+live shown_works = if session.is_idle {
   controls.with_valves_of(hand.sketch.works, session.future.works)
 } else {
   hand.sketch.works
 }
 
-live scene = Scene.of(@shown_works, session.yard.clutter, session.stroke, list_tokens())
+live scene = Scene.of(@shown_works, session.puzzle.yard.clutter, session.stroke, list_tokens())
 
 fn list_tokens() -> List<Token> {
   var tokens = forecast.on_benches(session.shift.works, session.future.works)
-  if @is_planning {
+  if session.is_idle {
     tokens.append(forecast.beside_pipes(session.shift.works, session.future.works))
     if session.stall is some(stall) and hand.sketch.reach < 2 {
       tokens.push(forecast.warning(stall))

@@ -1,5 +1,6 @@
-// A liquid's color and motif, as they appear outside the canvas.
+// Small pictures that appear outside the canvas.
 import icons { Icon }
+import ../puzzles/puzzle { Stars }
 import ../rules/liquid { Liquid }
 
 pub view Swatch(liquid: Liquid) {
@@ -13,5 +14,11 @@ pub view Swatch(liquid: Liquid) {
       :blue => <Icon name={icons.square}/>
       :violet => <Icon name={icons.moon}/>
     }
+  </span>
+}
+
+pub view Rating(stars: Stars) {
+  <span class="rating" role="img" aria-label={stars.with_noun("star", "stars")}>
+    for place in 0..3 { <Icon name={icons.star} class.earned={place < stars}/> }
   </span>
 }

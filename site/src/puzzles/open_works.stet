@@ -1,5 +1,32 @@
 // The open works, which has no orders to fill and no end to its dye.
 import ../rules/chart
+import ../rules/foreman { Foreman }
+import ../rules/laying { Yard }
+import ../rules/shift { Shift }
+import ../rules/vat { Vat }
+import ../rules/works { Works }
+import ./puzzle { Puzzle }
+
+// The foreman has already been at work for this many beats, so that no bolt is bare.
+const head_start = 130
+
+pub fn puzzle(seed: Int) -> Puzzle {
+  floor = floor_plan()
+  var shift = Shift { works: Works(floor.network, floor.vats.map(spot => Vat { spot }), :endless) }
+  var foreman = Foreman(seed)
+  for _ in 0..head_start {
+    foreman.top_up(edit shift)
+    _ = shift.beat()
+  }
+
+  Puzzle {
+    title: "Colors in the Pipeline",
+    brief: "The pipes are always full, so each unit that's pumped in pushes another out. "
+      + "Watch the foreman, take over from him, or try the puzzles.",
+    start: shift,
+    yard: Yard { clutter: floor.clutter },
+  }
+}
 
 pub fn floor_plan() -> chart.Chart {
   chart.read("""

@@ -41,7 +41,7 @@ pub data Cloth { benches: List<Bench> = [], stripes: List<Stripe> = [], bolts: L
 
 // Water leaves only a thin line.
 fn width_of(liquid: Liquid) -> F32 {
-  if liquid == :water { 0.1 } else { 0.42 }
+  if liquid == :water { 0.1 } else { 0.5 }
 }
 
 pub fn Cloth.of(works: Works, stroke: Stroke?) -> Cloth {

@@ -1,0 +1,52 @@
+// The dialog in which a puzzle is chosen.
+import icons { Icon }
+import widgets/dialog
+import ../puzzles/book
+import ../puzzles/docket { Docket }
+import ../rules/chart
+import ./ledger
+import ./session { Place }
+import ./swatch { Rating }
+
+pub view OrderBook(on.close) {
+  fn choose(place: Place) {
+    session.go_to(place)
+    on.close()
+  }
+
+  <dialog.Dialog aria-label="The order book" class="order-book" on.close={on.close()}>
+    <header>
+      <h2>"The order book"</h2>
+      <button class="ghost icon" aria-label="Close" on.click={on.close()}>
+        <Icon name={icons.x}/>
+      </button>
+    </header>
+    <ol>
+      for index, docket in book.dockets key index {
+        <li>
+          <button
+            class="plain docket"
+            aria-current={session.place == :docket(index)}
+            on.click={choose(:docket(index))}
+          >
+            <Sample docket={docket}/>
+            <span>"{index + 1}. {docket.title}"</span>
+            <Rating stars={ledger.stars_of(docket.title)}/>
+          </button>
+        </li>
+      }
+    </ol>
+    <footer class="row">
+      <button on.click={choose(:open_works)}>"Visit the open works"</button>
+    </footer>
+  </dialog.Dialog>
+}
+
+// A scrap of cloth with the stripes of all a docket's orders.
+view Sample(docket: Docket) {
+  stripes = docket.orders.flat_map(order => chart.liquids(order else ""))
+
+  <span class="sample">
+    for i, stripe in stripes key i { <span class="liquid-{stripe.name}"></span> }
+  </span>
+}

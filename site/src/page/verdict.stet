@@ -1,0 +1,52 @@
+// Says what the plan will come to, and how many strokes it takes.
+import ../rules/works { Works }
+import ./session
+import ./swatch { Rating }
+import ./words
+
+data Remark { text: Text, tone: Literal = "muted" }
+
+live remark = judge()
+
+fn judge() -> Remark {
+  future = session.future.works
+  if session.is_solved {
+    return Remark { text: "Every order is filled.", tone: "success" }
+  }
+
+  if first_spoiled(session.shift.works) is some(vat) {
+    return Remark { text: "Order {vat + 1} is spoiled. Undo, or start over.", tone: "danger" }
+  }
+
+  if first_spoiled(future) is some(vat) {
+    return Remark { text: "This plan would spoil order {vat + 1}.", tone: "danger" }
+  }
+
+  if future.are_orders_filled() {
+    return Remark { text: "This plan fills every order.", tone: "success" }
+  }
+
+  stall = session.stall else return Remark { text: "" }
+  Remark { text: words.explain(stall), tone: "warning" }
+}
+
+fn first_spoiled(works: Works) -> Size? {
+  for index, vat in works.vats {
+    if vat.progress(works.bolt(index)) == :spoiled { return index }
+  }
+
+  none
+}
+
+pub view Verdict() {
+  <div class="verdict">
+    <p role="status" class={@remark.tone}>{@remark.text}</p>
+    if session.stars > 0 { <Rating stars={session.stars}/> }
+    if session.par is some(par) {
+      <p class="tally number">
+        <b>{session.future.works.strokes.size.with_noun("stroke", "strokes")}</b>
+        <span class="muted">"Par {par}"</span>
+      </p>
+    }
+  </div>
+}
