@@ -144,6 +144,16 @@ test "stars are kept after a reload, and a solution that's been shown earns none
   expect tab.count(role(:img, "2 stars")) == 1 and tab.count(role(:img, "0 stars")) == 11
 }
 
+test "one odd job leads to another" {
+  tab = open_tab("/")
+  tab.set_frame_rate(4)
+  click_all(tab, ["Puzzles", "Take an odd job", "Show a solution", "Fast", "Pump"])
+  title = tab.texts(css("h1"))
+  wait(20s)
+  tab.click("Next")
+  expect tab.has_text(css("h1"), "Odd Job") and tab.texts(css("h1")) != title
+}
+
 test "a browser with no GPU is told so" {
   expect open_tab("/").is_visible("This page needs WebGPU to draw the works.")
 }

@@ -38,6 +38,7 @@ pub view OrderBook(on.close) {
     </ol>
     <footer class="row">
       <button on.click={choose(:open_works)}>"Visit the open works"</button>
+      <button on.click={choose(session.any_odd_job())}>"Take an odd job"</button>
     </footer>
   </dialog.Dialog>
 }

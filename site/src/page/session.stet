@@ -2,6 +2,7 @@
 import extra/undo
 import widgets/toasts
 import ../puzzles/book
+import ../puzzles/odd_jobs
 import ../puzzles/open_works
 import ../puzzles/puzzle { Stars, stars_for }
 import ../rules/controls
@@ -19,7 +20,7 @@ const stroke_ms = 520.0
 const turn_ms = 350.0
 const seeds = 1_000_000
 
-pub type Place = open_works | docket(index: Size)
+pub type Place = open_works | docket(index: Size) | odd_job(number: Int)
 
 pub var place = Place.open_works
 pub var puzzle = open_works.puzzle(Random.below(seeds))
@@ -55,6 +56,7 @@ pub fn go_to(place: Place) {
   @puzzle = match place {
     :open_works => open_works.puzzle(Random.below(seeds))
     :docket(index) => book.dockets[index].puzzle()
+    :odd_job(number) => odd_jobs.puzzle(number)
   }
 
   (@shift, @has_seen_solution) = (@puzzle.start, false)
@@ -62,15 +64,16 @@ pub fn go_to(place: Place) {
   @history.clear()
 }
 
+// After the last puzzle in the book, there are odd jobs for ever.
 pub fn go_on() {
-  go_to(
-    if @place is :docket(index) and index + 1 < book.dockets.size {
-      :docket(index + 1)
-    } else {
-      :open_works
-    }
-  )
+  go_to(match @place {
+    :docket(index) if index + 1 < book.dockets.size => :docket(index + 1)
+    :odd_job(number) => :odd_job(number + 1)
+    else => any_odd_job()
+  })
 }
+
+pub fn any_odd_job() -> Place { :odd_job(1 + Random.below(999)) }
 
 pub fn show_solution() {
   solution = @puzzle.solution else return
