@@ -42,7 +42,8 @@ fn order_row(vat: Vat, dyed: [Liquid], promised: [Liquid]) -> List<Token> {
   })
 }
 
-// Water's beads are small, and a long row is squeezed to fit.
+// The first dye that would spoil the order is crossed out. Water's beads are small, and a long row
+// is squeezed to fit.
 fn coming_row(vat: Vat, dyed: [Liquid], promised: [Liquid]) -> List<Token> {
   coming = promised[dyed.size..]
   squeeze = min(row_length / max(coming.sum(room_for), pitch), 1.0)
@@ -50,12 +51,12 @@ fn coming_row(vat: Vat, dyed: [Liquid], promised: [Liquid]) -> List<Token> {
   var tokens = List<Token>(), x = row_start, dyes_so_far = dyes_in(dyed).size
   for liquid in coming {
     if liquid != :water { dyes_so_far += 1 }
-    is_wrong = liquid != :water and vat.order is not none and dyes_so_far > matched
+    is_wrong = liquid != :water and vat.order is not none and dyes_so_far == matched + 1
     room = room_for(liquid) * squeeze
     tokens.push(Token {
       kind: if is_wrong { :wrong_bead } else { :bead },
       center: vec2(x + room / 2, F32(vat.spot.cell.y) + row_offset),
-      radius: room_for(liquid) * 0.39,
+      radius: room_for(liquid) * 0.39 * max(squeeze.sqrt(), 0.6),
       liquid,
     })
 

@@ -10,9 +10,9 @@ test "an order shows what's delivered, what the plan promises, and what's still 
   expect row.map(token => token.liquid) == liquids("rrby")
 }
 
-test "the preview crosses out every dye from the first wrong one" {
+test "the preview crosses out the first wrong dye" {
   row = coming_row(waiting, liquids("r"), liquids("rr~gb"))
-  expect row.map(token => token.kind) == [:bead, :bead, :wrong_bead, :wrong_bead]
+  expect row.map(token => token.kind) == [:bead, :bead, :wrong_bead, :bead]
   expect row.map(token => token.liquid) == liquids("r~gb")
 }
 
