@@ -54,6 +54,12 @@ test "a puzzle is previewed, pumped and scored, lying down or standing up" {
   tab.click("Pump")
   wait(9s)
   look(tab, () => {
+    floor = List.filled_by(60, k => hue_at(tab, F32(k % 12) * 0.5 - 7, F32(k / 12) * 0.6 + 5.5))
+    expect floor.any(hue => hue != "dark")  // Scraps of cloth are falling.
+  })
+
+  wait(5s)
+  look(tab, () => {
     // Fourteen stripes have moved west: two blue, four thin lines of water, and then the rest.
     stripes = [-1.2, -2.1, -3.05, -3.6, -4.55, -5.1].map(x => hue_at(tab, F32(x), 4.14))
     expect stripes == ["blue", "red", "orange", "yellow", "orange", "red"]

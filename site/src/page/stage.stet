@@ -65,12 +65,14 @@ task find_gpu {
 task draw {
   run while @has_gpu == true and @screen is some(canvas)
 
+  var solved_at: F32? = none
   loop {
-    now = await Window.next_frame()
+    time = F32(await Window.next_frame() / 1000.0)
+    solved_at = if session.is_solved { solved_at else time } else { none }
     graphics.resize_to_display(canvas)
     fitted = Lens(F32(canvas.client_width), F32(canvas.client_height))
     if fitted != @lens { @lens = fitted }
-    @scene.draw(canvas, F32(now / 1000.0), F32(surge(session.progress)))
+    @scene.draw(canvas, time, F32(surge(session.progress)), solved_at.map(then => time - then))
   }
 }
 

@@ -139,13 +139,13 @@ fn weave(at: Vec2, now: Instant) -> F32 {
 fn Bolt.shading_at(self, x: F32) -> F32 {
   across_roll = (x - roll_x) / @roll_radius()
   if across_roll < 1 {
-    return 0.3 + shading.saturate(1 - (across_roll + 0.2).powi(2)).sqrt() * 0.85
+    return 0.14 + shading.saturate(1 - (across_roll + 0.1).powi(2)).pow(1.5) * 1.1
   }
 
   wet = smoothstep(roller_x, start_x + 0.05, x)
   over_roller = smoothstep(0.16, 0, abs(x - roller_x + 0.04))
   (1 - wet * 0.8 + over_roller * 0.25)
-    * (0.45 + smoothstep(0, 0.3, x - roll_x - @roll_radius()) * 0.55)
+    * (0.25 + smoothstep(0, 0.3, x - roll_x - @roll_radius()) * 0.75)
 }
 
 // This draws what's under the cloth: its shadow, the roller and the roll's spindle.

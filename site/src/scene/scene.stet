@@ -5,6 +5,7 @@ import graphics { Frame, RenderPass }
 import shading
 import ../rules/grid { Cell }
 import ../rules/works { Stroke, Works }
+import ./air
 import ./cloth { Cloth }
 import ./clutter { Clutter }
 import ./lens { Lens }
@@ -35,7 +36,8 @@ pub fn Scene.of(works: Works, clutter: [Cell], stroke: Stroke?, take tokens: Lis
   }
 }
 
-pub fn Scene.draw(self, canvas: HTMLCanvasElement, time: F32, stroke: F32) {
+// `celebration` is the seconds since the orders were filled, if they have been.
+pub fn Scene.draw(self, canvas: HTMLCanvasElement, time: F32, stroke: F32, celebration: F32?) {
   var frame = Frame.new(canvas)
   lens = Lens(F32(frame.width), F32(frame.height))
   now = Instant { time, stroke, pixel: 1 / lens.scale }
@@ -55,6 +57,7 @@ pub fn Scene.draw(self, canvas: HTMLCanvasElement, time: F32, stroke: F32) {
     draw_all(edit pass, @vessels, now)
     draw_all(edit pass, @cloth.bolts, now)
     draw_all(edit pass, @cloth.stripes, now)
+    draw_all(edit pass, air.specks(@vessels, celebration, now), now)
     draw_all(edit pass, @tokens, now)
   })
 

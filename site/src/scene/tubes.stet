@@ -58,6 +58,12 @@ pub Tube is Drawn {
     (side, across) = (offset.normalize_or_zero(), offset.length() / radius)
     var coat = Paint(now)
 
+    // The open route has a warm halo, which pulses in the direction of the flow.
+    if @is_on_route {
+      pulse = 0.1 + ((along - now.time * 0.7) * 2 * pi).cos() * 0.045
+      coat.wash(palette.lamplight, smoothstep(0.4, radius, offset.length()).powi(2) * pulse * 2)
+    }
+
     // A bridge swells as it rises, and shades the pipe that it crosses.
     rise = if @is_bridge { (along * pi).sin() } else { 0 }
     coat.wash(black, smoothstep(0.46, 0.22, offset.length()) * rise * 0.85)
