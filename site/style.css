@@ -93,8 +93,8 @@ main {
 
 .toasts { --toasts-inset: auto 1rem 8.5rem auto; }
 
-.order-book { width: min(50rem, 100% - 1.5rem); max-width: none; }
-.order-book header { display: flex; align-items: center; justify-content: space-between; }
+.order-book, .help { width: min(50rem, 100% - 1.5rem); max-width: none; }
+dialog header { display: flex; align-items: center; justify-content: space-between; }
 .order-book ol { display: grid; grid-template-columns: repeat(auto-fill, minmax(9.5rem, 1fr)); gap: 0.6rem; padding: 0; list-style: none; }
 .order-book li { margin: 0; }
 .docket { display: grid; grid-template: auto 1fr auto / 1fr; align-items: start; gap: 0.4rem; width: 100%; height: 100%; padding: 0.7rem; text-align: start; border-radius: var(--radius); background: #2e251f; }
@@ -102,6 +102,11 @@ main {
 .docket[aria-current="true"] { box-shadow: inset 0 0 0 1px var(--primary); }
 .sample { display: flex; height: 1.8rem; overflow: hidden; border-radius: 3px; }
 .sample span { flex: 1; background: var(--liquid); }
+.help .columns { --column-width: 12rem; }
+.help p { margin-block: 0 0.8rem; }
+.help b { color: #f4dca0; }
+.clashes { display: flex; flex-wrap: wrap; gap: 0.4rem 1.2rem; padding: 0; list-style: none; }
+.clashes li { display: flex; align-items: center; gap: 0.35rem; margin: 0; }
 
 @media (width < 60rem) {
   .masthead { flex-wrap: wrap; gap: 0.1rem 0.5rem; padding: 0.4rem 0.75rem; }

@@ -150,6 +150,32 @@ test "stars are kept after a reload, and a solution that's been shown earns none
   expect tab.count(role(:img, "2 stars")) == 1 and tab.count(role(:img, "0 stars")) == 11
 }
 
+test "a plan can be typed, and put in another order" {
+  tab = open_tab("/")
+  tab.set_frame_rate(4)
+  choose(tab, "A Plug of Water")
+  for key in ["r", "r", "g", "g", "g", "backspace"] { tab.press(key) }
+  expect tab.is_visible("Shorten 2 red") and tab.is_visible("Shorten 2 green")
+  expect tab.texts(css(".tally b")) == ["5 strokes"]  // One of them is the plug.
+
+  tab.press_in("Move 2 green", "space")
+  tab.press("left")
+  tab.press("space")
+  tab.press("f")
+  expect tab.is_visible("This plan would spoil order 1.")
+  tab.press("p")
+  wait(20s)
+  expect tab.is_visible("Order 1 is spoiled. Undo, or start over.")
+  tab.click("Start over")
+  expect tab.texts(css(".tally b")) == ["0 strokes"]
+}
+
+test "the help names the colors that clash" {
+  tab = open_tab("/")
+  tab.click("How to play")
+  expect tab.texts(css(".clashes li")) == ["red and green", "orange and blue", "yellow and violet"]
+}
+
 test "one odd job leads to another" {
   tab = open_tab("/")
   tab.set_frame_rate(4)

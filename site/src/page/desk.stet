@@ -1,6 +1,6 @@
 // The desk under the works, where the plan is made and the pump is started.
 import icons { Icon }
-import extra/sortable { Move, Sortable }
+import extra/sortable { Sortable }
 import ../rules/grid { Spot }
 import ../rules/liquid { Liquid }
 import ../rules/plan { Step }
@@ -26,7 +26,11 @@ pub view Desk() {
       for liquid in Liquid.all {
         if session.shift.works.stock(liquid) != 0 { <Tap liquid={liquid}/> }
       }
-      <button data-tip="Add enough water to empty the open pipe" on.click={session.flush()}>
+      <button
+        data-tip="Add enough water to empty the open pipe"
+        data-tip-keys="F"
+        on.click={session.flush()}
+      >
         "Flush"
       </button>
     </div>
@@ -76,10 +80,8 @@ view PumpSwitch() {
 view PumpButton() {
   <button
     class="primary"
-    disabled={
-      not session.is_running and session.foreman is none and session.shift.plan.steps.is_empty()
-    }
-    on.click={if session.is_running { session.pause() } else { session.start() }}
+    disabled={not session.is_running and not session.has_work}
+    on.click={session.toggle_pump()}
   >
     if session.is_running {
       <Icon name={icons.pause}/>"Pause"
@@ -123,7 +125,7 @@ view Steps() {
     name={step => describe(step)}
     label="Plan"
     flow={:across}
-    on.move={reorder(value)}
+    on.move={session.reorder(value)}
   >
     view row(step) {
       match step.action {
@@ -135,7 +137,7 @@ view Steps() {
       <button
         class="ghost icon small"
         aria-label="Shorten {describe(step)}"
-        on.click={shorten(step.id)}
+        on.click={session.shorten(step.id)}
       >
         <Icon name={icons.minus}/>
       </button>
@@ -155,17 +157,4 @@ fn describe(step: Step) -> Text {
     :pump(liquid) => "{step.count} {liquid.name}"
     :turn(valve, _) => "turn of valve {words.valve_name(session.shift.works.network, valve)}"
   }
-}
-
-fn reorder(move: Move<Int>) {
-  var plan = copy session.shift.plan
-  move.apply(edit plan.steps, step => step.id)
-  session.revise(plan)
-}
-
-pub fn shorten(id: Int) {
-  var plan = copy session.shift.plan
-  index = plan.steps.find_where(step => step.id == id) else return
-  plan.shorten(index)
-  session.revise(plan)
 }

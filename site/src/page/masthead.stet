@@ -1,10 +1,12 @@
 // The bar above the works, which says what's being played.
 import icons { Icon }
+import ./help { Help }
 import ./order_book { OrderBook }
 import ./session
 
 pub view Masthead() {
   var is_choosing = false
+  var shows_help = false
 
   <header class="masthead">
     <hgroup>
@@ -26,11 +28,15 @@ pub view Masthead() {
           <Icon name={icons.lightbulb}/>
         </Tool>
       }
+      <Tool label="How to play" on.click={@shows_help = true}>
+        <Icon name={icons.circle_help}/>
+      </Tool>
       <button class.primary={session.place == :open_works} on.click={@is_choosing = true}>
         "Puzzles"
       </button>
     </div>
     if @is_choosing { <OrderBook on.close={@is_choosing = false}/> }
+    if @shows_help { <Help on.close={@shows_help = false}/> }
   </header>
 }
 

@@ -1,4 +1,5 @@
 // The game that's being played, and the pump that runs it.
+import extra/sortable { Move }
 import extra/undo
 import widgets/toasts
 import ../puzzles/book
@@ -38,6 +39,7 @@ pub var progress = 1.0
 pub live future = @shift.preview()
 pub live stall = @future.stall() else @future.works.blockage()
 
+pub live has_work = @foreman is not none or not @shift.plan.steps.is_empty()
 pub live is_idle = not @is_running and @stroke is none
 pub live is_solved = @is_idle and @shift.works.are_orders_filled()
 pub live par = @puzzle.par()
@@ -100,9 +102,15 @@ pub fn turn_valve(valve: Spot) {
   change((edit shift) => controls.turn_valve(edit shift, valve))
 }
 
-pub fn revise(plan: Plan) {
+pub fn reorder(move: Move<Int>) {
   @foreman = none
-  @history.change(edit @shift, (edit shift) => shift.plan = plan)
+  @history.change(edit @shift, (edit shift) => move.apply(edit shift.plan.steps, step => step.id))
+}
+
+pub fn shorten(id: Int) {
+  index = @shift.plan.steps.find_where(step => step.id == id) else return
+  @foreman = none
+  @history.change(edit @shift, (edit shift) => shift.plan.shorten(index))
 }
 
 pub fn undo() {
@@ -146,14 +154,16 @@ pub fn lift(cell: Cell, is_quiet: Bool = false) {
 
 // ## Pumping
 
-pub fn start() {
+fn start() {
   @history.record(@shift)
   @is_running = true
   run_pump()
 }
 
-// The stroke that's under way is still shown to its end.
-pub fn pause() { @is_running = false }
+// A stroke that's under way is still shown to its end.
+pub fn toggle_pump() {
+  if @is_running { @is_running = false } else if @has_work { start() }
+}
 
 pub fn set_fast(is_fast: Bool) { @is_fast = is_fast }
 

@@ -1,0 +1,36 @@
+// The keyboard's shortcuts.
+import widgets/shortcuts { Command }
+import ../rules/liquid { Liquid }
+import ./hand
+import ./session
+
+pub type Deed = add(Liquid) | flush | take_back | pump | wrench | undo | redo
+
+pub live commands: List<Command<Deed>> = Liquid.all.map(liquid => Command {
+  id: Deed.add(liquid),
+  label: "Add {liquid.name}",
+  keys: liquid.name[..1],
+})
+  + [
+    Command { id: Deed.flush, label: "Flush", keys: "f" },
+    Command { id: Deed.take_back, label: "Shorten the plan", keys: "backspace" },
+    Command { id: Deed.pump, label: "Pump or pause", keys: "p" },
+    Command { id: Deed.wrench, label: "Lift pipe", keys: "l" },
+    Command { id: Deed.undo, label: "Undo", keys: "mod+z" },
+    Command { id: Deed.redo, label: "Redo", keys: "mod+shift+z" },
+  ]
+
+var listener = shortcuts.Listener()
+
+pub fn press(key: KeyEvent) {
+  deed = @listener.press(key, @commands) else return
+  match deed {
+    :add(liquid) => session.add(liquid)
+    :flush => session.flush()
+    :take_back => session.shorten((session.shift.plan.steps.last() else return).id)
+    :pump => session.toggle_pump()
+    :wrench => hand.toggle_wrench()
+    :undo => session.undo()
+    :redo => session.redo()
+  }
+}

@@ -1,0 +1,54 @@
+// The dialog that explains the game.
+import icons { Icon }
+import widgets/dialog
+import widgets/shortcuts
+import ../rules/liquid { dyes }
+import ./commands
+import ./swatch { Swatch }
+
+pub view Help(on.close) {
+  <dialog.Dialog aria-label="How to play" class="help" on.close={on.close()}>
+    <header>
+      <h2>"How to play"</h2>
+      <button class="ghost icon" aria-label="Close" on.click={on.close()}>
+        <Icon name={icons.x}/>
+      </button>
+    </header>
+    <div class="columns">
+      <div class="wide"><Rules/></div>
+      <div class="wide-only"><shortcuts.Sheet commands={commands.commands}/></div>
+    </div>
+  </dialog.Dialog>
+}
+
+view Rules() {
+  <p>
+    <b>"Fill each order exactly. "</b>
+    "Its squares are the dyes that the vat wants, in turn. Water only leaves a thin line, which "
+    "nobody minds. Take no more strokes than par for three stars."
+  </p>
+  <p>
+    <b>"Make a plan, and then pump it. "</b>
+    "Add batches, and tap valves between them. Round beads show the future: what's coming to each "
+    "vat, and what will be left in the pipes. A step can be dragged to another place in the plan."
+  </p>
+  <p>
+    <b>"Drag to lay pipe, "</b>
+    "from the pump, a pipe or a vat. Leave a pipe to make a valve, stop on one to join it, or go "
+    "straight across to bridge it. With the works in focus, the arrow keys move, Shift draws, "
+    "Enter turns a valve and Delete lifts a piece."
+  </p>
+  <p>
+    <b>"These pairs clash. "</b>
+    "The pump puts water between them, and it stops if a valve would bring them together."
+  </p>
+  <ul class="clashes">
+    for i in 0..3 {
+      <li>
+        <Swatch liquid={dyes[i]}/>
+        "{dyes[i].name} and {dyes[i + 3].name}"
+        <Swatch liquid={dyes[i + 3]}/>
+      </li>
+    }
+  </ul>
+}
