@@ -170,6 +170,14 @@ test "a plan can be typed, and put in another order" {
   expect tab.texts(css(".tally b")) == ["0 strokes"]
 }
 
+test "the wrench is put away when another puzzle is opened" {
+  tab = open_tab("/")
+  tab.click("Lift pipe")
+  expect tab.attribute("Lift pipe", "aria-pressed") == "true"
+  choose(tab, "Salvage")
+  expect tab.attribute("Lift pipe", "aria-pressed") == "false"
+}
+
 test "the help names the colors that clash" {
   tab = open_tab("/")
   tab.click("How to play")

@@ -50,6 +50,12 @@ pub live stars: Stars = if @par is some(par) and @is_solved and not @has_seen_so
   0
 }
 
+task keep_score {
+  restart on @stars
+
+  if @place is :docket(_) { ledger.record(@puzzle.title, @stars) }
+}
+
 // ## Choosing what to play
 
 pub fn go_to(place: Place) {
@@ -191,7 +197,6 @@ action run_pump() {
   }
 
   (@is_running, @stroke) = (false, none)
-  if @place is :docket(_) { ledger.record(@puzzle.title, @stars) }
 }
 
 fn beat() -> Bool {
