@@ -200,7 +200,11 @@ action run_pump() {
 }
 
 fn beat() -> Bool {
-  if edit @foreman is some(foreman) { foreman.top_up(edit @shift) }
+  if edit @foreman is some(foreman) {
+    open_works.ship_full_rolls(edit @shift.works)
+    foreman.top_up(edit @shift)
+  }
+
   strokes_before = @shift.works.strokes.size
   has_moved = @shift.beat()
   @stroke = @shift.works.strokes.get(strokes_before)

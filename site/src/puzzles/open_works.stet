@@ -7,16 +7,18 @@ import ../rules/vat { Vat }
 import ../rules/works { Works }
 import ./puzzle { Puzzle }
 
-// The foreman has already been at work for this many beats, so that no bolt is bare.
-const head_start = 130
+// The foreman has already been at work for long enough to give every bolt this many stripes.
+const head_start = 14
 
 pub fn puzzle(seed: Int) -> Puzzle {
   floor = floor_plan()
   var shift = Shift { works: Works(floor.network, floor.vats.map(spot => Vat { spot }), :endless) }
   var foreman = Foreman(seed)
-  for _ in 0..head_start {
-    foreman.top_up(edit shift)
-    _ = shift.beat()
+  for vat in 0..floor.vats.size {
+    while shift.works.bolt(vat).size < head_start {
+      foreman.top_up(edit shift)
+      if not shift.beat() { panic("the foreman never blocks his own route") }
+    }
   }
 
   Puzzle {
@@ -25,6 +27,17 @@ pub fn puzzle(seed: Int) -> Puzzle {
       + "Watch the foreman, take over from him, or try the puzzles.",
     start: shift,
     yard: Yard { clutter: floor.clutter },
+  }
+}
+
+// This takes the foreman most of an hour.
+const strokes_to_fill_the_rolls = 5000
+
+// Full rolls are sent away and new bolts are started, so that the works can run for days without
+// their record of strokes slowing them down.
+pub fn ship_full_rolls(edit works: Works) {
+  if works.strokes.size >= strokes_to_fill_the_rolls {
+    works = Works(works.network, works.vats, :endless)
   }
 }
 
