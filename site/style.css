@@ -114,6 +114,7 @@ dialog header { display: flex; align-items: center; justify-content: space-betwe
   .masthead h1 { flex: 1; font-size: 1.05rem; line-height: 1.1; }
   .masthead p { order: 1; width: 100%; font-size: 0.8rem; }
   .tools { --gap: 0; }
+  .tools .icon { width: 2rem; min-width: 0; }
 
   .desk { grid-template: "plan plan" "taps taps" "verdict switch" / minmax(0, 1fr) auto; gap: 0.35rem; padding: 0.4rem 0.6rem; }
   .plan { grid-area: plan; }

@@ -178,6 +178,16 @@ test "the wrench is put away when another puzzle is opened" {
   expect tab.attribute("Lift pipe", "aria-pressed") == "false"
 }
 
+test "the pump keeps going with the sound on" {
+  tab = open_tab("/")
+  tab.set_frame_rate(4)
+  choose(tab, "Always Full")
+  click_all(tab, ["Sound", "Show a solution", "Pump"])
+  wait(12s)
+  expect tab.attribute("Sound", "aria-pressed") == "true"
+    and tab.is_visible("Every order is filled.")
+}
+
 test "the help names the colors that clash" {
   tab = open_tab("/")
   tab.click("How to play")

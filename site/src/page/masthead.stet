@@ -1,5 +1,6 @@
 // The bar above the works, which says what's being played.
 import icons { Icon }
+import ./chimes
 import ./help { Help }
 import ./order_book { OrderBook }
 import ./session
@@ -17,7 +18,7 @@ pub view Masthead() {
       <Tool label="Undo" disabled={not session.history.can_undo()} on.click={session.undo()}>
         <Icon name={icons.undo_2}/>
       </Tool>
-      <Tool label="Redo" disabled={not session.history.can_redo()} on.click={session.redo()}>
+      <Tool label="Redo" class="wide-only" disabled={not session.history.can_redo()} on.click={session.redo()}>
         <Icon name={icons.redo_2}/>
       </Tool>
       <Tool label="Start over" on.click={session.go_to(session.place)}>
@@ -28,6 +29,9 @@ pub view Masthead() {
           <Icon name={icons.lightbulb}/>
         </Tool>
       }
+      <Tool label="Sound" aria-pressed={chimes.is_on} on.click={chimes.toggle()}>
+        <Icon name={if chimes.is_on { icons.volume_2 } else { icons.volume_x }}/>
+      </Tool>
       <Tool label="How to play" on.click={@shows_help = true}>
         <Icon name={icons.circle_help}/>
       </Tool>

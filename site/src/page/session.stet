@@ -14,6 +14,7 @@ import ../rules/liquid { Liquid }
 import ../rules/plan { Plan }
 import ../rules/shift { Shift }
 import ../rules/works { Stall, Stroke }
+import ./chimes
 import ./ledger
 import ./words
 
@@ -208,5 +209,6 @@ fn beat() -> Bool {
   strokes_before = @shift.works.strokes.size
   has_moved = @shift.beat()
   @stroke = @shift.works.strokes.get(strokes_before)
+  if @stroke is some(stroke) { chimes.ring(stroke.emerged) }
   has_moved
 }
