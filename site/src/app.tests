@@ -79,6 +79,11 @@ test "a valve sends a batch elsewhere, and a plan that would spoil an order says
   choose(tab, "Yesterday's Leavings")
   tab.click("Flush")
   expect tab.is_visible("This plan would spoil order 1.")
+  look(tab, () => {
+    // After six beads of water, the first violet has a cross on it, and the second hasn't.
+    expect hue_at(tab, -4.742, 2.705) is "white" | "gray" and hue_at(tab, -4.26, 2.66) == "violet"
+  })
+
   tab.click("Undo")
   tap(tab, 4, 4)
   click_all(tab, ["Add green", "Add green", "Add yellow", "Add water"])
@@ -202,6 +207,33 @@ test "one odd job leads to another" {
   wait(20s)
   tab.click("Next")
   expect tab.has_text(css("h1"), "Odd Job") and tab.texts(css("h1")) != title
+}
+
+test "the desk fits a phone, even when it has a warning to give" {
+  tab = open_tab("/")
+  tab.resize(390, 800)
+  choose(tab, "The Missing Length")
+  remark = tab.bounding_box(css(".verdict p", text: "The open pipe reaches no vat."))
+  taps = tab.bounding_box(css(".taps"))
+  expect taps.y + taps.height <= remark.y and remark.y + remark.height <= 800.0
+  expect not tab.overflows_horizontally(css(".desk"))
+    and not tab.overflows_horizontally(css(".masthead"))
+}
+
+test "a stroke is drawn as it happens, and a lost GPU loses nothing else" {
+  set_time_limit(8m)
+  tab = open_page()
+  choose(tab, "Always Full")
+  tab.click("Add blue")
+  tab.lose_gpu(missing_for: 1s)
+  wait(3s)
+  tab.click("Pump")
+  wait(125ms)
+  look(tab, () => {
+    // Yellow has entered this piece from the east, and orange hasn't quite left it.
+    expect hue_at(tab, 3.35, 4.02) == "yellow" and hue_at(tab, 2.62, 4.02) == "orange"
+    expect hue_at(tab, 11.15, 5) == "blue" and hue_at(tab, 11.15, 3) == "orange"
+  })
 }
 
 test "a browser with no GPU is told so" {

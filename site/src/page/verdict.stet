@@ -27,7 +27,7 @@ fn judge() -> Remark {
   }
 
   stall = session.stall else return Remark { text: "" }
-  Remark { text: words.explain(stall), tone: "warning" }
+  Remark { text: words.state(stall), tone: "warning" }
 }
 
 fn first_spoiled(works: Works) -> Size? {

@@ -5,12 +5,20 @@ import ../rules/liquid { Liquid }
 import ../rules/network { Network }
 import ../rules/works { Stall }
 
+pub fn state(stall: Stall) -> Text {
+  match stall {
+    :dead_end(_) => "The open pipe reaches no vat."
+    :ring(_) => "The open pipe runs in a ring."
+    :clash(_, _) => "Clashing colors would meet."
+    :empty_tank(dye) => "There's no more {dye.name}."
+  }
+}
+
 pub fn explain(stall: Stall) -> Text {
   match stall {
-    :dead_end(_) => "The open pipe reaches no vat. Nothing can go in until something can come out."
-    :ring(_) => "The open pipe runs in a ring. Nothing can go in until something can come out."
-    :clash(_, _) => "Clashing colors would meet. Turn the valve when there's water between them."
-    :empty_tank(dye) => "There's no more {dye.name} in the tanks."
+    :dead_end(_) | :ring(_) => "{state(stall)} Nothing can go in until something can come out."
+    :clash(_, _) => "{state(stall)} Turn the valve when there's water between them."
+    :empty_tank(_) => state(stall)
   }
 }
 

@@ -33,8 +33,8 @@ const two_customers = Docket {
 
 const buffer = Docket {
   title: "Keep Them Apart",
-  brief: "The pump won't push a color against one that it clashes with. There's only one "
-    + "unit of water to hand.",
+  brief: "The pump won't push a color against one that it clashes with. Only one unit "
+    + "of water is ahead of the red, so mind where it goes.",
   chart: """
     . . # . . . . . . . .
 

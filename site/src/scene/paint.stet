@@ -4,8 +4,8 @@ import shading { Quad, Rgb, Rgba, Vec2, black, smoothstep, vec2 }
 import ../rules/grid { Cell }
 
 // What changes from frame to frame. `stroke` goes from 0.0 to 1.0 as the pump makes a stroke, and
-// then stays there. `pixel` is the width of one pixel.
-pub data Instant { time: F32, stroke: F32, pixel: F32 }
+// then stays there. `pixel` is the width of one pixel, and `is_upright` is the lens's.
+pub data Instant { time: F32, stroke: F32, pixel: F32, is_upright: Bool = false }
 
 // A thing that's painted on a quad, one pixel at a time.
 pub trait Drawn {

@@ -40,7 +40,7 @@ pub fn Scene.of(works: Works, clutter: [Cell], stroke: Stroke?, take tokens: Lis
 pub fn Scene.draw(self, canvas: HTMLCanvasElement, time: F32, stroke: F32, celebration: F32?) {
   var frame = Frame.new(canvas)
   lens = Lens(F32(frame.width), F32(frame.height))
-  now = Instant { time, stroke, pixel: 1 / lens.scale }
+  now = Instant { time, stroke, pixel: 1 / lens.scale, is_upright: lens.is_upright }
   camera = lens.camera()
 
   // The works are always drawn lying down, and the last pass stands them up for a tall window.

@@ -23,8 +23,9 @@ pub Token is Drawn {
   fn quad(self) -> Quad { Quad.square(@center, @radius * 1.7) }
 
   fn color_at(self, point: Vec2, now: Instant) -> Rgba {
-    // The shapes are drawn with a radius of 1.
-    at = (point - @center) / @radius
+    // The shapes are drawn with a radius of 1, and stay the right way up when the works are turned.
+    offset = (point - @center) / @radius
+    at = if now.is_upright { vec2(offset.y, offset.x) } else { offset }
     var coat = Paint { pixel: now.pixel / @radius }
     match @kind {
       :bead | :wrong_bead => @paint_bead(edit coat, at)
