@@ -16,7 +16,9 @@ pub var has_wrench = false
 pub live sketch = laying.sketch(session.shift.works, session.puzzle.yard, @trail)
 
 // A puzzle with no pipe to lay has no button for the wrench, so it mustn't be left in hand.
-pub fn toggle_wrench() { @has_wrench = not @has_wrench and session.puzzle.yard.stock != 0 }
+pub fn toggle_wrench() {
+  @has_wrench = not @has_wrench and session.puzzle.yard.stock != 0
+}
 
 task put_wrench_away {
   restart on session.place

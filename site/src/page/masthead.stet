@@ -18,7 +18,12 @@ pub view Masthead() {
       <Tool label="Undo" disabled={not session.history.can_undo()} on.click={session.undo()}>
         <Icon name={icons.undo_2}/>
       </Tool>
-      <Tool label="Redo" class="wide-only" disabled={not session.history.can_redo()} on.click={session.redo()}>
+      <Tool
+        label="Redo"
+        class="wide-only"
+        disabled={not session.history.can_redo()}
+        on.click={session.redo()}
+      >
         <Icon name={icons.redo_2}/>
       </Tool>
       <Tool label="Start over" on.click={session.go_to(session.place)}>

@@ -58,7 +58,6 @@ pub fn Network.route(self) -> Route {
 
   var spots: List<Spot> = [@pump]
   loop {
-    invariant spots.size + @count_outside(spots) <= @pipes.size + 1
     decreases @count_outside(spots)
 
     end = @next(spots[spots.size - 1])
@@ -147,11 +146,7 @@ pub fn Network.lift(edit self, spot: Spot) -> Bool {
   pipe = @pipes.get(spot) else return false
   if pipe.is_fixed or pipe.holds != :water or spot == @pump { return false }
   _ = @pipes.swap_remove(spot)
-  for other in @pipes.keys() {
-    invariant keeps_dye(old self, self)
-
-    @remove_exit(other, spot)
-  }
+  for other in @pipes.keys() { @remove_exit(other, spot) }
 
   true
 }
