@@ -8,13 +8,14 @@ import ../rules/works { Stroke, Works }
 import ./air
 import ./cloth { Cloth }
 import ./clutter { Clutter }
+import ./feed { Feed }
 import ./lens { Lens }
 import ./paint { Drawn, Instant }
 import ./plumbing { Plumbing }
 import ./room
 import ./tokens { Token }
 import ./tubes { Shadow }
-import ./vessels { Feed, Vessel }
+import ./vessels { Vessel }
 
 pub type Scene {
   clutter: List<Clutter>,
