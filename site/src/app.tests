@@ -113,6 +113,8 @@ test "pipe is laid by dragging or by the keys, bridges what it crosses, and can 
   set_time_limit(8m)
   tab = open_page()
   choose(tab, "Over the Top")
+  click_all(tab, ["Add water", "Pump"])
+  wait(1s)
   drag_through(tab, [(7, 3), (7, 4), (0, 4)])
   drag_through(tab, [(9, 7), (9, 6)])
   tab.key_down("shift")
@@ -126,7 +128,8 @@ test "pipe is laid by dragging or by the keys, bridges what it crosses, and can 
   expect tab.texts(css(".spare")) == ["1 spare"]
   expect tab.texts(css(".coming"))[1] == "Coming : 7 water, 2 green, 1 yellow, 2 green, 1 blue"
   look(tab, () => {
-    expect hue_at(tab, 2.25, 4) == "water" and hue_at(tab, 5.3, 4) == "water"
+    expect hue_at(tab, 2.25, 4) == "water" and hue_at(tab, 5.15, 4) == "water"
+    expect hue_at(tab, 5, 4.42) == "orange"  // This runs under the bridge.
   })
 
   tab.click("Lift pipe")
