@@ -242,3 +242,10 @@ test "a stroke is drawn as it happens, and a lost GPU loses nothing else" {
 test "a browser with no GPU is told so" {
   expect open_tab("/").is_visible("This page needs WebGPU to draw the works.")
 }
+
+test "clicking about at random never breaks the page" {
+  set_time_limit(8m)
+  tab = open_tab("/")
+  tab.set_frame_rate(4)
+  tab.run_random_steps(120)
+}
