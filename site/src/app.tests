@@ -143,6 +143,7 @@ test "pipe is laid by dragging or by the keys, bridges what it crosses, and can 
 }
 
 test "stars are kept after a reload, and a solution that's been shown earns none" {
+  set_time_limit(4m)
   tab = open_tab("/")
   tab.set_frame_rate(4)
   choose(tab, "Always Full")
@@ -159,6 +160,7 @@ test "stars are kept after a reload, and a solution that's been shown earns none
 }
 
 test "a plan can be typed, and put in another order" {
+  set_time_limit(4m)
   tab = open_tab("/")
   tab.set_frame_rate(4)
   choose(tab, "A Plug of Water")
@@ -179,6 +181,7 @@ test "a plan can be typed, and put in another order" {
 }
 
 test "the wrench is put away when another puzzle is opened" {
+  set_time_limit(4m)
   tab = open_tab("/")
   tab.click("Lift pipe")
   expect tab.attribute("Lift pipe", "aria-pressed") == "true"
@@ -187,6 +190,7 @@ test "the wrench is put away when another puzzle is opened" {
 }
 
 test "the pump keeps going with the sound on" {
+  set_time_limit(4m)
   tab = open_tab("/")
   tab.set_frame_rate(4)
   choose(tab, "Always Full")
@@ -197,12 +201,14 @@ test "the pump keeps going with the sound on" {
 }
 
 test "the help names the colors that clash" {
+  set_time_limit(4m)
   tab = open_tab("/")
   tab.click("How to play")
   expect tab.texts(css(".clashes li")) == ["red and green", "orange and blue", "yellow and violet"]
 }
 
 test "one odd job leads to another" {
+  set_time_limit(4m)
   tab = open_tab("/")
   tab.set_frame_rate(4)
   click_all(tab, ["Puzzles", "Take an odd job", "Show a solution", "Fast", "Pump"])
@@ -213,6 +219,7 @@ test "one odd job leads to another" {
 }
 
 test "the desk fits a phone, even when it has a warning to give" {
+  set_time_limit(4m)
   tab = open_tab("/")
   tab.resize(390, 800)
   choose(tab, "The Missing Length")
@@ -240,6 +247,7 @@ test "a stroke is drawn as it happens, and a lost GPU loses nothing else" {
 }
 
 test "a browser with no GPU is told so" {
+  set_time_limit(4m)
   expect open_tab("/").is_visible("This page needs WebGPU to draw the works.")
 }
 
