@@ -69,13 +69,13 @@ pub fn lay(works: Works, yard: Yard, trail: [Cell]) -> Works {
 fn is_drawn_upstream(works: Works, spots: [Spot]) -> Bool {
   network = works.network
   is_tail = spots[0] != network.pump and network.inlets(spots[0]).is_empty()
-  is_vat(works, spots[0]) or (is_tail and not leads_to(network, spots[0], spots[1]))
+  is_vat(works, spots[0]) or (is_tail and not network.leads_to(spots[0], spots[1]))
 }
 
 fn check_link(works: Works, from: Spot, to: Spot) {
   network = works.network
-  if leads_to(network, from, to) { return }
-  if is_vat(works, from) or to == network.pump or leads_to(network, to, from) {
+  if network.leads_to(from, to) { return }
+  if is_vat(works, from) or to == network.pump or network.leads_to(to, from) {
     fail Snag.against_the_flow
   }
 
@@ -117,10 +117,6 @@ fn lies_across(network: Network, spot: Spot, bridge: Layer) -> Bool {
 
 fn top_piece(network: Network, cell: Cell) -> Spot? {
   Layer.all.map(layer => Spot { cell, layer }).last_where(spot => network.pipes.has(spot))
-}
-
-fn leads_to(network: Network, from: Spot, to: Spot) -> Bool {
-  (network.pipes.get(from) else return false).exits.has(to)
 }
 
 fn is_vat(works: Works, spot: Spot) -> Bool { works.vats.any(vat => vat.spot == spot) }

@@ -103,7 +103,7 @@ test "whatever the player does, the pipes stay joined to their neighbors, and wi
       for to in pipe.exits {
         expect (from.cell.x - to.cell.x).abs() + (from.cell.y - to.cell.y).abs() == 1
         expect works.network.pipes.has(to) or is_vat(works, to)
-        expect not leads_to(works.network, to, from)
+        expect not works.network.leads_to(to, from)
       }
     }
   }

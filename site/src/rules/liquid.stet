@@ -15,6 +15,11 @@ pub table clashes(a: Liquid, b: Liquid) -> Bool {
   _       | _       => false
 }
 
+// Each dye clashes with the one opposite it on the wheel, and with no other.
+claim every i, a in dyes {
+  every j, b in dyes { clashes(a, b) == (j == (i + 3) % 6) }
+}
+
 // Clashing is mutual, and water can go next to anything, which is what makes it a plug.
 claim every a: Liquid {
   every b: Liquid { clashes(a, b) == clashes(b, a) }

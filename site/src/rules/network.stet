@@ -25,6 +25,11 @@ pub fn Network.holds(self, spot: Spot) -> Liquid? { @pipes.get(spot)?.holds }
 // Where the open exit of the piece at this spot leads.
 pub fn Network.next(self, spot: Spot) -> Spot? { (try @pipes.get(spot)).exits.first() }
 
+// Whether the piece at one spot has an exit to the other, be it open or shut.
+pub fn Network.leads_to(self, from: Spot, to: Spot) -> Bool {
+  (@pipes.get(from) else return false).exits.has(to)
+}
+
 // The pieces that have an exit to this spot, whether it's open or shut.
 pub fn Network.inlets(self, spot: Spot) -> List<Spot> {
   @pipes.keys().filter(other => @pipes[other].exits.has(spot))
@@ -81,6 +86,7 @@ pub fn Network.push(edit self, spots: [Spot], liquid: Liquid) -> Liquid {
   // Nothing else moves, and nothing is made or lost.
   claim every spot: Spot { spots.has(spot) or @holds(spot) == (old self).holds(spot) }
   claim every spot: Spot { @next(spot) == (old self).next(spot) }
+  claim keeps_layout(old self, self)
   claim every kind: Liquid {
     @amount(kind) + units(result, kind) == (old self).amount(kind) + units(liquid, kind)
   }
@@ -112,9 +118,7 @@ pub spec fn units(liquid: Liquid, kind: Liquid) -> Int {
 
 // Opens one exit of a valve, which shuts the others. It does nothing if there's no such exit.
 pub fn Network.turn(edit self, valve: Spot, exit: Spot) {
-  claim every spot: Spot { @holds(spot) == (old self).holds(spot) }
-  claim every kind: Liquid { @amount(kind) == (old self).amount(kind) }
-  claim @pump == old @pump
+  claim is_turned(old self, self, valve, exit)
 
   edit pipe = @pipes.get(valve) else return
   place = pipe.exits.find(exit) else return
@@ -166,4 +170,21 @@ pub spec fn keeps_dye(before: Network, after: Network) -> Bool {
       (after.holds(spot) else :water) == (before.holds(spot) else :water)
     })
     and (every dye: Liquid { dye == :water or after.amount(dye) == before.amount(dye) })
+}
+
+// Whether the same pieces are down, joined in the same ways. Valves may stand differently.
+pub spec fn keeps_layout(before: Network, after: Network) -> Bool {
+  after.pump == before.pump and every from: Spot {
+    after.pipes.get(from)?.is_fixed == before.pipes.get(from)?.is_fixed
+      and every to: Spot { after.leads_to(from, to) == before.leads_to(from, to) }
+  }
+}
+
+// Whether this exit of the valve is now the open one, if it has such an exit, and all else is as
+// it was.
+pub spec fn is_turned(before: Network, after: Network, valve: Spot, exit: Spot) -> Bool {
+  keeps_dye(before, after) and keeps_layout(before, after) and every spot: Spot {
+    is_opened = spot == valve and before.leads_to(valve, exit)
+    after.next(spot) == (if is_opened { some(exit) } else { before.next(spot) })
+  }
 }

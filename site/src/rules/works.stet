@@ -2,7 +2,7 @@
 // through these methods, so the rules here hold whatever they do.
 import ./grid { Spot }
 import ./liquid { Liquid, clashes }
-import ./network { Network, Route, keeps_dye }
+import ./network { Network, Route, is_turned, keeps_dye, keeps_layout, units }
 import ./vat { Vat }
 
 // The dye that the tanks start with. Water comes from the river, and never runs out.
@@ -10,6 +10,10 @@ pub type Supply = endless | tanks(Map<Liquid, Size>)
 
 // Tanks that hold just these units.
 pub fn Supply.of(units: [Liquid]) -> Supply {
+  claim every dye: Liquid {
+    dye == :water or stock_of(result, dye) == units.count(unit => unit == dye)
+  }
+
   :tanks(Map.of(liquid.dyes, dye => (dye, units.count(unit => unit == dye))))
 }
 
@@ -40,6 +44,19 @@ pub type Works {
   // The pump never sends a color straight after one that it clashes with.
   claim every i in 1..@strokes.size { not clashes(@strokes[i - 1].pumped, @strokes[i].pumped) }
   claim if @strokes.last() is some(last) { @network.holds(@network.pump) == last.pumped }
+  // Whatever comes out is on some vat's bolt.
+  claim every stroke in @strokes { stroke.vat < @vats.size }
+  // Nothing changes an order or refills a tank.
+  claim every method { @vats == old @vats and identical(@supply, old @supply) }
+
+// Whether all the dye is just where it was, in the pipes, the tanks and the cloth, and the orders
+// are the same. Only pipe that's full of water may have come or gone, and valves may have turned.
+pub spec fn keeps_goods(before: Works, after: Works) -> Bool {
+  keeps_dye(before.network, after.network)
+    and after.strokes == before.strokes
+    and after.vats == before.vats
+    and identical(after.supply, before.supply)
+}
 
 fn count_pumped(strokes: [Stroke], liquid: Liquid) -> Int {
   strokes.count(stroke => stroke.pumped == liquid)
@@ -51,6 +68,9 @@ fn stock_of(supply: Supply, liquid: Liquid) -> Size? {
 }
 
 pub fn Works.new(take network: Network, take vats: List<Vat>, take supply: Supply) -> Works {
+  claim identical(result.network, old network) and result.vats == old vats
+  claim identical(result.supply, old supply) and result.strokes.is_empty()
+
   yesterday = network.pipes.values().map(pipe => pipe.holds)
   Works { network, vats, strokes: [], supply, yesterday }
 }
@@ -143,6 +163,19 @@ pub fn Works.pump(edit self, wanted: Liquid) -> Stroke {
     spots.has(spot) or @network.holds(spot) == before.holds(spot)
   }
 
+  // A stroke changes no pipe, valve or order, and takes only its own unit from the tanks.
+  claim keeps_layout(before, @network) and @vats == old @vats
+  claim every spot: Spot { @network.next(spot) == before.next(spot) }
+  claim if succeeds {
+    every kind: Liquid {
+      if (old self).left_in_tank(kind) is some(left) {
+        @left_in_tank(kind) == left - units(result.pumped, kind)
+      } else {
+        @left_in_tank(kind) is none
+      }
+    }
+  }
+
   // No stroke leaves clashing colors next to each other in the pipes that it moved.
   claim if succeeds {
     every i in 1..spots.size { not clash_at(@network, spots[i - 1], spots[i]) }
@@ -153,6 +186,16 @@ pub fn Works.pump(edit self, wanted: Liquid) -> Stroke {
     not @vats.any(vat => vat.spot == route.end)
       or (any i in 1..spots.size { clash_at(before, spots[i - 1], spots[i]) })
       or @left_in_tank(wanted) == 0
+  }
+
+  // The reason that it gives is true.
+  claim if fails :empty_tank(dye) { dye == wanted and @left_in_tank(dye) == 0 }
+  claim if fails :clash(behind, ahead) {
+    spots.has(behind) and before.next(behind) == ahead and clash_at(before, behind, ahead)
+  }
+
+  claim if fails :dead_end(last) | :ring(last) {
+    spots.last() == last and not @vats.any(vat => vat.spot == before.next(last))
   }
 
   open_route = @network.route()
@@ -172,15 +215,14 @@ pub fn Works.blockage(self) -> Stall? {
 }
 
 pub fn Works.turn(edit self, valve: Spot, exit: Spot) {
-  claim every spot: Spot { @network.holds(spot) == (old @network).holds(spot) }
-  claim @strokes == old @strokes
+  claim is_turned(old @network, @network, valve, exit) and keeps_goods(old self, self)
 
   @network.turn(valve, exit)
 }
 
 // Joins these spots in a line, and puts down new pipe wherever there's neither a pipe nor a vat.
 pub fn Works.join(edit self, spots: [Spot]) {
-  claim keeps_dye(old @network, @network) and @strokes == old @strokes
+  claim keeps_goods(old self, self)
 
   for i, spot in spots {
     if not @vats.any(vat => vat.spot == spot) { @network.add_piece(spot) }
@@ -189,7 +231,7 @@ pub fn Works.join(edit self, spots: [Spot]) {
 }
 
 pub fn Works.lift(edit self, spot: Spot) -> Bool {
-  claim keeps_dye(old @network, @network) and @strokes == old @strokes
+  claim keeps_goods(old self, self)
 
   @network.lift(spot)
 }
