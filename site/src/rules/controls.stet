@@ -1,9 +1,10 @@
 // What the player's controls do to a shift. Additions to the plan act at its end so far.
 import ./grid { Cell, Spot }
 import ./laying
-import ./plan { Count }
+import ./network { Network, keeps_layout }
+import ./plan { Count, Step }
 import ./shift { Shift }
-import ./works { Works }
+import ./works { Works, keeps_goods }
 
 // Opens a valve's next exit.
 pub fn turn_valve(edit shift: Shift, valve: Spot) {
@@ -30,16 +31,48 @@ pub fn flush(edit shift: Shift) {
 
 // Lifting a piece also takes from the plan any turn that has lost its valve or its exit.
 pub fn lift(edit shift: Shift, cell: Cell) {
+  claim keeps_goods(old shift.works, shift.works)
+  claim if fails { identical(shift, old shift) }
+  claim if succeeds { laying.is_cleared(old shift.works, shift.works, cell) }
+
+  // Every batch stays in the plan, in its order, and no step is left that turns toward nothing.
+  claim batches_in(shift.plan.steps) == batches_in(old shift.plan.steps)
+  claim if succeeds {
+    every step in shift.plan.steps {
+      if step.action is :turn(valve, exit) { shift.works.network.leads_to(valve, exit) }
+    }
+  }
+
   laying.lift(edit shift.works, cell)
   network = shift.works.network
-  shift.plan.steps.retain(step => match step.action {
-    :pump(_) => true
-    :turn(valve, exit) => network.valves().has(valve) and network.pipes[valve].exits.has(exit)
-  })
+  proof keeps_batches(shift.plan.steps, network)
+  shift.plan.steps.retain(step => is_possible(step, network))
 }
+
+fn is_possible(step: Step, network: Network) -> Bool {
+  match step.action {
+    :pump(_) => true
+    :turn(valve, exit) => network.valves().has(valve) and network.leads_to(valve, exit)
+  }
+}
+
+proof fn keeps_batches(steps: [Step], network: Network) {
+  claim batches_in(steps.filter(step => is_possible(step, network))) == batches_in(steps)
+
+  if steps.size > 0 { keeps_batches(steps[..steps.size - 1], network) }
+}
+
+spec fn batches_in(steps: [Step]) -> [Step] { steps.filter(step => step.action is :pump(_)) }
 
 // The works as they are now, but with the valves as they'll be in the future.
 pub fn with_valves_of(take works: Works, future: Works) -> Works {
+  claim keeps_goods(old works, result) and keeps_layout(old works.network, result.network)
+  claim every valve in future.network.valves() {
+    if future.network.next(valve) is some(exit) and result.network.leads_to(valve, exit) {
+      result.network.next(valve) == exit
+    }
+  }
+
   for valve in future.network.valves() {
     if future.network.next(valve) is some(exit) { works.turn(valve, exit) }
   }

@@ -2,8 +2,8 @@
 // makes a valve, one that ends on a pipe joins it, and one that goes straight across makes a
 // bridge.
 import ./grid { Cell, Layer, Spot }
-import ./network { Network }
-import ./works { Works }
+import ./network { Network, is_lifted, only_adds }
+import ./works { Works, keeps_goods }
 
 // What limits the laying. `stock` is how many pieces may be down at once, if there's a limit.
 pub data Yard { clutter: List<Cell> = [], stock: Size? = none }
@@ -36,6 +36,16 @@ pub fn extend(edit trail: List<Cell>, goal: Cell) {
 pub data Sketch { works: Works, reach: Size, snag: Snag? }
 
 pub fn sketch(works: Works, yard: Yard, trail: [Cell]) -> Sketch {
+  claim keeps_goods(works, result.works) and result.reach <= trail.size
+  claim if result.reach < 2 {
+    identical(result.works, works)
+  } else {
+    is_laid(works, result.works, yard, trail[..result.reach])
+  }
+
+  // It never stops short without saying why.
+  claim (result.snag is none) == (result.reach == trail.size)
+
   var snag: Snag? = none
   for reach in reverse 2..=trail.size {
     laid = lay(works, yard, trail[..reach]) catch found {
@@ -51,31 +61,81 @@ pub fn sketch(works: Works, yard: Yard, trail: [Cell]) -> Sketch {
 
 pub fn lay(works: Works, yard: Yard, trail: [Cell]) -> Works {
   require trail.size >= 2
+  claim if succeeds {
+    keeps_goods(works, result) and is_laid(works, result, yard, trail)
+  }
 
   if trail.any(cell => not cell.is_on_grid() or yard.clutter.has(cell)) { fail Snag.in_the_way }
   var spots = List.filled_by(trail.size, i => Spot { cell: trail[i] })
   for i in 0..trail.size { spots[i].layer = layer_for(works.network, trail, i) }
-  if not works.network.pipes.has(spots[0]) and not is_vat(works, spots[0]) { fail Snag.loose_start }
+  if not works.network.pipes.has(spots[0]) and not works.is_vat(spots[0]) { fail Snag.loose_start }
   if is_drawn_upstream(works, spots) { spots.reverse() }
   for i in 1..spots.size { check_link(works, spots[i - 1], spots[i]) }
 
+  prove every spot in spots { trail.has(spot.cell) }
+  prove every cell in trail {
+    any spot in spots { spot.cell == cell }
+  }
+
   var laid = copy works
   laid.join(spots)
+  prove every i in 1..spots.size { flows(laid.network, spots[i - 1].cell, spots[i].cell) } by {
+    link_flows(laid.network, spots[i - 1], spots[i])
+  }
+
+  prove (every i, cell in trail { spots[i].cell == cell })
+    or (every i, cell in trail { spots[trail.size - 1 - i].cell == cell })
   if (yard.spare(laid.network) else 0) < 0 { fail Snag.out_of_pipe }
   laid
+}
+
+// Whether each cell of the trail is now linked to the next. New pieces are only on the trail, on
+// the grid and clear of clutter and vats, and the player had that many to lay.
+pub spec fn is_laid(before: Works, after: Works, yard: Yard, trail: [Cell]) -> Bool {
+  only_adds(before.network, after.network)
+    and (every i in 1..trail.size {
+      flows(after.network, trail[i - 1], trail[i]) or flows(after.network, trail[i], trail[i - 1])
+    })
+    and (every spot: Spot {
+      if after.network.pipes.has(spot) and not before.network.pipes.has(spot) {
+        trail.has(spot.cell)
+          and spot.cell.is_on_grid()
+          and not yard.clutter.has(spot.cell)
+          and not before.is_vat(spot)
+      }
+    })
+    and (if yard.stock is some(stock) {
+      after.network.pipes.values().count(pipe => not pipe.is_fixed) <= stock
+    })
+}
+
+spec fn flows(network: Network, from: Cell, to: Cell) -> Bool {
+  any a: Layer {
+    any b: Layer {
+      network.leads_to(Spot { cell: from, layer: a }, Spot { cell: to, layer: b })
+    }
+  }
+}
+
+proof fn link_flows(network: Network, from: Spot, to: Spot) {
+  require network.leads_to(from, to)
+  claim flows(network, from.cell, to.cell)
+
+  prove from == Spot { cell: from.cell, layer: from.layer }
+    and to == Spot { cell: to.cell, layer: to.layer }
 }
 
 // A trail that starts at a vat, or at the empty tail of a pipe, is drawn against the flow.
 fn is_drawn_upstream(works: Works, spots: [Spot]) -> Bool {
   network = works.network
   is_tail = spots[0] != network.pump and network.inlets(spots[0]).is_empty()
-  is_vat(works, spots[0]) or (is_tail and not network.leads_to(spots[0], spots[1]))
+  works.is_vat(spots[0]) or (is_tail and not network.leads_to(spots[0], spots[1]))
 }
 
 fn check_link(works: Works, from: Spot, to: Spot) {
   network = works.network
   if network.leads_to(from, to) { return }
-  if is_vat(works, from) or to == network.pump or network.leads_to(to, from) {
+  if works.is_vat(from) or to == network.pump or network.leads_to(to, from) {
     fail Snag.against_the_flow
   }
 
@@ -119,17 +179,32 @@ fn top_piece(network: Network, cell: Cell) -> Spot? {
   Layer.all.map(layer => Spot { cell, layer }).last_where(spot => network.pipes.has(spot))
 }
 
-fn is_vat(works: Works, spot: Spot) -> Bool { works.vats.any(vat => vat.spot == spot) }
-
 fn is_fixed(works: Works, spot: Spot) -> Bool {
-  works.network.pipes.get(spot)?.is_fixed else is_vat(works, spot)
+  works.network.pipes.get(spot)?.is_fixed else works.is_vat(spot)
 }
 
 // Takes up the player's uppermost piece in a cell. There's nothing to do on bare floor.
 pub fn lift(edit works: Works, cell: Cell) {
+  claim keeps_goods(old works, works)
+  claim if fails { identical(works, old works) }
+  claim if succeeds { is_cleared(old works, works, cell) }
+
   pieces =
     Layer.all.map(layer => Spot { cell, layer }).filter(spot => works.network.pipes.has(spot))
   if pieces.is_empty() { return }
   piece = pieces.last_where(spot => not is_fixed(works, spot)) else fail Snag.fixed
   if not works.lift(piece) { fail Snag.holds_dye }
+}
+
+// Whether one of the player's empty pieces has gone from the cell, or it was bare floor.
+pub spec fn is_cleared(before: Works, after: Works, cell: Cell) -> Bool {
+  if Layer.all.any(layer => before.network.pipes.has(Spot { cell, layer })) {
+    any piece: Spot {
+      piece.cell == cell
+        and before.network.can_lift(piece)
+        and is_lifted(before.network, after.network, piece)
+    }
+  } else {
+    identical(after, before)
+  }
 }

@@ -1,6 +1,7 @@
 import ./grid { cell, spot }
 import ./liquid { Liquid }
 import ./vat { Vat }
+import ./works { Supply }
 import ./chart
 
 const yard = Yard { clutter: [cell(4, 0)], stock: 8 }
@@ -77,6 +78,16 @@ test "only the player's own pipe can be lifted, and only when there's no dye in 
   expect lift(edit works, cell(1, 1)) fails Snag.holds_dye
 }
 
+test "laying and lifting pipe in the middle of a game leave the cloth and the tanks alone" {
+  start = lay(unfinished(), yard, through([(2, 1), (0, 1)]))
+  var works = Works(start.network, start.vats, Supply.of([:blue, :blue, :blue]))
+  for _ in 0..2 { _ = works.pump(:blue) }
+  works = sketch(works, yard, through([(3, 1), (3, 3)])).works
+  lift(edit works, cell(3, 3))
+  expect yard.spare(works.network) == 6
+  expect works.bolt(0) == [:water, :red] and works.left_in_tank(:blue) == 1
+}
+
 type Near = Int where 0 <= it <= 5
 type Deed = draw(List<(Near, Near)>) | take_up(Near, Near) | pump(Liquid) | turn(Near, Near)
 
@@ -99,10 +110,10 @@ test "whatever the player does, the pipes stay joined to their neighbors, and wi
 
     expect (yard.spare(works.network) else -1) >= 0
     for from, pipe in works.network.pipes {
-      expect from.cell.is_on_grid() and not yard.clutter.has(from.cell) and not is_vat(works, from)
+      expect from.cell.is_on_grid() and not yard.clutter.has(from.cell) and not works.is_vat(from)
       for to in pipe.exits {
         expect (from.cell.x - to.cell.x).abs() + (from.cell.y - to.cell.y).abs() == 1
-        expect works.network.pipes.has(to) or is_vat(works, to)
+        expect works.network.pipes.has(to) or works.is_vat(to)
         expect not works.network.leads_to(to, from)
       }
     }

@@ -130,14 +130,19 @@ pub fn Network.turn(edit self, valve: Spot, exit: Spot) {
 
 // Puts down a piece of pipe, full of water, unless there's one there already.
 pub fn Network.add_piece(edit self, spot: Spot) {
-  claim keeps_dye(old self, self) and @pipes.has(spot)
+  claim keeps_dye(old self, self) and only_adds(old self, self)
+  claim every other: Spot {
+    @pipes.has(other) == (other == spot or (old @pipes).has(other))
+  }
 
   if not @pipes.has(spot) { @pipes[spot] = Pipe {} }
 }
 
 // Gives a piece another exit. If it had one already, the new one starts shut.
 pub fn Network.add_exit(edit self, spot: Spot, exit: Spot) {
-  claim keeps_dye(old self, self)
+  claim keeps_dye(old self, self) and only_adds(old self, self)
+  claim every other: Spot { @pipes.has(other) == (old @pipes).has(other) }
+  claim if @pipes.has(spot) { @leads_to(spot, exit) }
 
   edit pipe = @pipes.get(spot) else return
   if not pipe.exits.has(exit) { pipe.exits.push(exit) }
@@ -146,17 +151,38 @@ pub fn Network.add_exit(edit self, spot: Spot, exit: Spot) {
 // Takes up a piece, unless it's fixed or it has dye in it, which would be spilled.
 pub fn Network.lift(edit self, spot: Spot) -> Bool {
   claim keeps_dye(old self, self)
+  claim result == (old self).can_lift(spot)
+  claim if result { is_lifted(old self, self, spot) } else { identical(self, old self) }
 
   pipe = @pipes.get(spot) else return false
   if pipe.is_fixed or pipe.holds != :water or spot == @pump { return false }
   _ = @pipes.swap_remove(spot)
-  for other in @pipes.keys() { @remove_exit(other, spot) }
+  others = @pipes.keys()
+  for done, other in others {
+    invariant every from: Spot {
+      @pipes.has(from) == ((old @pipes).has(from) and from != spot) and every to: Spot {
+        is_cut = from == spot or (to == spot and others[..done].has(from))
+        @leads_to(from, to) == ((old self).leads_to(from, to) and not is_cut)
+      }
+    }
+
+    @remove_exit(other, spot)
+  }
 
   true
 }
 
+pub spec fn Network.can_lift(self, spot: Spot) -> Bool {
+  @pipes.get(spot) is some(pipe) and not pipe.is_fixed and pipe.holds == :water and spot != @pump
+}
+
 fn Network.remove_exit(edit self, spot: Spot, exit: Spot) {
   claim keeps_dye(old self, self)
+  claim every from: Spot {
+    @pipes.has(from) == (old @pipes).has(from) and every to: Spot {
+      @leads_to(from, to) == ((old self).leads_to(from, to) and not (from == spot and to == exit))
+    }
+  }
 
   edit pipe = @pipes.get(spot) else return
   pipe.exits.retain(other => other != exit)
@@ -186,5 +212,26 @@ pub spec fn is_turned(before: Network, after: Network, valve: Spot, exit: Spot) 
   keeps_dye(before, after) and keeps_layout(before, after) and every spot: Spot {
     is_opened = spot == valve and before.leads_to(valve, exit)
     after.next(spot) == (if is_opened { some(exit) } else { before.next(spot) })
+  }
+}
+
+// Whether every piece and link is still there, and every exit that was open still is. Any new piece
+// is the player's own.
+pub spec fn only_adds(before: Network, after: Network) -> Bool {
+  every from: Spot {
+    (not before.pipes.has(from) or after.pipes.has(from))
+      and (after.pipes.get(from)?.is_fixed else false)
+        == (before.pipes.get(from)?.is_fixed else false)
+      and (before.next(from) is none or after.next(from) == before.next(from))
+      and every to: Spot { not before.leads_to(from, to) or after.leads_to(from, to) }
+  }
+}
+
+// Whether this piece has gone with all its links, and every other piece and link is still there.
+pub spec fn is_lifted(before: Network, after: Network, piece: Spot) -> Bool {
+  every from: Spot {
+    after.pipes.has(from) == (before.pipes.has(from) and from != piece) and every to: Spot {
+      after.leads_to(from, to) == (before.leads_to(from, to) and from != piece and to != piece)
+    }
   }
 }

@@ -2,7 +2,7 @@
 // through these methods, so the rules here hold whatever they do.
 import ./grid { Spot }
 import ./liquid { Liquid, clashes }
-import ./network { Network, Route, is_turned, keeps_dye, keeps_layout, units }
+import ./network { Network, Route, is_lifted, is_turned, keeps_dye, keeps_layout, only_adds, units }
 import ./vat { Vat }
 
 // The dye that the tanks start with. Water comes from the river, and never runs out.
@@ -81,6 +81,8 @@ pub fn Works.stock(self, liquid: Liquid) -> Size? { stock_of(@supply, liquid) }
 pub fn Works.left_in_tank(self, liquid: Liquid) -> Int? {
   (try @stock(liquid)) - count_pumped(@strokes, liquid)
 }
+
+pub fn Works.is_vat(self, spot: Spot) -> Bool { @vats.any(vat => vat.spot == spot) }
 
 // The stripes on one vat's bolt, from the oldest.
 pub fn Works.bolt(self, vat: Size) -> List<Liquid> {
@@ -222,16 +224,30 @@ pub fn Works.turn(edit self, valve: Spot, exit: Spot) {
 
 // Joins these spots in a line, and puts down new pipe wherever there's neither a pipe nor a vat.
 pub fn Works.join(edit self, spots: [Spot]) {
-  claim keeps_goods(old self, self)
+  claim keeps_goods(old self, self) and only_adds(old @network, @network)
+  claim every spot: Spot {
+    @network.pipes.has(spot)
+      == ((old @network).pipes.has(spot) or (spots.has(spot) and not @is_vat(spot)))
+  }
+
+  claim every i in 1..spots.size {
+    @is_vat(spots[i - 1]) or @network.leads_to(spots[i - 1], spots[i])
+  }
 
   for i, spot in spots {
-    if not @vats.any(vat => vat.spot == spot) { @network.add_piece(spot) }
+    invariant every j in 0..i { @is_vat(spots[j]) or @network.pipes.has(spots[j]) }
+    invariant every j in 1..i {
+      @is_vat(spots[j - 1]) or @network.leads_to(spots[j - 1], spots[j])
+    }
+
+    if not @is_vat(spot) { @network.add_piece(spot) }
     if i > 0 { @network.add_exit(spots[i - 1], spot) }
   }
 }
 
 pub fn Works.lift(edit self, spot: Spot) -> Bool {
-  claim keeps_goods(old self, self)
+  claim keeps_goods(old self, self) and result == (old @network).can_lift(spot)
+  claim if result { is_lifted(old @network, @network, spot) } else { identical(self, old self) }
 
   @network.lift(spot)
 }
