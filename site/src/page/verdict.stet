@@ -1,5 +1,4 @@
 // Says what the plan will come to, and how many strokes it takes.
-import ../rules/works { Works }
 import ./session
 import ./swatch { Rating }
 import ./words
@@ -14,11 +13,11 @@ fn judge() -> Remark {
     return Remark { text: "Every order is filled.", tone: "success" }
   }
 
-  if first_spoiled(session.shift.works) is some(vat) {
+  if session.shift.works.first_spoiled() is some(vat) {
     return Remark { text: "Order {vat + 1} is spoiled. Undo, or start over.", tone: "danger" }
   }
 
-  if first_spoiled(future) is some(vat) {
+  if future.first_spoiled() is some(vat) {
     return Remark { text: "This plan would spoil order {vat + 1}.", tone: "danger" }
   }
 
@@ -28,14 +27,6 @@ fn judge() -> Remark {
 
   stall = session.stall else return Remark { text: "" }
   Remark { text: words.state(stall), tone: "warning" }
-}
-
-fn first_spoiled(works: Works) -> Size? {
-  for index, vat in works.vats {
-    if vat.progress(works.bolt(index)) == :spoiled { return index }
-  }
-
-  none
 }
 
 pub view Verdict() {

@@ -12,6 +12,11 @@ pub fn Puzzle.par(self) -> Size? { (try @solution).preview().works.strokes.size 
 pub type Stars = Int where 0 <= it <= 3
 
 pub fn stars_for(strokes: Size, par: Size) -> Stars {
+  // Filling the orders earns a star, coming within a quarter of par two, and making par three.
+  claim result >= 1
+  claim (result >= 2) == (4 * strokes <= 5 * par)
+  claim (result == 3) == (strokes <= par)
+
   if strokes <= par { 3 } else if strokes <= par + par / 4 { 2 } else { 1 }
 }
 

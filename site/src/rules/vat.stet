@@ -12,6 +12,11 @@ pub fn dyes_in(stripes: [Liquid]) -> List<Liquid> { stripes.filter(stripe => str
 
 // How many of the order's stripes the bolt has, up to its first wrong one.
 pub fn Vat.matched(self, stripes: [Liquid]) -> Size {
+  spec wanted = @order else []
+  spec got = stripes.filter(stripe => stripe != :water)
+  claim result <= min(wanted.size, got.size) and got[..result] == wanted[..result]
+  claim result == min(wanted.size, got.size) or got[result] != wanted[result]
+
   order = @order else return 0
   dyed = dyes_in(stripes)
   var count: Size = 0
@@ -20,7 +25,14 @@ pub fn Vat.matched(self, stripes: [Liquid]) -> Size {
 }
 
 pub fn Vat.progress(self, stripes: [Liquid]) -> Progress {
-  claim (result == :filled) == (@order == dyes_in(stripes))
+  spec got = stripes.filter(stripe => stripe != :water)
+  claim (result == :rags) == (@order is none)
+  claim (result == :filled) == (@order == got)
+
+  // An order is spoiled just when no more stripes could fill it.
+  claim if @order is some(wanted) {
+    (result == :spoiled) == (got.size > wanted.size or got != wanted[..got.size])
+  }
 
   order = @order else return :rags
   dyed = dyes_in(stripes)

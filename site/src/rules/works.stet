@@ -86,15 +86,51 @@ pub fn Works.is_vat(self, spot: Spot) -> Bool { @vats.any(vat => vat.spot == spo
 
 // The stripes on one vat's bolt, from the oldest.
 pub fn Works.bolt(self, vat: Size) -> List<Liquid> {
+  claim result == units_sent(@strokes, vat)
+
   @strokes.filter(stroke => stroke.vat == vat).map(stroke => stroke.emerged)
 }
 
 pub fn Works.are_orders_filled(self) -> Bool {
+  // There's an order, and every vat that has one got just those dyes, in that order.
+  claim result
+    == ((any vat in @vats { vat.order is not none }) and every index, vat in @vats {
+      if vat.order is some(order) { dyes_sent(@strokes, index) == order }
+    })
+
   for index, vat in @vats {
     if vat.progress(@bolt(index)) is :waiting | :spoiled { return false }
   }
 
   @vats.any(vat => vat.order is not none)
+}
+
+// The first vat whose order can no longer be filled.
+pub fn Works.first_spoiled(self) -> Size? {
+  claim if result is some(index) { index < @vats.size and @is_spoiled(index) }
+  claim every index in 0..(result else @vats.size) { not @is_spoiled(index) }
+
+  for index, vat in @vats {
+    if vat.progress(@bolt(index)) == :spoiled { return index }
+  }
+
+  none
+}
+
+spec fn Works.is_spoiled(self, vat: Size) -> Bool {
+  require vat < @vats.size
+
+  got = dyes_sent(@strokes, vat)
+  @vats[vat].order is some(order) and (got.size > order.size or got != order[..got.size])
+}
+
+// The claims say what a vat got in their own words, so that a slip in `bolt` can't change both.
+pub spec fn units_sent(strokes: [Stroke], vat: Int) -> [Liquid] {
+  strokes.filter(stroke => stroke.vat == vat).map(stroke => stroke.emerged)
+}
+
+spec fn dyes_sent(strokes: [Stroke], vat: Int) -> [Liquid] {
+  units_sent(strokes, vat).filter(unit => unit != :water)
 }
 
 // The unit that the pump took in last, which is still in its chamber.

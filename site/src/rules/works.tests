@@ -26,6 +26,22 @@ test "yesterday's batches come out first, and fill the order" {
   expect not works.are_orders_filled()
 }
 
+test "every order has to be filled, and any of them can be spoiled" {
+  vats = [
+    Vat { spot: spot(0, 0), order: [:yellow, :red] },
+    Vat { spot: spot(2, 2), order: [:green] },
+  ]
+  var works = Works(fork().network, vats, :endless)
+  for _ in 0..2 { _ = works.pump(:water) }
+  expect not works.are_orders_filled() and works.first_spoiled() is none
+
+  works.turn(valve, spot(2, 1))
+  _ = works.pump(:blue)
+  expect works.are_orders_filled() and works.first_spoiled() is none
+  for _ in 0..3 { _ = works.pump(:water) }
+  expect not works.are_orders_filled() and works.first_spoiled() == 1
+}
+
 test "the pump takes in one plug of water ahead of a color that would clash" {
   var works = fork()
   expect works.pump(:green).pumped == :water
