@@ -1,4 +1,4 @@
-import test_tabs { css, open_tab, role, wait }
+import test_tabs { css, in_row, open_blank_tab, open_tab, role, wait }
 import ./looking { choose, click_all, drag_through, hue_at, look, open_page, tap }
 
 with test_tabs
@@ -157,6 +157,41 @@ test "stars are kept after a reload, and a solution that's been shown earns none
   tab.reload()
   tab.click("Puzzles")
   expect tab.count(role(:img, "2 stars")) == 1 and tab.count(role(:img, "0 stars")) == 11
+}
+
+test "a puzzle keeps its best stars, whichever tab earned them" {
+  set_time_limit(4m)
+  (first, second) = (open_tab("/"), open_tab("/"))
+  for tab in [first, second] {
+    tab.set_frame_rate(4)
+    choose(tab, "Always Full")
+    tab.click("Fast")
+  }
+
+  // Par is 14 strokes, and each unit of water ahead of the blue adds one.
+  for (tab, wasted, earned, best) in [
+    (first, 4, "1 star", "1 star"),
+    (second, 0, "3 stars", "3 stars"),
+    (first, 3, "2 stars", "3 stars"),
+  ] {
+    tab.click("Start over")
+    for _ in 0..wasted { tab.click("Add water") }
+    click_all(tab, ["Add blue", "Add blue", "Flush", "Pump"])
+    wait(6s)
+    expect tab.name_of(css(".verdict .rating")) == earned
+    tab.click("Puzzles")
+    expect tab.name_of(in_row("1. Always Full", css(".rating"))) == best
+    tab.click("Close")
+  }
+}
+
+test "stars that an earlier visit saved are read back" {
+  set_time_limit(4m)
+  tab = open_blank_tab()
+  tab.store(:local, "ledger", `{"stars":{"The Siding":2}}`)
+  tab.visit("/")
+  tab.click("Puzzles")
+  expect tab.name_of(in_row("9. The Siding", css(".rating"))) == "2 stars"
 }
 
 test "a plan can be typed, and put in another order" {

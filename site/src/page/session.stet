@@ -54,7 +54,7 @@ pub live stars: Stars = if @par is some(par) and @is_solved and not @has_seen_so
 task keep_score {
   restart on @stars
 
-  if @place is :docket(_) { ledger.record(@puzzle.title, @stars) }
+  if @place is :docket(_) and @stars > 0 { ledger.record(@puzzle.title, @stars) }
 }
 
 // ## Choosing what to play
