@@ -8,6 +8,13 @@ import ./works { Works, keeps_goods }
 
 // Opens a valve's next exit.
 pub fn turn_valve(edit shift: Shift, valve: Spot) {
+  claim identical(shift.works, old shift.works)
+  claim if fails { identical(shift, old shift) }
+  claim if succeeds
+      and (old shift).preview().works.network.pipes.get(valve)?.exits.get(1) is some(next) {
+    shift.preview().works.network.next(valve) == next
+  }
+
   pipe = shift.preview().works.network.pipes.get(valve) else return
   exit = pipe.exits.get(1) else return
 
@@ -23,6 +30,9 @@ pub fn turn_valve(edit shift: Shift, valve: Spot) {
 
 // Adds just enough water to push all the dye on the open route into its vat.
 pub fn flush(edit shift: Shift) {
+  claim identical(shift.works, old shift.works)
+  claim if fails { identical(shift, old shift) }
+
   network = shift.preview().works.network
   route = network.route().spots
   last_dye = route.find_where(spot => network.holds(spot) != :water) else return

@@ -13,6 +13,16 @@ pub data Plan { steps: List<Step> = [], next_id: Int = 0 }
 // More of the same liquid makes the last batch longer, and a valve that's turned twice running
 // only needs to go to its final setting.
 pub fn Plan.add(edit self, action: Action, count: Count = 1) {
+  spec before = (old self).actions()
+  spec replaces_turn = action is :turn(valve, _)
+    and old @steps.last()?.action is some(:turn(turned, _))
+    and turned == valve
+  claim if not replaces_turn { @actions() == before + repeated(action, count) }
+  claim if replaces_turn {
+    last = old @steps.size - 1
+    @steps == old @steps[..last] + [Step { ..old @steps[last], action }]
+  }
+
   if edit @steps.last() is some(last) {
     match (last.action, action) {
       (:pump(batch), :pump(liquid)) if batch == liquid => {
@@ -35,8 +45,25 @@ pub fn Plan.add(edit self, action: Action, count: Count = 1) {
 pub fn Plan.shorten(edit self, index: Size) {
   require index < @steps.size
   claim @size() == (old self).size() - 1
+  spec step = old @steps[index]
+  claim @actions()
+    == spelled_out(old @steps[..index])
+      + repeated(step.action, step.count - 1)
+      + spelled_out(old @steps[index + 1..])
+  claim if index == 0 { (old self).actions() == [step.action] + @actions() }
 
   if @steps[index].count > 1 { @steps[index].count -= 1 } else { _ = @steps.remove(index) }
 }
 
 pub spec fn Plan.size(self) -> Int { @steps.sum(step => step.count) }
+
+// All that the plan asks for, one unit or one turn at a time.
+pub spec fn Plan.actions(self) -> [Action] { spelled_out(@steps) }
+
+pub spec fn spelled_out(steps: [Step]) -> [Action] {
+  steps.flat_map(step => repeated(step.action, step.count))
+}
+
+pub spec fn repeated(action: Action, count: Int) -> [Action] {
+  range_list(0, count).map(_ => action)
+}
