@@ -1,5 +1,6 @@
 // The words that lie over the canvas.
 import shading { Vec2, vec2 }
+import ../rules/shift
 import ../rules/vat { Vat }
 import ../scene/forecast { row_offset }
 import ../scene/lens { Lens }
@@ -25,9 +26,7 @@ pub view Labels(lens: Lens) {
 // The canvas shows the order and the preview as rows of tokens, and these spell them out as well.
 view BenchLabels(lens: Lens, vat: Vat, index: Size) {
   row = F32(vat.spot.cell.y)
-  coming = session.future.works.strokes[session.shift.works.strokes.size..]
-    .filter(stroke => stroke.vat == index)
-    .map(stroke => stroke.emerged)
+  coming = shift.coming(session.shift.works, session.future.works, index)
 
   <Label lens={lens} at={vec2(caption_x, row - row_offset)} class="caption order">
     if vat.order is some(order) {

@@ -2,7 +2,7 @@
 import ./liquid { Liquid, clashes }
 import ./network { is_turned, keeps_layout }
 import ./plan { Action, Count, Plan }
-import ./works { Stall, Stroke, Works, keeps_goods }
+import ./works { Stall, Stroke, Works, keeps_goods, units_sent }
 
 pub data Shift { works: Works, plan: Plan = Plan {} }
 
@@ -117,6 +117,33 @@ pub proof fn preview_comes_true(shift: Shift) {
   } else {
     identical(shift, shift.preview())
   }
+}
+
+// What a vat has yet to get, between these works and a later stage of them.
+pub fn coming(works: Works, future: Works, vat: Size) -> List<Liquid> {
+  require works.strokes.size <= future.strokes.size
+  claim if future.strokes[..works.strokes.size] == works.strokes {
+    units_sent(works.strokes, vat) + result == units_sent(future.strokes, vat)
+  }
+
+  future.strokes[works.strokes.size..]
+    .filter(stroke => stroke.vat == vat)
+    .map(stroke => stroke.emerged)
+}
+
+// What's shown as coming is what the bolt then gets. A beat only moves units from the front of
+// what's coming to the end of the bolt, and nothing is still coming when the pump stops.
+pub proof fn what_is_coming_arrives(shift: Shift, vat: Size) {
+  spec shown = coming(shift.works, shift.preview().works, vat)
+  claim if after_beat(shift) is some(next) {
+    arrived = coming(shift.works, next.works, vat)
+    next.works.bolt(vat) == shift.works.bolt(vat) + arrived
+      and shown == arrived + coming(next.works, next.preview().works, vat)
+  } else {
+    shown.is_empty()
+  }
+
+  preview_comes_true(shift)
 }
 
 // Whether one shift is a later stage of another. The pipes and orders are the same, the cloth has

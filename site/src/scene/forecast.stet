@@ -45,6 +45,9 @@ fn order_row(vat: Vat, dyed: [Liquid], promised: [Liquid]) -> List<Token> {
 // The first dye that would spoil the order is crossed out. Water's beads are small, and a long row
 // is squeezed to fit.
 fn coming_row(vat: Vat, dyed: [Liquid], promised: [Liquid]) -> List<Token> {
+  require dyed.size <= promised.size
+  claim result.map(token => token.liquid) == promised[dyed.size..]
+
   coming = promised[dyed.size..]
   squeeze = min(row_length / max(coming.sum(room_for), pitch), 1.0)
   matched = vat.matched(promised)
