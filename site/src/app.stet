@@ -1,10 +1,29 @@
 // The page: the works, with a bar above them and the player's desk below.
+import extra/undo
 import widgets/toasts
 import widgets/tooltips
 import ./page/commands
 import ./page/desk { Desk }
 import ./page/masthead { Masthead }
+import ./page/session
 import ./page/stage { Stage }
+import ./puzzles/docket { Docket }
+import ./puzzles/odd_jobs
+import ./puzzles/open_works
+import ./rules/works { Works }
+
+// Whatever steps through the history stops the pump first.
+claim before undo.History.undo { session.halt called }
+claim before undo.History.redo { session.halt called }
+
+// New works have blank cloth and full tanks. So they're only made to start a game, or to ship the
+// foreman's full rolls.
+claim never uses Works.new except [
+  Docket.puzzle,
+  odd_jobs.puzzle,
+  open_works.puzzle,
+  open_works.ship_full_rolls,
+]
 
 view Page() {
   <main class="dark" on.keydown={commands.press(event)}>

@@ -185,6 +185,18 @@ test "a puzzle keeps its best stars, whichever tab earned them" {
   }
 }
 
+test "a tab that hasn't heard of a better result doesn't save over it" {
+  set_time_limit(4m)
+  tab = open_tab("/")
+  tab.set_frame_rate(4)
+  choose(tab, "Always Full")
+  tab.store(:local, "ledger", `{"stars":{"Always Full":3}}`, is_heard: false)
+  click_all(tab, ["Add water", "Add blue", "Add blue", "Flush", "Fast", "Pump"])
+  wait(6s)
+  expect tab.name_of(css(".verdict .rating")) == "2 stars"
+  expect tab.stored(:local, "ledger") == `{"stars":{"Always Full":3}}`
+}
+
 test "stars that an earlier visit saved are read back" {
   set_time_limit(4m)
   tab = open_blank_tab()
@@ -192,6 +204,42 @@ test "stars that an earlier visit saved are read back" {
   tab.visit("/")
   tab.click("Puzzles")
   expect tab.name_of(in_row("9. The Siding", css(".rating"))) == "2 stars"
+}
+
+test "going back, starting over or asking for a solution stops the pump" {
+  set_time_limit(4m)
+  (button, plan) = each<(Str, List<Text>)>(
+    ("Undo", ["×2", "×12"]),
+    ("Start over", []),
+    ("Show a solution", ["×2", "×12"]),
+  )
+  tab = open_tab("/")
+  tab.set_frame_rate(4)
+  choose(tab, "Always Full")
+  click_all(tab, ["Add blue", "Add blue", "Flush", "Pump"])
+  wait(2s)
+  expect tab.is_visible("Pause") and tab.count(css(".plan li")) == 1
+
+  tab.click(button)
+  expect not tab.is_visible("Pause")
+  wait(3s)
+  expect tab.texts(css(".plan li")) == plan and tab.is_visible("Pump")
+}
+
+test "undo sends the foreman away, and never reaches back into another game" {
+  set_time_limit(4m)
+  tab = open_tab("/")
+  tab.set_frame_rate(4)
+  click_all(tab, ["Add red", "Foreman"])
+  wait(2s)
+  expect tab.is_checked("Foreman") and tab.is_visible("Pause")
+  tab.click("Undo")
+  wait(2s)
+  expect not tab.is_checked("Foreman") and tab.texts(css(".plan li")) == ["×1"]
+
+  expect tab.is_enabled("Undo") and tab.is_enabled("Redo")
+  choose(tab, "Always Full")
+  expect tab.is_disabled("Undo") and tab.is_disabled("Redo")
 }
 
 test "a plan can be typed, and put in another order" {

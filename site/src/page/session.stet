@@ -51,6 +51,12 @@ pub live stars: Stars = if @par is some(par) and @is_solved and not @has_seen_so
   0
 }
 
+// The foreman refills the tanks when he ships the rolls, so he mustn't work at a puzzle.
+tested claim if @foreman is not none { @place == :open_works }
+
+// The button only says "Pause" while the pump is really running.
+tested claim if @is_running { run_pump.running }
+
 task keep_score {
   restart on @stars
 
@@ -175,6 +181,8 @@ pub fn toggle_pump() {
 pub fn set_fast(is_fast: Bool) { @is_fast = is_fast }
 
 fn halt() {
+  claim not @is_running and @foreman is none
+
   (@is_running, @foreman) = (false, none)
   (@stroke, @progress) = (none, 1.0)
 }
