@@ -1,5 +1,7 @@
-import test_tabs { css, in_row, open_blank_tab, open_tab, role, wait }
-import ./looking { choose, click_all, drag_through, hue_at, look, open_page, tap }
+import random
+import test_tabs { BrowserTab, css, in_row, open_blank_tab, open_tab, role, wait }
+import ./looking { choose, click_all, drag_through, hue_at, look, open_page, point_at, tap }
+import ./watching { Watcher }
 
 with test_tabs
 
@@ -140,6 +142,91 @@ test "pipe is laid by dragging or by the keys, bridges what it crosses, and can 
   look(tab, () => {
     expect hue_at(tab, 2, 4.1) == "dark" and hue_at(tab, 2.46, 4.1) is "yellow" | "orange"
   })
+}
+
+test "the bolts get what's shown, though the plan and the pipes change while the pump runs" {
+  set_time_limit(8m)
+  tab = open_page()
+  choose(tab, "A Valve of Your Own")
+  click_all(tab, ["Add yellow", "Flush"])
+  var watcher = Watcher(tab)
+  tab.click("Pump")
+  watcher.watch(250ms)
+
+  // The pump makes strokes in the middle of this drag, and letting go mustn't take them back.
+  watcher.allow(() => {
+    point_at(tab, 5, 5)
+    tab.pointer_down()
+    point_at(tab, 5, 7)
+  })
+
+  watcher.watch(1s)
+  watcher.allow(() => {
+    point_at(tab, 0, 7)
+    tab.pointer_up()
+  })
+
+  // Ten strokes now go north, and the rest by the new pipe.
+  watcher.allow(() => {
+    for _ in 0..9 { tab.press("backspace") }
+    tap(tab, 5, 5)
+    click_all(tab, ["Add blue", "Flush"])
+  })
+
+  // Lifting a piece leaves only those ten, until it's laid again.
+  watcher.watch(1s)
+  watcher.allow(() => {
+    tab.click("Lift pipe")
+    tap(tab, 2, 7)
+    tab.click("Lift pipe")
+  })
+
+  expect tab.texts(css(".tally b")) == ["10 strokes"]
+  watcher.watch(1s)
+  watcher.allow(() => drag_through(tab, [(3, 7), (1, 7)]))
+  expect tab.is_visible("Pause") and tab.texts(css(".tap .number")) == ["0", "1"]
+
+  tab.click("Fast")
+  watcher.finish([1, 7])
+  expect watcher.bolts.map(bolt => bolt.filter(unit => unit != "water").join(" "))
+    == ["red red red violet", "yellow blue"]
+}
+
+test "the bolts get what's shown, while the player meddles at random" {
+  set_time_limit(8m)
+  var rng = random.new(each(1, 2))
+  tab = open_page()
+  choose(tab, "A Valve of Your Own")
+  click_all(tab, ["Show a solution", "Fast"])
+  var watcher = Watcher(tab)
+  for _ in 0..24 {
+    if not tab.is_visible("Pause") { mend_and_pump(tab, edit watcher) }
+    watcher.watch(125ms * rng.between(1, 3))
+    (deed, x) = (rng.below(8), F32(rng.between(1, 4)))
+    watcher.allow(() => match deed {
+      0 => tab.press("b")
+      1 => tab.press("f")
+      2 | 3 => tab.press("backspace")
+      4 => tap(tab, 5, 5)
+      5 => {
+        tab.press("l")
+        tap(tab, x, 7)
+        tab.press("l")
+      }
+      6 => drag_through(tab, [(5, 7), (0, 7)])
+      else => drag_through(tab, [(3, 1), (3, 0)])
+    })
+  }
+
+  mend_and_pump(tab, edit watcher)
+  watcher.finish([1, 7])
+  expect watcher.bolts.all(bolt => bolt.any(unit => unit != "water"))
+}
+
+// Closes any gap in the pipe to the second vat, so that the game can go on.
+fn mend_and_pump(tab: BrowserTab, edit watcher: Watcher) {
+  watcher.allow(() => drag_through(tab, [(5, 7), (0, 7)]))
+  if tab.is_visible("Pump") and tab.is_enabled("Pump") { tab.click("Pump") }
 }
 
 test "stars are kept after a reload, and a solution that's been shown earns none" {
