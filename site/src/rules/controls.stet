@@ -2,7 +2,7 @@
 import ./grid { Cell, Spot }
 import ./laying
 import ./network { Network, keeps_layout }
-import ./plan { Count, Step }
+import ./plan { Count, Step, repeated }
 import ./shift { Shift }
 import ./works { Works, keeps_goods }
 
@@ -32,6 +32,15 @@ pub fn turn_valve(edit shift: Shift, valve: Spot) {
 pub fn flush(edit shift: Shift) {
   claim identical(shift.works, old shift.works)
   claim if fails { identical(shift, old shift) }
+
+  // It adds a unit of water for each piece from the dye that's nearest the pump to the route's end.
+  claim if succeeds {
+    ahead = (old shift).preview().works.network
+    pieces = ahead.route().spots
+    clear = pieces.find_where(piece => ahead.holds(piece) != :water) else pieces.size
+    shift.plan.actions()
+      == (old shift).plan.actions() + repeated(:pump(:water), pieces.size - clear)
+  }
 
   network = shift.preview().works.network
   route = network.route().spots
