@@ -120,9 +120,6 @@ spec fn flows(network: Network, from: Cell, to: Cell) -> Bool {
 proof fn link_flows(network: Network, from: Spot, to: Spot) {
   require network.leads_to(from, to)
   claim flows(network, from.cell, to.cell)
-
-  prove from == Spot { cell: from.cell, layer: from.layer }
-    and to == Spot { cell: to.cell, layer: to.layer }
 }
 
 // A trail that starts at a vat, or at the empty tail of a pipe, is drawn against the flow.

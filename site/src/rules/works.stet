@@ -272,9 +272,6 @@ pub fn Works.join(edit self, spots: [Spot]) {
 
   for i, spot in spots {
     invariant every j in 0..i { @is_vat(spots[j]) or @network.pipes.has(spots[j]) }
-    invariant every j in 1..i {
-      @is_vat(spots[j - 1]) or @network.leads_to(spots[j - 1], spots[j])
-    }
 
     if not @is_vat(spot) { @network.add_piece(spot) }
     if i > 0 { @network.add_exit(spots[i - 1], spot) }
