@@ -36,6 +36,13 @@ const strokes_to_fill_the_rolls = 5000
 // Full rolls are sent away and new bolts are started, so that the works can run for days without
 // their record of strokes slowing them down.
 pub fn ship_full_rolls(edit works: Works) {
+  claim identical(works.network, old works.network) and works.vats == old works.vats
+  claim if old works.strokes.size < 5000 {
+    identical(works, old works)
+  } else {
+    works.strokes.is_empty()
+  }
+
   if works.strokes.size >= strokes_to_fill_the_rolls {
     works = Works(works.network, works.vats, :endless)
   }

@@ -79,6 +79,8 @@ pub fn Works.new(take network: Network, take vats: List<Vat>, take supply: Suppl
 pub fn Works.stock(self, liquid: Liquid) -> Size? { stock_of(@supply, liquid) }
 
 pub fn Works.left_in_tank(self, liquid: Liquid) -> Int? {
+  claim if result is some(left) { left >= 0 and liquid != :water }
+
   (try @stock(liquid)) - count_pumped(@strokes, liquid)
 }
 
