@@ -53,6 +53,29 @@ test "a trail that goes straight across a pipe bridges it" {
   expect not laid.network.pipes.has(bridge) and laid.network.holds(spot(3, 1)) == :red
 }
 
+// A branch runs south from the pump's pipe and round to the second vat.
+fn with_branch() -> Works {
+  lay(unfinished(), yard, through([(4, 1), (4, 3), (0, 3), (0, 2)]))
+}
+
+// The piece at (2, 3) has lost both of its neighbors.
+fn with_lone_piece() -> Works {
+  var works = with_branch()
+  for x in [1, 3] { lift(edit works, cell(x, 3)) }
+  works
+}
+
+test "a trail that goes over a lone piece takes it in, and doesn't bridge it" {
+  expect lay(with_lone_piece(), yard, through([(4, 3), (0, 3)])) == with_branch()
+}
+
+test "a trail from a lone piece flows whichever way its other end needs" {
+  half = lay(with_lone_piece(), yard, through([(2, 3), (each(0, 4), 3)]))
+  for from, pipe in half.network.pipes {
+    for to in pipe.exits { expect with_branch().network.leads_to(from, to) }
+  }
+}
+
 test "a trail is refused for what's wrong with it" {
   works = unfinished()
   expect lay(works, yard, through([(7, 7), (8, 7)])) fails Snag.loose_start
