@@ -54,9 +54,9 @@ test "a trail that goes straight across a pipe bridges it" {
 }
 
 // A branch runs south from the pump's pipe and round to the second vat.
-fn with_branch() -> Works {
-  lay(unfinished(), yard, through([(4, 1), (4, 3), (0, 3), (0, 2)]))
-}
+fn branch() -> List<Cell> { through([(4, 1), (4, 3), (0, 3), (0, 2)]) }
+
+fn with_branch() -> Works { lay(unfinished(), yard, branch()) }
 
 // The piece at (2, 3) has lost both of its neighbors.
 fn with_lone_piece() -> Works {
@@ -74,6 +74,19 @@ test "a trail from a lone piece flows whichever way its other end needs" {
   for from, pipe in half.network.pipes {
     for to in pipe.exits { expect with_branch().network.leads_to(from, to) }
   }
+}
+
+test "whichever pieces of a pipe are lifted, drawing it again puts back the same pipe" {
+  trail = branch()
+  var works = with_branch()
+  for place in trail[1..trail.size - 1] {
+    if each(false, true) { lift(edit works, place) }
+  }
+
+  // The player may first draw on from any piece that's left.
+  from = each(0..trail.size - 1)
+  if works.network.pipes.has(Spot { cell: trail[from] }) { works = lay(works, yard, trail[from..]) }
+  expect lay(works, yard, trail) == with_branch()
 }
 
 test "a trail is refused for what's wrong with it" {
