@@ -122,11 +122,19 @@ proof fn link_flows(network: Network, from: Spot, to: Spot) {
   claim flows(network, from.cell, to.cell)
 }
 
-// A trail that starts at a vat, or at the empty tail of a pipe, is drawn against the flow.
+// A trail that starts at a vat, or at the empty tail of a pipe, is drawn against the flow. A lone
+// piece has no flow, so a trail from one only runs backward if it stops on a pipe's capped end.
 fn is_drawn_upstream(works: Works, spots: [Spot]) -> Bool {
   network = works.network
-  is_tail = spots[0] != network.pump and network.inlets(spots[0]).is_empty()
-  works.is_vat(spots[0]) or (is_tail and not network.leads_to(spots[0], spots[1]))
+  (first, last) = (spots[0], spots[spots.size - 1])
+  if works.is_vat(first) { return true }
+  if is_fed(network, first) { return false }
+  if network.next(first) is not none { return not network.leads_to(first, spots[1]) }
+  network.pipes.has(last) and is_fed(network, last) and network.next(last) is none
+}
+
+fn is_fed(network: Network, spot: Spot) -> Bool {
+  spot == network.pump or not network.inlets(spot).is_empty()
 }
 
 fn check_link(works: Works, from: Spot, to: Spot) {
@@ -165,11 +173,13 @@ fn bridge_between(a: Cell, b: Cell) -> Layer {
   if a.y == b.y { :east_west_bridge } else { :north_south_bridge }
 }
 
-// Whether a piece runs only crosswise to this kind of bridge.
+// Whether a piece runs only crosswise to this kind of bridge. A lone one runs no way at all.
 fn lies_across(network: Network, spot: Spot, bridge: Layer) -> Bool {
   pipe = network.pipes.get(spot) else return false
   links = network.inlets(spot) + pipe.exits
-  spot != network.pump and links.all(other => bridge_between(spot.cell, other.cell) != bridge)
+  spot != network.pump
+    and not links.is_empty()
+    and links.all(other => bridge_between(spot.cell, other.cell) != bridge)
 }
 
 fn top_piece(network: Network, cell: Cell) -> Spot? {
