@@ -13,3 +13,22 @@ test "a quick drag of the wrench lifts the pieces that the pointer skipped" {
   drag_through(tab, [(4, 7), (2, 7)])
   expect tab.texts(css(".spare")) == ["5 spare"]
 }
+
+test "a drag lays or lifts the same pipe, however far apart the pointer's reports are" {
+  set_time_limit(8m)
+  tab = open_page()
+  choose(tab, "The Missing Length")
+  capped_end = (F32(8), F32(2))
+  line = List.filled_by(5, i => (F32(8), F32(3 + i)))
+  for stride in [1, 2, 4] {
+    reports = line.chunks(stride).map(cells => cells[0])
+    for sweep in [reports, reports.reversed()] {
+      drag_through(tab, [capped_end] + reports)
+      expect tab.texts(css(".spare")) == ["14 spare"]
+      tab.press("l")
+      drag_through(tab, sweep)
+      tab.press("l")
+      expect tab.texts(css(".spare")) == ["19 spare"]
+    }
+  }
+}
