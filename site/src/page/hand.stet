@@ -38,14 +38,23 @@ pub fn press(cell: Cell, lifts: Bool = false) {
 
 pub fn move_to(cell: Cell) {
   if @cursor == cell { return }
-  @cursor = cell
+  from = replace(edit @cursor, cell)
   match @grip {
     :open => {}
-    :lifting => session.lift(cell, is_quiet: true)
+    :lifting => sweep(from else panic("a press puts the cursor down"), cell)
     :tapping | :drawing => if @trail[0].is_on_grid() {
       @grip = :drawing
       laying.extend(edit @trail, cell.nearest_on_grid())
     }
+  }
+}
+
+// A quick pointer skips cells, and the wrench lifts from those too.
+fn sweep(from: Cell, to: Cell) {
+  var here = from
+  while here != to {
+    here = here.toward(to)
+    session.lift(here, is_quiet: true)
   }
 }
 
