@@ -1,6 +1,6 @@
 // Tests of the drags that lay and lift pipe.
 import test_tabs { css }
-import ./looking { choose, drag_through, open_page }
+import ./looking { choose, drag_through, open_page, pixel_at }
 
 with test_tabs
 
@@ -31,4 +31,17 @@ test "a drag lays or lifts the same pipe, however far apart the pointer's report
       expect tab.texts(css(".spare")) == ["19 spare"]
     }
   }
+}
+
+test "a resting finger doesn't draw pipe from where another one taps" {
+  set_time_limit(8m)
+  tab = open_page()
+  choose(tab, "The Missing Length")
+  (resting, tapped) = (pixel_at(tab, 8, 6), pixel_at(tab, 8, 2))
+  tab.finger_down(css("canvas"), resting.0, resting.1, finger: 1)
+  tab.finger_down(css("canvas"), tapped.0, tapped.1, finger: 2)
+  tab.finger_move(css("canvas"), resting.0 + 3, resting.1, finger: 1)
+  tab.finger_up(2)
+  tab.finger_up(1)
+  expect tab.texts(css(".spare")) == ["19 spare"]
 }

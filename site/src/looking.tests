@@ -34,7 +34,7 @@ pub fn look(tab: BrowserTab, check: fn()) {
 }
 
 // The pixel of the canvas that shows a place in the works, which is measured in cells.
-fn pixel_at(tab: BrowserTab, x: F32, y: F32) -> (F64, F64) {
+pub fn pixel_at(tab: BrowserTab, x: F32, y: F32) -> (F64, F64) {
   canvas = tab.bounding_box(css("canvas"))
   pixel = Lens(F32(canvas.width), F32(canvas.height)).to_window(vec2(x, y))
   (F64(pixel.x), F64(pixel.y))
