@@ -1,6 +1,6 @@
 // Tests of the drags that lay and lift pipe.
-import test_tabs { css }
-import ./looking { choose, drag_through, open_page, pixel_at }
+import test_tabs { BrowserTab, css }
+import ./looking { choose, drag_through, open_page, pixel_at, point_at }
 
 with test_tabs
 
@@ -44,4 +44,81 @@ test "a resting finger doesn't draw pipe from where another one taps" {
   tab.finger_up(2)
   tab.finger_up(1)
   expect tab.texts(css(".spare")) == ["19 spare"]
+}
+
+type Tool = mouse | keys | finger(number: Int)
+
+// Starts to draw at the capped end in "The Missing Length", and goes one cell south.
+fn begin_drag(tab: BrowserTab, tool: Tool) {
+  match tool {
+    :mouse => {
+      point_at(tab, 8, 2)
+      tab.pointer_down()
+    }
+    :keys => {
+      tab.focus(css("canvas"))
+      for _ in 0..2 { tab.press("left") }
+      tab.key_down("shift")
+    }
+    :finger(number) => {
+      (x, y) = pixel_at(tab, 8, 2)
+      tab.finger_down(css("canvas"), x, y, finger: number)
+    }
+  }
+
+  step_south(tab, tool, 3)
+}
+
+fn step_south(tab: BrowserTab, tool: Tool, row: F32) {
+  (x, y) = pixel_at(tab, 8, row)
+  match tool {
+    :mouse => tab.point_at(css("canvas"), x, y)
+    :keys => tab.press("down")
+    :finger(number) => tab.finger_move(css("canvas"), x, y, finger: number)
+  }
+}
+
+fn end_drag(tab: BrowserTab, tool: Tool) {
+  match tool {
+    :mouse => tab.pointer_up()
+    :keys => tab.key_up("shift")
+    :finger(number) => tab.finger_up(number)
+  }
+}
+
+fn brush_against(tab: BrowserTab, tool: Tool) {
+  (x, y) = pixel_at(tab, 10, 5)
+  match tool {
+    :mouse => {
+      tab.point_at(css("canvas"), x, y)
+      tab.hover(css("h1"))
+    }
+    :keys => {
+      tab.key_down("shift")
+      tab.press("left")
+      tab.key_up("shift")
+    }
+    :finger(number) => {
+      tab.finger_down(css("canvas"), x, y, finger: number)
+      tab.finger_move(css("canvas"), x + 3, y, finger: number)
+      tab.finger_up(number)
+    }
+  }
+}
+
+test "a drag follows whatever began it, and nothing else can steer or end it" {
+  set_time_limit(8m)
+  tab = open_page()
+  choose(tab, "The Missing Length")
+  for tool in [Tool.mouse, :keys, :finger(1)] {
+    for other in [Tool.mouse, :keys, :finger(2)] {
+      if other == tool { continue }
+      tab.click("Start over")
+      begin_drag(tab, tool)
+      brush_against(tab, other)
+      step_south(tab, tool, 4)
+      end_drag(tab, tool)
+      expect (tool, other, tab.texts(css(".spare"))) == (tool, other, ["17 spare"])
+    }
+  }
 }
