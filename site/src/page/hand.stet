@@ -8,7 +8,10 @@ import ./session
 // A press is a tap until it leaves its cell.
 type Grip = open | tapping | drawing | lifting
 
+pub type Input = keys | pointer(id: Int)
+
 var grip = Grip.open
+var holder = Input.keys
 pub var cursor: Cell? = none
 pub var trail: List<Cell> = []
 pub var has_wrench = false
@@ -26,8 +29,13 @@ task put_wrench_away {
   @has_wrench = false
 }
 
-pub fn press(cell: Cell, lifts: Bool = false) {
-  @cursor = cell
+// Only the input that made a press can move or end it.
+fn is_held_by_another(input: Input) -> Bool { @grip != :open and @holder != input }
+
+pub fn press(input: Input, cell: Cell, lifts: Bool = false) {
+  // A finger that's only resting gives way, and a drag doesn't.
+  if is_held_by_another(input) and @grip != :tapping { return }
+  (@holder, @cursor) = (input, cell)
   if (lifts or @has_wrench) and cell.is_on_grid() {
     @grip = :lifting
     session.lift(cell)
@@ -36,8 +44,8 @@ pub fn press(cell: Cell, lifts: Bool = false) {
   }
 }
 
-pub fn move_to(cell: Cell) {
-  if @cursor == cell { return }
+pub fn move_to(input: Input, cell: Cell) {
+  if is_held_by_another(input) or @cursor == cell { return }
   from = replace(edit @cursor, cell)
   match @grip {
     :open => {}
@@ -58,7 +66,8 @@ fn sweep(from: Cell, to: Cell) {
   }
 }
 
-pub fn release() {
+pub fn release(input: Input) {
+  if is_held_by_another(input) { return }
   if @grip == :tapping { tap(@trail[0]) }
   if @grip == :drawing { session.lay(@sketch) }
   let_go()
@@ -66,7 +75,11 @@ pub fn release() {
 
 pub fn let_go() { (@grip, @trail) = (:open, []) }
 
-pub fn leave() {
+pub fn leave(input: Input) {
+  if not is_held_by_another(input) { withdraw() }
+}
+
+pub fn withdraw() {
   let_go()
   @cursor = none
 }
@@ -86,8 +99,8 @@ pub live can_tap = @cursor is some(cell)
 // An arrow key moves the cursor by one cell, and draws while Shift is held.
 pub fn nudge(east: Int, south: Int, draws: Bool) {
   from = (@cursor else session.shift.works.network.pump.cell).nearest_on_grid()
-  if draws and @grip == :open { press(from) }
-  move_to(grid.cell(from.x + east, from.y + south).nearest_on_grid())
+  if draws and @grip == :open { press(:keys, from) }
+  move_to(:keys, grid.cell(from.x + east, from.y + south).nearest_on_grid())
 }
 
 pub fn tap_cursor() { tap(@cursor else return) }

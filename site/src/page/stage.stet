@@ -109,15 +109,15 @@ pub view Stage() {
       class.can-tap={hand.can_tap}
       class.has-wrench={hand.has_wrench}
       on.mount={@screen = element}
-      on.pointerdown={hand.press(cell_under(event), lifts: event.button == 2)}
-      on.pointermove={hand.move_to(cell_under(event))}
-      on.pointerup={hand.release()}
-      on.pointercancel={hand.leave()}
-      on.pointerleave={hand.leave()}
-      on.blur={hand.leave()}
+      on.pointerdown={hand.press(:pointer(event.id), cell_under(event), lifts: event.button == 2)}
+      on.pointermove={hand.move_to(:pointer(event.id), cell_under(event))}
+      on.pointerup={hand.release(:pointer(event.id))}
+      on.pointercancel={hand.leave(:pointer(event.id))}
+      on.pointerleave={hand.leave(:pointer(event.id))}
+      on.blur={hand.withdraw()}
       on.contextmenu={event.prevent_default()}
       on.keydown={press_key(event)}
-      on.keyup={if event.key == "Shift" { hand.release() }}
+      on.keyup={if event.key == "Shift" { hand.release(:keys) }}
     ></canvas>
     if @has_gpu == true { <Labels lens={@lens}/> }
     if @has_gpu == false {
