@@ -1,0 +1,40 @@
+// Tests that what the player has done in a game can be undone, and isn't lost.
+import test_tabs { BrowserTab, css, open_tab, wait }
+import ./looking { choose, click_all }
+
+with test_tabs
+
+// These tests draw nothing, so they need no GPU.
+fn open_plain_page() -> BrowserTab {
+  tab = open_tab("/")
+  tab.set_frame_rate(4)
+  tab
+}
+
+// The title, the plan, the strokes, the tanks and the spare pipe, as the page gives them.
+fn game_on(tab: BrowserTab) -> List<Text> { tab.texts(css("h1, .plan li, .tally b, .tap, .spare")) }
+
+// In "The Missing Length", this lifts the first piece of the solution.
+fn cut_pipe(tab: BrowserTab) {
+  tab.focus(css("canvas"))
+  for key in ["left", "left", "down", "delete"] { tab.press(key) }
+  tab.focus("Flush")
+}
+
+test "trying a pump that's stalled doesn't lose what could be redone" {
+  set_time_limit(4m)
+  tab = open_plain_page()
+  choose(tab, "The Missing Length")
+  tab.click("Show a solution")
+  cut_pipe(tab)
+  click_all(tab, ["Shorten 18 water", "Undo", "Pump"])
+  wait(1s)
+  expect tab.is_enabled("Redo")
+}
+
+test "the keys for undo and redo leave the foreman at work if there's no step to take" {
+  set_time_limit(4m)
+  tab = open_plain_page()
+  tab.press(each("ctrl+z", "ctrl+shift+z"))
+  expect tab.is_checked("Foreman") and tab.is_visible("Pause")
+}
