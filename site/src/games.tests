@@ -1,4 +1,5 @@
 // Tests that what the player has done in a game can be undone, and isn't lost.
+import random
 import test_tabs { BrowserTab, css, open_tab, wait }
 import ./looking { choose, click_all }
 
@@ -37,4 +38,28 @@ test "the keys for undo and redo leave the foreman at work if there's no step to
   tab = open_plain_page()
   tab.press(each("ctrl+z", "ctrl+shift+z"))
   expect tab.is_checked("Foreman") and tab.is_visible("Pause")
+}
+
+test "in any game, undo and redo change something just when their buttons are enabled" {
+  set_time_limit(4m)
+  var rng = random.new(each(1..=4))
+  tab = open_plain_page()
+  choose(tab, "The Missing Length")
+  tab.click("Show a solution")
+  for _ in 0..80 {
+    match rng.below(10) {
+      0 => cut_pipe(tab)
+      1 => tab.press(["w", "f", "backspace"][rng.below(3)])
+      2 | 3 | 4 => tab.press("p")
+      5 | 6 => wait(250ms * rng.between(1, 4))
+      else => {
+        (key, button) = [("ctrl+z", "Undo"), ("ctrl+shift+z", "Redo")][rng.below(2)]
+        (game, was_running) = (game_on(tab), tab.is_visible("Pause"))
+        was_enabled = tab.is_enabled(button)
+        tab.press(key)
+        expect (game_on(tab) != game) == was_enabled
+        expect tab.is_visible("Pause") == (was_running and not was_enabled)
+      }
+    }
+  }
 }
