@@ -11,7 +11,6 @@ import ../rules/foreman { Foreman }
 import ../rules/grid { Cell, Spot }
 import ../rules/laying { Sketch }
 import ../rules/liquid { Liquid }
-import ../rules/plan { Plan }
 import ../rules/shift { Shift }
 import ../rules/works { Stall, Stroke }
 import ./chimes
@@ -32,6 +31,9 @@ pub var foreman: Foreman? = Foreman(Random.below(seeds))
 pub var is_running = true
 pub var is_fast = false
 var has_seen_solution = false
+
+// A run of the pump is one step of the history, from the first beat that changes anything.
+var is_new_run = false
 
 // The works make a stroke all at once, and it's then shown while `progress` goes from 0.0 to 1.0.
 pub var stroke: Stroke? = none
@@ -75,8 +77,8 @@ pub fn go_to(place: Place) {
   }
 
   (@shift, @has_seen_solution) = (@puzzle.start, false)
-  if place == :open_works { call_foreman() }
   @history.clear()
+  if place == :open_works { find_foreman_at_work() }
 }
 
 // After the last puzzle in the book, there are odd jobs for ever.
@@ -127,11 +129,13 @@ pub fn shorten(id: Int) {
 }
 
 pub fn undo() {
+  if not @history.can_undo() { return }
   halt()
   @history.undo(edit @shift)
 }
 
 pub fn redo() {
+  if not @history.can_redo() { return }
   halt()
   @history.redo(edit @shift)
 }
@@ -140,12 +144,18 @@ pub fn redo() {
 pub fn dismiss_foreman() {
   @foreman = none
   @is_running = false
-  @shift.plan = Plan {}
+  @history.change(edit @shift, (edit shift) => shift.plan.steps.clear())
 }
 
 pub fn call_foreman() {
   @foreman = Foreman(Random.below(seeds))
   start()
+}
+
+// The player didn't start this run, so it's no step to undo.
+fn find_foreman_at_work() {
+  call_foreman()
+  @is_new_run = false
 }
 
 // ## Laying pipe
@@ -168,8 +178,7 @@ pub fn lift(cell: Cell, is_quiet: Bool = false) {
 // ## Pumping
 
 fn start() {
-  @history.record(@shift)
-  @is_running = true
+  (@is_running, @is_new_run) = (true, true)
   run_pump()
 }
 
@@ -209,6 +218,7 @@ action run_pump() {
 }
 
 fn beat() -> Bool {
+  before = copy @shift
   if edit @foreman is some(foreman) {
     open_works.ship_full_rolls(edit @shift.works)
     foreman.top_up(edit @shift)
@@ -218,5 +228,10 @@ fn beat() -> Bool {
   has_moved = @shift.beat()
   @stroke = @shift.works.strokes.get(strokes_before)
   if @stroke is some(stroke) { chimes.ring(stroke.emerged) }
+  if @is_new_run and @shift != before {
+    @history.record(before)
+    @is_new_run = false
+  }
+
   has_moved
 }
