@@ -246,6 +246,16 @@ test "stars are kept after a reload, and a solution that's been shown earns none
   expect tab.count(role(:img, "2 stars")) == 1 and tab.count(role(:img, "0 stars")) == 11
 }
 
+test "a solution that's copied by hand after starting over earns no stars" {
+  set_time_limit(4m)
+  tab = open_tab("/")
+  tab.set_frame_rate(4)
+  choose(tab, "Always Full")
+  click_all(tab, ["Show a solution", "Start over", "Add blue", "Add blue", "Flush", "Fast", "Pump"])
+  wait(6s)
+  expect tab.is_visible("Every order is filled.") and tab.stored(:local, "ledger") is none
+}
+
 test "a puzzle keeps its best stars, whichever tab earned them" {
   set_time_limit(4m)
   (first, second) = (open_tab("/"), open_tab("/"))
