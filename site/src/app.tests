@@ -256,6 +256,26 @@ test "a solution that's copied by hand after starting over earns no stars" {
   expect tab.is_visible("Every order is filled.") and tab.stored(:local, "ledger") is none
 }
 
+test "no detour makes the page forget a solution, which costs only its own puzzle's stars" {
+  set_time_limit(4m)
+  tab = open_tab("/")
+  tab.set_frame_rate(4)
+  shown = each("Always Full", "The Siding")
+  choose(tab, shown)
+  click_all(tab, ["Show a solution", each("Undo", "Start over")])
+  click_all(
+    tab,
+    each<List<Str>>([], ["Puzzles", "Take an odd job"], ["Puzzles", "Visit the open works"]),
+  )
+  choose(tab, "Always Full")
+  click_all(tab, ["Add blue", "Add blue", "Flush", "Fast", "Pump"])
+  wait(6s)
+  is_forfeit = shown == "Always Full"
+  expect tab.is_visible("Every order is filled.")
+  expect (tab.stored(:local, "ledger") is none) == is_forfeit
+  expect tab.is_visible("No stars after a solution.") == is_forfeit
+}
+
 test "a puzzle keeps its best stars, whichever tab earned them" {
   set_time_limit(4m)
   (first, second) = (open_tab("/"), open_tab("/"))
