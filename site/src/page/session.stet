@@ -30,7 +30,7 @@ pub var history = undo.History<Shift>.new(max_steps: 200)
 pub var foreman: Foreman? = Foreman(Random.below(seeds))
 pub var is_running = true
 pub var is_fast = false
-var has_seen_solution = false
+var solutions_seen = Set<Place>()
 
 // A run of the pump is one step of the history, from the first beat that changes anything.
 var is_new_run = false
@@ -46,6 +46,7 @@ pub live has_work = @foreman is not none or not @shift.plan.steps.is_empty()
 pub live is_idle = not @is_running and @stroke is none
 pub live is_solved = @is_idle and @shift.works.are_orders_filled()
 pub live par = @puzzle.par()
+pub live has_seen_solution = @solutions_seen.has(@place)
 
 pub live stars: Stars = if @par is some(par) and @is_solved and not @has_seen_solution {
   stars_for(@shift.works.strokes.size, par)
@@ -76,7 +77,7 @@ pub fn go_to(place: Place) {
     :odd_job(number) => odd_jobs.puzzle(number)
   }
 
-  (@shift, @has_seen_solution) = (@puzzle.start, false)
+  @shift = @puzzle.start
   @history.clear()
   if place == :open_works { find_foreman_at_work() }
 }
@@ -96,7 +97,7 @@ pub fn show_solution() {
   solution = @puzzle.solution else return
   halt()
   @history.change(edit @shift, (edit shift) => shift = copy solution)
-  @has_seen_solution = true
+  @solutions_seen.add(@place)
 }
 
 // ## Planning

@@ -33,6 +33,9 @@ pub view Verdict() {
   <div class="verdict">
     <p role="status" class={@remark.tone}>{@remark.text}</p>
     if session.stars > 0 { <Rating stars={session.stars}/> }
+    if session.is_solved and session.has_seen_solution {
+      <p class="muted">"No stars after a solution."</p>
+    }
     if session.par is some(par) {
       <p class="tally number">
         <b>{session.future.works.strokes.size.with_noun("stroke", "strokes")}</b>
