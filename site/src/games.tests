@@ -63,3 +63,22 @@ test "in any game, undo and redo change something just when their buttons are en
     }
   }
 }
+
+test "starting over can be undone" {
+  set_time_limit(4m)
+  tab = open_plain_page()
+  choose(tab, "Always Full")
+  click_all(tab, ["Add blue", "Add blue", "Flush", "Start over"])
+  tab.press("ctrl+z")
+  expect tab.texts(css(".plan li")) == ["×2", "×12"]
+}
+
+test "a puzzle is still as it was left when it's chosen again" {
+  set_time_limit(4m)
+  tab = open_plain_page()
+  choose(tab, "Always Full")
+  tab.click("Add blue")
+  choose(tab, each("Always Full", "The Siding"))
+  choose(tab, "Always Full")
+  expect tab.texts(css(".plan li")) == ["×1"]
+}
