@@ -82,3 +82,42 @@ test "a puzzle is still as it was left when it's chosen again" {
   choose(tab, "Always Full")
   expect tab.texts(css(".plan li")) == ["×1"]
 }
+
+// Lays a piece of pipe, pumps a unit, and plans another.
+fn do_some_work(tab: BrowserTab) {
+  tab.focus(css("canvas"))
+  tab.press("left")
+  tab.press("shift+down")
+  click_all(tab, ["Add water", "Pump"])
+  wait(2s)
+  tab.click("Add water")
+}
+
+test "no button loses a game, since either Undo or the order book leads back to it" {
+  set_time_limit(4m)
+  tab = open_plain_page()
+  entrance = each<Text>("Visit the open works", css(".docket", showing: "Own"), "Take an odd job")
+  click_all(tab, ["Puzzles", entrance])
+  do_some_work(tab)
+  game = game_on(tab)
+  way_back = if entrance == "Take an odd job" { "Back to {game[0]}" } else { copy entrance }
+  for button in ["Start over", "Show a solution", "Foreman", "Shorten 1 water", "Pump"] {
+    if tab.count(button) == 0 { continue }
+    tab.click(button)
+    wait(2s)
+    tab.press("ctrl+z")
+    expect (button, game_on(tab)) == (button, game)
+  }
+
+  for exit in [css(".docket", showing: "Salvage"), "Take an odd job", "Visit the open works"] {
+    click_all(tab, ["Puzzles", exit])
+    wait(2s)
+    click_all(tab, ["Puzzles", way_back])
+    wait(2s)
+    expect game_on(tab) == game
+  }
+
+  // The game has kept its own history too.
+  tab.click("Undo")
+  expect game_on(tab)[0] == game[0] and tab.count(css(".plan li")) == 0
+}
