@@ -121,3 +121,28 @@ test "no button loses a game, since either Undo or the order book leads back to 
   tab.click("Undo")
   expect game_on(tab)[0] == game[0] and tab.count(css(".plan li")) == 0
 }
+
+test "a puzzle that's left during its last stroke gets its stars when the player comes back" {
+  set_time_limit(4m)
+  tab = open_plain_page()
+  choose(tab, "A Plug of Water")
+  for key in ["g", "r", "r", "g", "g", "f", "p"] { tab.press(key) }
+  while tab.count(css(".plan li")) > 0 { wait(250ms) }
+  choose(tab, "Always Full")
+  click_all(tab, ["Add blue", "Add blue", "Flush", "Pump"])
+  wait(15s)
+  expect tab.stored(:local, "ledger") == `{"stars":{"Always Full":3}}`
+  choose(tab, "A Plug of Water")
+  expect tab.stored(:local, "ledger") == `{"stars":{"Always Full":3,"A Plug of Water":3}}`
+}
+
+test "the foreman goes back to work when the open works are visited again, or started over" {
+  set_time_limit(4m)
+  tab = open_plain_page()
+  choose(tab, "Always Full")
+  click_all(tab, ["Puzzles", "Visit the open works"])
+  wait(2s)
+  expect tab.is_checked("Foreman") and tab.is_visible("Pause") and tab.is_disabled("Undo")
+  click_all(tab, ["Add red", "Start over"])
+  expect tab.is_checked("Foreman") and tab.is_visible("Pause")
+}

@@ -26,7 +26,7 @@ pub view Masthead() {
       >
         <Icon name={icons.redo_2}/>
       </Tool>
-      <Tool label="Start over" on.click={session.go_to(session.place)}>
+      <Tool label="Start over" on.click={session.start_over()}>
         <Icon name={icons.rotate_ccw}/>
       </Tool>
       if session.puzzle.solution is not none {

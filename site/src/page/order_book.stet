@@ -39,6 +39,9 @@ pub view OrderBook(on.close) {
     <footer class="row">
       <button on.click={choose(:open_works)}>"Visit the open works"</button>
       <button on.click={choose(session.any_odd_job())}>"Take an odd job"</button>
+      for number in session.unfinished_jobs {
+        <button on.click={choose(:odd_job(number))}>"Back to Odd Job {number}"</button>
+      }
     </footer>
   </dialog.Dialog>
 }

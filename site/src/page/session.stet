@@ -5,7 +5,7 @@ import widgets/toasts
 import ../puzzles/book
 import ../puzzles/odd_jobs
 import ../puzzles/open_works
-import ../puzzles/puzzle { Stars, stars_for }
+import ../puzzles/puzzle { Puzzle, Stars, stars_for }
 import ../rules/controls
 import ../rules/foreman { Foreman }
 import ../rules/grid { Cell, Spot }
@@ -26,7 +26,7 @@ pub type Place = open_works | docket(index: Size) | odd_job(number: Int)
 pub var place = Place.open_works
 pub var puzzle = open_works.puzzle(Random.below(seeds))
 pub var shift = @puzzle.start
-pub var history = undo.History<Shift>.new(max_steps: 200)
+pub var history = new_history()
 pub var foreman: Foreman? = Foreman(Random.below(seeds))
 pub var is_running = true
 pub var is_fast = false
@@ -61,26 +61,52 @@ tested claim if @foreman is not none { @place == :open_works }
 tested claim if @is_running { run_pump.running }
 
 task keep_score {
-  restart on @stars
+  restart on @place, @stars
 
   if @place is :docket(_) and @stars > 0 { ledger.record(@puzzle.title, @stars) }
 }
 
 // ## Choosing what to play
 
-pub fn go_to(place: Place) {
-  halt()
-  @place = place
-  @puzzle = match place {
+// A game that the player has left waits on the shelf until they come back.
+data Game { puzzle: Puzzle, shift: Shift, history: undo.History<Shift>, has_foreman: Bool }
+
+var shelf = Map<Place, Game>()
+
+fn new_history() -> undo.History<Shift> { undo.History<Shift>.new(max_steps: 200) }
+
+fn new_game(place: Place) -> Game {
+  fresh = match place {
     :open_works => open_works.puzzle(Random.below(seeds))
     :docket(index) => book.dockets[index].puzzle()
     :odd_job(number) => odd_jobs.puzzle(number)
   }
 
-  @shift = @puzzle.start
-  @history.clear()
-  if place == :open_works { find_foreman_at_work() }
+  Game { puzzle: fresh, shift: fresh.start, history: new_history(), has_foreman: place == :open_works }
 }
+
+pub fn go_to(place: Place) {
+  has_foreman = @foreman is not none and @is_running
+  @shelf[@place] = Game { puzzle: @puzzle, shift: @shift, history: @history, has_foreman }
+  halt()
+  game = @shelf.swap_remove(place) else new_game(place)
+  (@place, @puzzle, @shift, @history) = (place, game.puzzle, game.shift, game.history)
+  if game.has_foreman { find_foreman_at_work() }
+}
+
+pub fn start_over() {
+  halt()
+  beginning = @puzzle.start
+  @history.change(edit @shift, (edit shift) => shift = copy beginning)
+  if @place == :open_works { find_foreman_at_work() }
+}
+
+// The numbers of the odd jobs that the player has begun, and left with orders to fill.
+pub live unfinished_jobs = @shelf.keys().filter_map(place => {
+  game = @shelf[place]
+  is_unfinished = game.history.can_undo() and not game.shift.works.are_orders_filled()
+  if place is :odd_job(number) and is_unfinished { some(number) } else { none }
+}).sorted()
 
 // After the last puzzle in the book, there are odd jobs for ever.
 pub fn go_on() {
