@@ -1,6 +1,8 @@
 import random
 import test_tabs { BrowserTab, css, in_row, open_blank_tab, open_tab, role, wait }
-import ./looking { choose, click_all, drag_through, hue_at, look, open_page, point_at, tap }
+import ./looking {
+  choose, click_all, drag_through, hue_at, look, open_page, pixel_at, point_at, tap,
+}
 import ./watching { Watcher }
 
 with test_tabs
@@ -428,6 +430,14 @@ test "the desk fits a phone, even when it has a warning to give" {
   expect taps.y + taps.height <= remark.y and remark.y + remark.height <= 800.0
   expect not tab.overflows_horizontally(css(".desk"))
     and not tab.overflows_horizontally(css(".masthead"))
+}
+
+test "on a phone, an order's number is clear of its first square" {
+  set_time_limit(8m)
+  tab = open_page(360, 700)
+  choose(tab, "Always Full")
+  caption = tab.bounding_box(css(".order"))
+  expect caption.y + caption.height <= tab.bounding_box(css("canvas")).y + pixel_at(tab, -5.95, 4).1
 }
 
 test "a stroke is drawn as it happens, and a lost GPU loses nothing else" {
