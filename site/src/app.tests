@@ -440,6 +440,24 @@ test "on a phone, an order's number is clear of its first square" {
   expect caption.y + caption.height <= tab.bounding_box(css("canvas")).y + pixel_at(tab, -5.95, 4).1
 }
 
+test "at any size, every caption lies between the canvas's edge and its row of tokens" {
+  set_time_limit(8m)
+  tab = open_page()
+  choose(tab, "The Guild's Commission")
+  for (width, height) in [(320, 640), (360, 700), (430, 900), (740, 360), (500, 700), (1400, 900)] {
+    tab.resize(width, height)
+    wait(250ms)
+    (canvas, row_start) = (tab.bounding_box(css("canvas")), pixel_at(tab, -5.95, 4))
+    for caption in tab.bounding_boxes(css(".caption")) {
+      if canvas.height > canvas.width {
+        expect canvas.y <= caption.y and caption.y + caption.height <= canvas.y + row_start.1
+      } else {
+        expect canvas.x <= caption.x and caption.x + caption.width <= canvas.x + row_start.0
+      }
+    }
+  }
+}
+
 test "a stroke is drawn as it happens, and a lost GPU loses nothing else" {
   set_time_limit(8m)
   tab = open_page()
