@@ -43,8 +43,8 @@ main {
 /* One em of the labels is one cell of the works. */
 .labels { position: absolute; inset: 0; pointer-events: none; user-select: none; }
 .labels > * { position: absolute; translate: -50% -50%; font-size: max(0.22em, 9px); }
-.labels .caption { white-space: nowrap; font-family: var(--font-heading); font-style: italic; color: #ecd8b0; }
-.labels.upright .caption { writing-mode: vertical-rl; }
+.labels .caption { translate: -100% -50%; white-space: nowrap; font-family: var(--font-heading); font-style: italic; color: #ecd8b0; }
+.labels.upright .caption { translate: -50% -100%; writing-mode: vertical-rl; }
 .labels .valve-name { box-shadow: 0 1px 3px #000; }
 
 .desk {

@@ -2,13 +2,14 @@
 import shading { Vec2, vec2 }
 import ../rules/shift
 import ../rules/vat { Vat }
-import ../scene/forecast { row_offset }
+import ../scene/forecast { row_offset, row_start }
 import ../scene/lens { Lens }
 import ../scene/paint { center_of }
 import ./session
 import ./words
 
-const caption_x: F32 = -6.52
+// A caption ends here. Its text stops shrinking in a small window, so it grows away from its row.
+const caption_x = row_start - 0.04
 
 pub view Labels(lens: Lens) {
   <div class="labels" class.upright={lens.is_upright} style.font-size="{lens.scale}px">

@@ -10,7 +10,7 @@ import ./vessels
 
 // Each bench has its order in a row above the cloth, and what's coming in a row below.
 pub const row_offset: F32 = 0.705
-const row_start: F32 = -5.95
+pub const row_start: F32 = -5.95
 const row_length: F32 = 4.75
 const pitch: F32 = 0.4
 
