@@ -432,6 +432,29 @@ test "the desk fits a phone, even when it has a warning to give" {
     and not tab.overflows_horizontally(css(".masthead"))
 }
 
+// Lays the pipe for "The Missing Length", and makes its plan.
+fn type_solution(tab: BrowserTab) {
+  tab.focus(css("canvas"))
+  for _ in 0..2 { tab.press("left") }
+  for (key, times) in [("down", 2), ("left", 3), ("up", 2), ("left", 3), ("down", 4), ("left", 2)] {
+    for _ in 0..times { tab.press("shift+{key}") }
+  }
+
+  for key in ["o", "o", "y", "r", "f"] { tab.press(key) }
+}
+
+test "on a phone, the stars leave room for the count of strokes" {
+  set_time_limit(4m)
+  tab = open_tab("/")
+  tab.set_frame_rate(4)
+  tab.resize(360, 700)
+  choose(tab, "The Missing Length")
+  type_solution(tab)
+  click_all(tab, ["Fast", "Pump"])
+  wait(10s)
+  expect tab.is_visible(role(:img, "3 stars")) and tab.bounding_box(css(".tally")).x >= 0
+}
+
 test "on a phone, an order's number is clear of its first square" {
   set_time_limit(8m)
   tab = open_page(360, 700)
