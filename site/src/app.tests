@@ -455,6 +455,23 @@ test "on a phone, the stars leave room for the count of strokes" {
   expect tab.is_visible(role(:img, "3 stars")) and tab.bounding_box(css(".tally")).x >= 0
 }
 
+test "the verdict stays on a phone's screen at every stage of a game" {
+  set_time_limit(4m)
+  tab = open_tab("/")
+  tab.set_frame_rate(4)
+  tab.resize(360, 700)
+  choose(tab, "The Missing Length")
+  tab.click("Fast")
+  for deed in ["Start over", "by hand", "Pump", "Show a solution", "Pump"] {
+    if deed == "by hand" { type_solution(tab) } else { tab.click(deed) }
+    wait(10s)
+    buttons = tab.bounding_box(css(".switch"))
+    for part in tab.bounding_boxes(css(".verdict > *")) {
+      expect 0 <= part.x and part.x + part.width <= buttons.x
+    }
+  }
+}
+
 test "on a phone, an order's number is clear of its first square" {
   set_time_limit(8m)
   tab = open_page(360, 700)
