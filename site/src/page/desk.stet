@@ -113,7 +113,8 @@ view Wrench() {
   >
     <Icon name={icons.wrench}/>
     if session.puzzle.yard.spare(hand.sketch.works.network) is some(spare) {
-      <span class="spare number">"{spare} spare"</span>
+      // A phone needs this room for the stars.
+      <span class="spare number" class.wide-only={session.is_solved}>"{spare} spare"</span>
     }
   </button>
 }
