@@ -82,7 +82,12 @@ fn new_game(place: Place) -> Game {
     :odd_job(number) => odd_jobs.puzzle(number)
   }
 
-  Game { puzzle: fresh, shift: fresh.start, history: new_history(), has_foreman: place == :open_works }
+  Game {
+    puzzle: fresh,
+    shift: fresh.start,
+    history: new_history(),
+    has_foreman: place == :open_works,
+  }
 }
 
 pub fn go_to(place: Place) {
@@ -102,11 +107,13 @@ pub fn start_over() {
 }
 
 // The numbers of the odd jobs that the player has begun, and left with orders to fill.
-pub live unfinished_jobs = @shelf.keys().filter_map(place => {
-  game = @shelf[place]
-  is_unfinished = game.history.can_undo() and not game.shift.works.are_orders_filled()
-  if place is :odd_job(number) and is_unfinished { some(number) } else { none }
-}).sorted()
+pub live unfinished_jobs = @shelf.keys()
+  .filter_map(place => {
+    game = @shelf[place]
+    is_unfinished = game.history.can_undo() and not game.shift.works.are_orders_filled()
+    if place is :odd_job(number) and is_unfinished { some(number) } else { none }
+  })
+  .sorted()
 
 // After the last puzzle in the book, there are odd jobs for ever.
 pub fn go_on() {
