@@ -54,6 +54,8 @@ fn Shift.take_step(edit self) -> Bool {
 // Why the next step can't be taken, if it can't.
 pub fn Shift.stall(self) -> Stall? {
   claim (result is none) == (@plan.steps.is_empty() or after_beat(self) is not none)
+  claim if result is some(stall) { @works.is_stalled_by(stall) }
+  claim if result is some(:empty_tank(dye)) { @plan.steps.first()?.action == :pump(dye) }
 
   var trial = copy self
   _ = trial.take_step() catch stall { return stall }

@@ -142,6 +142,11 @@ pub fn Works.last_pumped(self) -> Liquid {
 
 // Whether the units in two pieces of pipe clash.
 fn clash_at(network: Network, behind: Spot, ahead: Spot) -> Bool {
+  claim result
+    == (network.pipes.get(behind) is some(a)
+      and network.pipes.get(ahead) is some(b)
+      and clashes(a.holds, b.holds))
+
   clashes(network.holds(behind) else :water, network.holds(ahead) else :water)
 }
 
@@ -229,14 +234,8 @@ pub fn Works.pump(edit self, wanted: Liquid) -> Stroke {
   }
 
   // The reason that it gives is true.
-  claim if fails :empty_tank(dye) { dye == wanted and @left_in_tank(dye) == 0 }
-  claim if fails :clash(behind, ahead) {
-    spots.has(behind) and before.next(behind) == ahead and clash_at(before, behind, ahead)
-  }
-
-  claim if fails :dead_end(last) | :ring(last) {
-    spots.last() == last and not @vats.any(vat => vat.spot == before.next(last))
-  }
+  claim if fails stall { (old self).is_stalled_by(stall) }
+  claim if fails :empty_tank(dye) { dye == wanted }
 
   open_route = @network.route()
   vat = @outlet(open_route)
@@ -248,8 +247,32 @@ pub fn Works.pump(edit self, wanted: Liquid) -> Stroke {
   stroke
 }
 
+// Whether this reason for a stall is true of the works.
+pub spec fn Works.is_stalled_by(self, stall: Stall) -> Bool {
+  route = @network.route()
+  is_ring = route.end is some(end) and route.spots.has(end)
+  has_outlet = @vats.any(vat => vat.spot == route.end)
+  match stall {
+    :dead_end(last) => route.spots.last() == last and not has_outlet and not is_ring
+    :ring(last) => route.spots.last() == last and not has_outlet and is_ring
+    :clash(behind, ahead) => route.spots.has(behind)
+      and @network.next(behind) == ahead
+      and clash_at(@network, behind, ahead)
+    :empty_tank(dye) => @left_in_tank(dye) == 0
+  }
+}
+
 // Why the pump couldn't even push water now, if it couldn't.
 pub fn Works.blockage(self) -> Stall? {
+  spec route = @network.route()
+  claim if result is some(stall) {
+    @is_stalled_by(stall) and stall is not :empty_tank(_)
+  } else {
+    @vats.any(vat => vat.spot == route.end) and every i in 1..route.spots.size {
+      not clash_at(@network, route.spots[i - 1], route.spots[i])
+    }
+  }
+
   _ = @outlet(@network.route()) catch stall { return stall }
   none
 }
