@@ -15,6 +15,8 @@ pub fn turn_valve(edit shift: Shift, valve: Spot) {
     shift.preview().works.network.next(valve) == next
   }
 
+  claim without_turns_of(valve, shift.plan.steps) == without_turns_of(valve, old shift.plan.steps)
+
   pipe = shift.preview().works.network.pipes.get(valve) else return
   exit = pipe.exits.get(1) else return
 
@@ -26,6 +28,10 @@ pub fn turn_valve(edit shift: Shift, valve: Spot) {
 
   if revised.preview().works.network.next(valve) != exit { revised.request(:turn(valve, exit)) }
   shift = revised
+}
+
+spec fn without_turns_of(valve: Spot, steps: [Step]) -> [Step] {
+  steps.filter(step => not (step.action is :turn(turned, _) and turned == valve))
 }
 
 // Adds just enough water to push all the dye on the open route into its vat.
@@ -59,6 +65,13 @@ pub fn lift(edit shift: Shift, cell: Cell) {
   claim if succeeds {
     every step in shift.plan.steps {
       if step.action is :turn(valve, exit) { shift.works.network.leads_to(valve, exit) }
+    }
+  }
+
+  // A turn stays if its valve still has that exit and another.
+  claim every step in old shift.plan.steps {
+    if step.action is :turn(valve, exit) and shift.works.network.pipes.get(valve) is some(pipe) {
+      pipe.exits.size < 2 or not pipe.exits.has(exit) or shift.plan.steps.has(step)
     }
   }
 

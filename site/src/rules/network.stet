@@ -166,6 +166,8 @@ pub fn Network.lift(edit self, spot: Spot) -> Bool {
       }
     }
 
+    invariant keeps_open_exits(old self, self, spot)
+
     @remove_exit(other, spot)
   }
 
@@ -177,7 +179,7 @@ pub spec fn Network.can_lift(self, spot: Spot) -> Bool {
 }
 
 fn Network.remove_exit(edit self, spot: Spot, exit: Spot) {
-  claim keeps_dye(old self, self)
+  claim keeps_dye(old self, self) and keeps_open_exits(old self, self, exit)
   claim every from: Spot {
     @pipes.has(from) == (old @pipes).has(from) and every to: Spot {
       @leads_to(from, to) == ((old self).leads_to(from, to) and not (from == spot and to == exit))
@@ -229,9 +231,16 @@ pub spec fn only_adds(before: Network, after: Network) -> Bool {
 
 // Whether this piece has gone with all its links, and every other piece and link is still there.
 pub spec fn is_lifted(before: Network, after: Network, piece: Spot) -> Bool {
-  every from: Spot {
+  keeps_open_exits(before, after, piece) and every from: Spot {
     after.pipes.has(from) == (before.pipes.has(from) and from != piece) and every to: Spot {
       after.leads_to(from, to) == (before.leads_to(from, to) and from != piece and to != piece)
     }
+  }
+}
+
+// Whether every exit that was open still is, unless it led to this piece or from it.
+spec fn keeps_open_exits(before: Network, after: Network, piece: Spot) -> Bool {
+  every from: Spot {
+    from == piece or before.next(from) == piece or after.next(from) == before.next(from)
   }
 }
