@@ -89,12 +89,19 @@ pub fn lay(works: Works, yard: Yard, trail: [Cell]) -> Works {
   laid
 }
 
-// Whether each cell of the trail is now linked to the next. New pieces are only on the trail, on
-// the grid and clear of clutter and vats, and the player had that many to lay.
+// Whether each cell of the trail is now linked to the next, and no other link is new. New pieces
+// are only on the trail, on the grid and clear of clutter and vats, and the player had that many.
 pub spec fn is_laid(before: Works, after: Works, yard: Yard, trail: [Cell]) -> Bool {
   only_adds(before.network, after.network)
     and (every i in 1..trail.size {
       flows(after.network, trail[i - 1], trail[i]) or flows(after.network, trail[i], trail[i - 1])
+    })
+    and (every from: Spot {
+      every to: Spot {
+        if after.network.leads_to(from, to) and not before.network.leads_to(from, to) {
+          are_neighbors_on(trail, from.cell, to.cell)
+        }
+      }
     })
     and (every spot: Spot {
       if after.network.pipes.has(spot) and not before.network.pipes.has(spot) {
@@ -107,6 +114,12 @@ pub spec fn is_laid(before: Works, after: Works, yard: Yard, trail: [Cell]) -> B
     and (if yard.stock is some(stock) {
       after.network.pipes.values().count(pipe => not pipe.is_fixed) <= stock
     })
+}
+
+spec fn are_neighbors_on(trail: [Cell], a: Cell, b: Cell) -> Bool {
+  any i in 1..trail.size {
+    (trail[i - 1] == a and trail[i] == b) or (trail[i - 1] == b and trail[i] == a)
+  }
 }
 
 spec fn flows(network: Network, from: Cell, to: Cell) -> Bool {

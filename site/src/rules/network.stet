@@ -135,6 +135,10 @@ pub fn Network.add_piece(edit self, spot: Spot) {
     @pipes.has(other) == (other == spot or (old @pipes).has(other))
   }
 
+  claim every from: Spot {
+    every to: Spot { @leads_to(from, to) == (old self).leads_to(from, to) }
+  }
+
   if not @pipes.has(spot) { @pipes[spot] = Pipe {} }
 }
 
@@ -143,6 +147,11 @@ pub fn Network.add_exit(edit self, spot: Spot, exit: Spot) {
   claim keeps_dye(old self, self) and only_adds(old self, self)
   claim every other: Spot { @pipes.has(other) == (old @pipes).has(other) }
   claim if @pipes.has(spot) { @leads_to(spot, exit) }
+  claim every from: Spot {
+    every to: Spot {
+      (from == spot and to == exit) or @leads_to(from, to) == (old self).leads_to(from, to)
+    }
+  }
 
   edit pipe = @pipes.get(spot) else return
   if not pipe.exits.has(exit) { pipe.exits.push(exit) }

@@ -295,6 +295,14 @@ pub fn Works.join(edit self, spots: [Spot]) {
     @is_vat(spots[i - 1]) or @network.leads_to(spots[i - 1], spots[i])
   }
 
+  claim every from: Spot {
+    every to: Spot {
+      if @network.leads_to(from, to) and not (old @network).leads_to(from, to) {
+        any i in 1..spots.size { from == spots[i - 1] and to == spots[i] }
+      }
+    }
+  }
+
   for i, spot in spots {
     invariant every j in 0..i { @is_vat(spots[j]) or @network.pipes.has(spots[j]) }
 
