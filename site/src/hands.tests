@@ -122,3 +122,17 @@ test "a drag follows whatever began it, and nothing else can steer or end it" {
     }
   }
 }
+
+test "a puzzle with no spare pipe says so, and one whose pipe is used up names the wrench" {
+  set_time_limit(8m)
+  tab = open_page()
+  choose(tab, "Always Full")
+  drag_through(tab, [(3, 4), (3, 6)])
+  expect tab.has_text(css(".toast"), "This puzzle has no pipe to lay.")
+  expect tab.count(css(".toast")) == 1 and tab.is_disabled("Undo")
+
+  choose(tab, "The Missing Length")
+  drag_through(tab, [(8, 2), (8, 8), (4, 8), (4, 0), (1, 0)])
+  expect tab.has_text(css(".toast"), "You've run out of pipe. Lift some with the wrench, or undo.")
+  expect tab.texts(css(".spare")) == ["0 spare"]
+}
