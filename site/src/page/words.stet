@@ -30,6 +30,7 @@ pub table excuse(snag: Snag) -> Str {
   :both_fixed       => "It takes a piece of your own pipe to join two fixed ones."
   :bend_on_bridge   => "A pipe has to go straight through a crossing."
   :out_of_pipe      => "You've run out of pipe. Lift some with the wrench, or undo."
+  :no_pipe          => "This puzzle has no pipe to lay."
   :fixed            => "That pipe is bolted down."
   :holds_dye        => "That would spill dye. Flush the pipe with water first."
 }

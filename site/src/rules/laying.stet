@@ -16,6 +16,7 @@ pub type Snag =
   | both_fixed
   | bend_on_bridge
   | out_of_pipe
+  | no_pipe
   | fixed
   | holds_dye
 
@@ -85,7 +86,10 @@ pub fn lay(works: Works, yard: Yard, trail: [Cell]) -> Works {
 
   prove (every i, cell in trail { spots[i].cell == cell })
     or (every i, cell in trail { spots[trail.size - 1 - i].cell == cell })
-  if (yard.spare(laid.network) else 0) < 0 { fail Snag.out_of_pipe }
+  if (yard.spare(laid.network) else 0) < 0 {
+    fail if yard.stock == 0 { Snag.no_pipe } else { Snag.out_of_pipe }
+  }
+
   laid
 }
 
