@@ -1,3 +1,4 @@
+import crc
 import ../rules/liquid
 
 test "an odd job needs its valves, and the foreman's plan fills its orders" {
@@ -18,4 +19,39 @@ test "any odd job can be solved at par, from tanks that hold just enough" (numbe
 
 test "a number always gives the same job" {
   expect puzzle(7) == puzzle(7) and puzzle(7).start != puzzle(8).start
+}
+
+test "a job's par doesn't count what the foreman pumps after the orders are filled" {
+  expect [69, 1, 2].map(number => puzzle(number).par()) == [24, 31, 32]
+
+  job = puzzle(69)
+  last = job.solution?.plan.steps.last() else panic("an odd job has a solution")
+  expect (last.action, Int(last.count)) == (:pump(:blue), 3)
+  expect job.start.works.stock(:red) == 3 and job.start.works.stock(:blue) == 12
+}
+
+// All of a job that the player is given, in words.
+fn describe(job: Puzzle) -> Text {
+  works = job.start.works
+  var words = "{job.title} {job.yard.stock else 0} {job.start.plan.steps.size}"
+  for piece, pipe in works.network.pipes {
+    for at in [piece] + pipe.exits { words.add(" {at.cell.x},{at.cell.y},{at.layer.name}") }
+    words.add(" {pipe.holds.name} {pipe.is_fixed}")
+  }
+
+  for vat in works.vats {
+    words.add(" {vat.spot.cell.y} {(vat.order else []).map(dye => dye.name).join(",")}")
+  }
+
+  for dye in liquid.dyes { words.add(" {works.stock(dye) else 0}") }
+  for at in job.yard.clutter { words.add(" {at.x},{at.y}") }
+  words
+}
+
+// Players know jobs by their numbers, and a saved game has to fit its job.
+test "the first hundred jobs have the pipes, liquids, orders and tanks that they always had" {
+  set_time_limit(2m)
+  var sum: u32 = 0
+  for number in 1..=100 { sum = crc.crc32(sum, describe(puzzle(number))) }
+  expect sum == 2086945006
 }
