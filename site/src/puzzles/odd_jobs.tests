@@ -1,5 +1,6 @@
 import crc
 import ../rules/liquid
+import ./book
 
 test "an odd job needs its valves, and the foreman's plan fills its orders" {
   job = puzzle(each(1..=40))
@@ -28,6 +29,23 @@ test "a job's par doesn't count what the foreman pumps after the orders are fill
   last = job.solution?.plan.steps.last() else panic("an odd job has a solution")
   expect (last.action, Int(last.count)) == (:pump(:blue), 3)
   expect job.start.works.stock(:red) == 3 and job.start.works.stock(:blue) == 12
+}
+
+// Pumps a solution until the orders are filled, by when it has to be over, and at par.
+fn check_par(job: Puzzle) {
+  var shift = job.solution else panic("a puzzle with orders has a solution")
+  while not shift.works.are_orders_filled() { expect shift.beat() }
+  expect shift.plan.steps.is_empty() and job.par() == shift.works.strokes.size
+}
+
+test "any solution ends with the stroke that fills its last order" (number: u16) {
+  check_par(puzzle(1 + Int(number)))
+}
+
+test "so do those of the first hundred jobs, and of the puzzles in the book" {
+  set_time_limit(2m)
+  for number in 1..=100 { check_par(puzzle(number)) }
+  for docket in book.dockets { check_par(docket.puzzle()) }
 }
 
 // All of a job that the player is given, in words.
