@@ -5,6 +5,7 @@ import ../rules/foreman { Foreman }
 import ../rules/grid { Cell, cell, spot }
 import ../rules/laying { Yard }
 import ../rules/network { Network, Pipe }
+import ../rules/plan { Plan }
 import ../rules/shift { Shift }
 import ../rules/vat { Vat, dyes_in }
 import ../rules/works { Supply, Works }
@@ -74,7 +75,25 @@ fn with_orders(edit rng: Rng, works: Works) -> Shift? {
   }
 
   supply = Supply.of(done.strokes.map(stroke => stroke.pumped))
-  Shift { works: Works(today.works.network, vats, supply), plan: today.plan }
+  ordered = Works(today.works.network, vats, supply)
+  Shift { works: ordered, plan: until_filled(Shift { works: ordered, plan: today.plan }) }
+}
+
+// The shift's plan, up to the stroke that fills the last order.
+fn until_filled(take shift: Shift) -> Plan {
+  var done = Plan {}
+  while not shift.works.are_orders_filled() {
+    before = copy shift.plan
+    if not shift.beat() { panic("the orders are what this plan delivers") }
+    if shift.plan != before {
+      done.add(before.steps[0].action)
+    } else if shift.works.are_orders_filled() {
+      // That was a plug, which has to be asked for now that no color comes after it.
+      done.add(:pump(:water))
+    }
+  }
+
+  done
 }
 
 fn plan_shift(edit foreman: Foreman, works: Works) -> Shift {

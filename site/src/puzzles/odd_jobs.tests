@@ -11,11 +11,12 @@ test "an odd job needs its valves, and the foreman's plan fills its orders" {
   expect job.yard.spare(job.start.works.network) == spare_pipe
 }
 
-test "any odd job can be solved at par, from tanks that hold just enough" (number: u16) {
+test "any odd job can be solved at par, from the tanks that it gives" (number: u16) {
   job = puzzle(1 + Int(number))
-  done = (job.solution else panic("an odd job has a solution")).preview().works
+  solution = job.solution else panic("an odd job has a solution")
+  done = solution.preview().works
+  expect solution.works == job.start.works
   expect done.are_orders_filled() and job.par() == done.strokes.size
-  expect liquid.dyes.all(dye => done.left_in_tank(dye) == 0)
 }
 
 test "a number always gives the same job" {
