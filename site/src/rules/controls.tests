@@ -49,11 +49,11 @@ test "a turn toward a branch goes when the branch does" {
 // ## Changing things while the pump runs
 
 // A Pick chooses one of whatever there is, so that most deeds find a valve, a piece or a step.
-type Pick = Int where 0 <= it < 60
-type Beats = Int where 1 <= it <= 6
-type Heading = north | east | south | west
+pub type Pick = Int where 0 <= it < 60
+pub type Beats = Int where 1 <= it <= 6
+pub type Heading = north | east | south | west
 
-type Deed =
+pub type Deed =
   | run(Beats)
   | add(Liquid, Beats)
   | flush
@@ -63,7 +63,7 @@ type Deed =
   | draw(from: Pick, List<Heading>)
   | lift(Pick)
 
-fn act(edit shift: Shift, yard: Yard, deed: Deed) {
+pub fn act(edit shift: Shift, yard: Yard, deed: Deed) {
   network = shift.works.network
   (pieces, valves, steps) = (network.pipes.keys(), network.valves(), shift.plan.steps.size)
   match deed {

@@ -1,6 +1,8 @@
 // What flows in the pipes: clear water, and six dyes that go round the color wheel.
+import json { Json }
 
 pub type Liquid = water | red | orange | yellow | green | blue | violet
+pub Liquid is Json
 
 pub const dyes: List<Liquid> = [:red, :orange, :yellow, :green, :blue, :violet]
 

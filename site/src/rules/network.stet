@@ -1,14 +1,17 @@
 // The pipes. Each piece holds exactly one unit of liquid, so the network is always full.
+import json { Json }
 import ./grid { Spot }
 import ./liquid { Liquid }
 
 // A piece with several exits is a valve, and only the first of them is open. A piece with none is
 // capped. The pieces that came with a puzzle are fixed.
-pub data Pipe { holds: Liquid = :water, exits: List<Spot> = [], is_fixed: Bool = false }
+pub data Pipe is Json { holds: Liquid = :water, exits: List<Spot> = [], is_fixed: Bool = false }
 
 // The pump's chamber is a piece of pipe like any other.
 pub type Network { pub readonly pump: Spot, pub readonly pipes: Map<Spot, Pipe> }
   claim @pipes.has(@pump)
+
+pub Network is Json
 
 // The pieces that a stroke of the pump would move, in order. `end` is where the last one leads,
 // which is none if it's capped, and one of `spots` if the pipes go round in a ring.

@@ -1,14 +1,16 @@
 // What the player has asked the pump and the valves to do, in order.
+import json { Json }
 import ./grid { Spot }
 import ./liquid { Liquid }
 
 pub type Action = pump(Liquid) | turn(valve: Spot, exit: Spot)
+pub Action is Json
 pub type Count = Int where it >= 1
 
 // An action that's done `count` times, such as a batch of one dye.
-pub data Step { key id: Int, action: Action, count: Count = 1 }
+pub data Step is Json { key id: Int, action: Action, count: Count = 1 }
 
-pub data Plan { steps: List<Step> = [], next_id: Int = 0 }
+pub data Plan is Json { steps: List<Step> = [], next_id: Int = 0 }
 
 // More of the same liquid makes the last batch longer, and a valve that's turned twice running
 // only needs to go to its final setting.

@@ -1,10 +1,11 @@
 // A shift at the works: a plan that's carried out one beat at a time, and the preview of its end.
+import json { Json }
 import ./liquid { Liquid, clashes }
 import ./network { is_turned, keeps_layout }
 import ./plan { Action, Count, Plan }
 import ./works { Stall, Stroke, Works, keeps_goods, units_sent }
 
-pub data Shift { works: Works, plan: Plan = Plan {} }
+pub data Shift is Json { works: Works, plan: Plan = Plan {} }
 
 // Makes one stroke or turns one valve. It returns false if the plan is done or the pump stalls.
 pub fn Shift.beat(edit self) -> Bool {

@@ -1,9 +1,10 @@
 // A vat is an outlet. Whatever reaches it leaves a stripe on its bolt of cloth.
+import json { Json }
 import ./grid { Spot }
 import ./liquid { Liquid }
 
 // `order` is the dyes that its bolt has to get. With none, it's a rag vat, which takes anything.
-pub data Vat { spot: Spot, order: List<Liquid>? = none }
+pub data Vat is Json { spot: Spot, order: List<Liquid>? = none }
 
 pub type Progress = rags | waiting | filled | spoiled
 

@@ -1,5 +1,6 @@
 // The dye works: a pump and its tanks, the pipes, and the vats. Other modules can only change one
 // through these methods, so the rules here hold whatever they do.
+import json { Json }
 import ./grid { Spot }
 import ./liquid { Liquid, clashes }
 import ./network { Network, Route, is_lifted, is_turned, keeps_dye, keeps_layout, only_adds, units }
@@ -7,6 +8,7 @@ import ./vat { Vat }
 
 // The dye that the tanks start with. Water comes from the river, and never runs out.
 pub type Supply = endless | tanks(Map<Liquid, Size>)
+pub Supply is Json
 
 // Tanks that hold just these units.
 pub fn Supply.of(units: [Liquid]) -> Supply {
@@ -18,7 +20,7 @@ pub fn Supply.of(units: [Liquid]) -> Supply {
 }
 
 // One stroke of the pump: the unit that went in, the unit that came out, and the vat that got it.
-pub data Stroke { pumped: Liquid, emerged: Liquid, vat: Size }
+pub data Stroke is Json { pumped: Liquid, emerged: Liquid, vat: Size }
 
 // Why the pump can't make a stroke.
 pub type Stall = dead_end(Spot) | ring(Spot) | clash(behind: Spot, ahead: Spot) | empty_tank(Liquid)
@@ -32,13 +34,13 @@ pub type Works {
   yesterday: List<Liquid>,
 }
   // All the dye that has gone in is still in the pipes, or else on the cloth.
-  claim every dye: Liquid {
+  claim every dye in Liquid.all {
     dye == :water
       or @yesterday.count(unit => unit == dye) + count_pumped(@strokes, dye)
         == @network.amount(dye) + @strokes.count(stroke => stroke.emerged == dye)
   }
   // No tank gives more than it had.
-  claim every dye: Liquid {
+  claim every dye in Liquid.all {
     if stock_of(@supply, dye) is some(stock) { count_pumped(@strokes, dye) <= stock }
   }
   // The pump never sends a color straight after one that it clashes with.
@@ -48,6 +50,9 @@ pub type Works {
   claim every stroke in @strokes { stroke.vat < @vats.size }
   // Nothing changes an order or refills a tank.
   claim every method { @vats == old @vats and identical(@supply, old @supply) }
+
+// Saved works can only be read if the claims above hold of them.
+pub Works is Json
 
 // Whether all the dye is just where it was, in the pipes, the tanks and the cloth, and the orders
 // are the same. Only pipe that's full of water may have come or gone, and valves may have turned.
@@ -82,6 +87,14 @@ pub fn Works.left_in_tank(self, liquid: Liquid) -> Int? {
   claim if result is some(left) { left >= 0 and liquid != :water }
 
   (try @stock(liquid)) - count_pumped(@strokes, liquid)
+}
+
+// Whether both began with the same orders and dye. Where the tanks are endless, the pipes may have
+// begun with anything.
+pub fn Works.began_like(self, other: Works) -> Bool {
+  @vats == other.vats
+    and @supply == other.supply
+    and (@supply == :endless or @yesterday == other.yesterday)
 }
 
 pub fn Works.is_vat(self, spot: Spot) -> Bool { @vats.any(vat => vat.spot == spot) }
