@@ -6,14 +6,14 @@ import ./looking { choose, click_all }
 with test_tabs
 
 // These tests draw nothing, so they need no GPU.
-fn open_plain_page() -> BrowserTab {
+pub fn open_plain_page() -> BrowserTab {
   tab = open_tab("/")
   tab.set_frame_rate(4)
   tab
 }
 
 // The title, the plan, the strokes, the tanks and the spare pipe, as the page gives them.
-fn game_on(tab: BrowserTab) -> List<Text> { tab.texts(css("h1, .plan li, .tally b, .tap, .spare")) }
+pub fn game_on(tab: BrowserTab) -> List<Text> { tab.texts(css("h1, .plan li, .tally b, .tap, .spare")) }
 
 // In "The Missing Length", this lifts the first piece of the solution.
 fn cut_pipe(tab: BrowserTab) {
@@ -84,7 +84,7 @@ test "a puzzle is still as it was left when it's chosen again" {
 }
 
 // Lays a piece of pipe, pumps a unit, and plans another.
-fn do_some_work(tab: BrowserTab) {
+pub fn do_some_work(tab: BrowserTab) {
   tab.focus(css("canvas"))
   tab.press("left")
   tab.press("shift+down")

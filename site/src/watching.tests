@@ -40,10 +40,15 @@ fn Watcher.check_tally(self) {
   expect @tab.texts(css(".tally b")) == [strokes.with_noun("stroke", "strokes")]
 }
 
-// Watches until the pump stops, and then reads the cloth on the benches in these rows.
+// Watches until the pump stops, and then reads the cloth.
 pub fn Watcher.finish(edit self, rows: [F32]) {
   while @tab.is_visible("Pause") { @watch(1s) }
   expect @coming.all(units => units.is_empty())
+  @check_bolts(rows)
+}
+
+// Reads the cloth on the benches in these rows.
+pub fn Watcher.check_bolts(self, rows: [F32]) {
   look(@tab, () => {
     for vat, bolt in @bolts { check_cloth(@tab, rows[vat], bolt) }
   })

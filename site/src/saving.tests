@@ -1,0 +1,74 @@
+// Tests that games outlast a reload.
+import test_tabs { BrowserTab, css, open_tab, role, wait }
+import ./games { game_on, open_plain_page }
+import ./looking { choose, click_all, open_page }
+import ./watching { Watcher }
+
+with test_tabs
+
+fn plan_on(tab: BrowserTab) -> List<Text> { tab.texts(css(".plan li")) }
+
+fn pump_to_the_end(tab: BrowserTab) {
+  tab.click("Pump")
+  while tab.is_visible("Pause") { wait(1s) }
+}
+
+fn has_three_stars(tab: BrowserTab) -> Bool {
+  expect tab.is_visible("Every order is filled.")
+  tab.count(css(".verdict .rating")) == 1 and tab.name_of(css(".verdict .rating")) == "3 stars"
+}
+
+// In "The Missing Length", this lays three pieces straight down from the capped end.
+fn lay_three_pieces(tab: BrowserTab) {
+  tab.focus(css("canvas"))
+  for key in ["left", "left", "shift+down", "shift+down", "shift+down"] { tab.press(key) }
+}
+
+test "the page opens on the game that was last open, with its plan" {
+  set_time_limit(4m)
+  tab = open_plain_page()
+  choose(tab, "Always Full")
+  click_all(tab, ["Add blue", "Add blue", "Flush"])
+  tab.reload()
+  expect tab.texts(css("h1, .tally b")) == ["Always Full", "14 strokes"]
+  expect tab.is_visible("Shorten 2 blue") and tab.is_visible("Shorten 12 water")
+  pump_to_the_end(tab)
+  expect has_three_stars(tab)
+}
+
+test "a game that was pumping comes back stopped, and then delivers what it had shown" {
+  set_time_limit(8m)
+  tab = open_page()
+  choose(tab, "Always Full")
+  click_all(tab, ["Add blue", "Add blue", "Flush"])
+  var watcher = Watcher(tab)
+  tab.click("Pump")
+  watcher.watch(2750ms)
+  expect watcher.bolts == [["red", "red", "orange", "yellow", "yellow"]]
+
+  tab.reload()
+  tab.set_gpu_drawing(false)
+  watcher.watch(2s)
+  expect watcher.bolts[0].size == 5 and tab.is_visible("Pump") and plan_on(tab) == ["×9"]
+  watcher.check_bolts([4])
+  expect tab.texts(css(".tally b")) == ["14 strokes"]
+
+  click_all(tab, ["Fast", "Pump"])
+  watcher.finish([4])
+  wait(1s)
+  expect has_three_stars(tab)
+}
+
+test "a game that isn't open is kept too, and Start over still gives its beginning" {
+  set_time_limit(4m)
+  tab = open_plain_page()
+  choose(tab, "The Missing Length")
+  lay_three_pieces(tab)
+  choose(tab, "Always Full")
+  tab.reload()
+  expect tab.texts(css("h1")) == ["Always Full"]
+  choose(tab, "The Missing Length")
+  expect tab.texts(css(".spare")) == ["16 spare"]
+  tab.click("Start over")
+  expect tab.texts(css(".spare")) == ["19 spare"]
+}
