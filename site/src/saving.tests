@@ -1,4 +1,5 @@
 // Tests that games outlast a reload.
+import random
 import test_tabs { BrowserTab, css, open_tab, role, wait }
 import ./games { game_on, open_plain_page }
 import ./looking { choose, click_all, open_page }
@@ -71,4 +72,48 @@ test "a game that isn't open is kept too, and Start over still gives its beginni
   expect tab.texts(css(".spare")) == ["16 spare"]
   tab.click("Start over")
   expect tab.texts(css(".spare")) == ["19 spare"]
+}
+
+const entrances: List<Text> = [
+  "Visit the open works",
+  css(".docket", showing: "Always Full"),
+  css(".docket", showing: "The Missing Length"),
+  css(".docket", showing: "Own"),
+  "Take an odd job",
+]
+
+// Does one thing that a player can do within a game.
+fn meddle(tab: BrowserTab, edit rng: random.Rng) {
+  match rng.below(10) {
+    0 | 1 | 2 => tab.press(["w", "b", "y", "f", "backspace"][rng.below(5)])
+    3 => tab.press(["ctrl+z", "ctrl+shift+z"][rng.below(2)])
+    4 | 5 => {
+      tab.focus(css("canvas"))
+      for _ in 0..4 {
+        tab.press(["left", "left", "shift+down", "enter", "delete"][rng.below(5)])
+      }
+    }
+    6 => {
+      button = ["Start over", "Show a solution", "Foreman"][rng.below(3)]
+      if tab.count(button) == 1 { tab.click(button) }
+    }
+    else => {
+      tab.press("p")
+      wait(250ms * rng.between(1, 6))
+    }
+  }
+}
+
+test "whatever the player has done, in any game, a reload leaves it as it was" {
+  set_time_limit(4m)
+  var rng = random.new(each(1..=3))
+  tab = open_plain_page()
+  click_all(tab, ["Puzzles", each(entrances)])
+  for _ in 0..15 {
+    for _ in 0..rng.between(1, 4) { meddle(tab, edit rng) }
+    game = game_on(tab)
+    is_foreman_at_work = tab.count(css(".foreman :checked")) == 1 and tab.is_visible("Pause")
+    tab.reload()
+    expect game_on(tab) == game and tab.is_visible("Pause") == is_foreman_at_work
+  }
 }
