@@ -13,7 +13,9 @@ pub fn open_plain_page() -> BrowserTab {
 }
 
 // The title, the plan, the strokes, the tanks and the spare pipe, as the page gives them.
-pub fn game_on(tab: BrowserTab) -> List<Text> { tab.texts(css("h1, .plan li, .tally b, .tap, .spare")) }
+pub fn game_on(tab: BrowserTab) -> List<Text> {
+  tab.texts(css("h1, .plan li, .tally b, .tap, .spare"))
+}
 
 // In "The Missing Length", this lifts the first piece of the solution.
 fn cut_pipe(tab: BrowserTab) {

@@ -55,8 +55,8 @@ test "a game that was pumping comes back stopped, and then delivers what it had 
   expect tab.texts(css(".tally b")) == ["14 strokes"]
 
   click_all(tab, ["Fast", "Pump"])
+  watcher.watch(8s)  // The scraps that celebrate would hide the cloth until now.
   watcher.finish([4])
-  wait(1s)
   expect has_three_stars(tab)
 }
 
@@ -113,7 +113,11 @@ test "whatever the player has done, in any game, a reload leaves it as it was" {
     for _ in 0..rng.between(1, 4) { meddle(tab, edit rng) }
     game = game_on(tab)
     is_foreman_at_work = tab.count(css(".foreman :checked")) == 1 and tab.is_visible("Pause")
+
+    // A hidden tab has no frames, so the foreman can't make a stroke before the game is compared.
+    tab.hide()
     tab.reload()
     expect game_on(tab) == game and tab.is_visible("Pause") == is_foreman_at_work
+    tab.show()
   }
 }

@@ -3,9 +3,10 @@ import icons { Icon }
 import widgets/dialog
 import ../puzzles/book
 import ../puzzles/docket { Docket }
+import ../puzzles/place { Place }
 import ../rules/chart
 import ./ledger
-import ./session { Place }
+import ./session
 import ./swatch { Rating }
 
 pub view OrderBook(on.close) {

@@ -5,7 +5,9 @@ import widgets/toasts
 import ../puzzles/book
 import ../puzzles/odd_jobs
 import ../puzzles/open_works
+import ../puzzles/place { Place }
 import ../puzzles/puzzle { Puzzle, Stars, stars_for }
+import ../puzzles/saved_game { SavedGame }
 import ../rules/controls
 import ../rules/foreman { Foreman }
 import ../rules/grid { Cell, Spot }
@@ -15,20 +17,22 @@ import ../rules/shift { Shift }
 import ../rules/works { Stall, Stroke }
 import ./chimes
 import ./ledger
+import ./saves
 import ./words
 
 const stroke_ms = 520.0
 const turn_ms = 350.0
 const seeds = 1_000_000
 
-pub type Place = open_works | docket(index: Size) | odd_job(number: Int)
+// What Undo brings back. An attempt is forfeit if its solution was shown on an earlier visit.
+pub data Attempt { shift: Shift, is_forfeit: Bool = false }
 
-pub var place = Place.open_works
-pub var puzzle = open_works.puzzle(Random.below(seeds))
-pub var shift = @puzzle.start
+pub var place = saves.last_open()
+pub var puzzle = puzzle_at(@place)
+var attempt = Attempt { shift: @puzzle.start }
 pub var history = new_history()
-pub var foreman: Foreman? = Foreman(Random.below(seeds))
-pub var is_running = true
+pub var foreman: Foreman? = none
+pub var is_running = false
 pub var is_fast = false
 var solutions_seen = Set<Place>()
 
@@ -39,14 +43,16 @@ var is_new_run = false
 pub var stroke: Stroke? = none
 pub var progress = 1.0
 
+pub live shift = @attempt.shift
 pub live future = @shift.preview()
 pub live stall = @future.stall() else @future.works.blockage()
 
 pub live has_work = @foreman is not none or not @shift.plan.steps.is_empty()
+live is_foreman_at_work = @foreman is not none and @is_running
 pub live is_idle = not @is_running and @stroke is none
 pub live is_solved = @is_idle and @shift.works.are_orders_filled()
 pub live par = @puzzle.par()
-pub live has_seen_solution = @solutions_seen.has(@place)
+pub live has_seen_solution = @attempt.is_forfeit or @solutions_seen.has(@place)
 
 pub live stars: Stars = if @par is some(par) and @is_solved and not @has_seen_solution {
   stars_for(@shift.works.strokes.size, par)
@@ -66,43 +72,82 @@ task keep_score {
   if @place is :docket(_) and @stars > 0 { ledger.record(@puzzle.title, @stars) }
 }
 
+// ## Saving
+
+live saved_form = SavedGame {
+  shift: @shift,
+  has_foreman: @is_foreman_at_work,
+  is_forfeit: @has_seen_solution,
+}
+
+// The game as it was when it was opened or last saved. Only a change to it is saved.
+var kept = @saved_form
+
+task keep_game {
+  restart on @saved_form
+
+  if @saved_form == @kept { return }
+  @kept = @saved_form
+  saves.save(@place, @kept)
+}
+
+// Takes up the game that's saved for this place, unless this tab has it already.
+fn catch_up() {
+  saved = saves.take_news(@place, @puzzle) else return
+  halt()
+  @attempt = Attempt { shift: saved.shift, is_forfeit: saved.is_forfeit }
+  @history.clear()
+  if saved.has_foreman { find_foreman_at_work() }
+  @kept = @saved_form
+}
+
 // ## Choosing what to play
 
-// A game that the player has left waits on the shelf until they come back.
-data Game { puzzle: Puzzle, shift: Shift, history: undo.History<Shift>, has_foreman: Bool }
+// A game that the player has left waits on the shelf, with its history, until they come back.
+data Game { puzzle: Puzzle, attempt: Attempt, history: undo.History<Attempt>, has_foreman: Bool }
 
 var shelf = Map<Place, Game>()
 
-fn new_history() -> undo.History<Shift> { undo.History<Shift>.new(max_steps: 200) }
+fn new_history() -> undo.History<Attempt> { undo.History<Attempt>.new(max_steps: 200) }
 
-fn new_game(place: Place) -> Game {
-  fresh = match place {
+fn puzzle_at(place: Place) -> Puzzle {
+  match place {
     :open_works => open_works.puzzle(Random.below(seeds))
     :docket(index) => book.dockets[index].puzzle()
     :odd_job(number) => odd_jobs.puzzle(number)
   }
+}
 
+fn new_game(place: Place, puzzle: Puzzle) -> Game {
   Game {
-    puzzle: fresh,
-    shift: fresh.start,
+    puzzle,
+    attempt: Attempt { shift: puzzle.start },
     history: new_history(),
     has_foreman: place == :open_works,
   }
 }
 
+task open_for_the_day { enter(@place, new_game(@place, @puzzle)) }
+
 pub fn go_to(place: Place) {
-  has_foreman = @foreman is not none and @is_running
-  @shelf[@place] = Game { puzzle: @puzzle, shift: @shift, history: @history, has_foreman }
+  has_foreman = @is_foreman_at_work
+  @shelf[@place] = Game { puzzle: @puzzle, attempt: @attempt, history: @history, has_foreman }
+  enter(place, @shelf.swap_remove(place) else new_game(place, puzzle_at(place)))
+}
+
+fn enter(place: Place, take game: Game) {
   halt()
-  game = @shelf.swap_remove(place) else new_game(place)
-  (@place, @puzzle, @shift, @history) = (place, game.puzzle, game.shift, game.history)
+  (@place, @puzzle, @attempt, @history) = (place, game.puzzle, game.attempt, game.history)
   if game.has_foreman { find_foreman_at_work() }
+  @kept = @saved_form
+  catch_up()
+  saves.set_last_open(place)
 }
 
 pub fn start_over() {
   halt()
-  beginning = @puzzle.start
-  @history.change(edit @shift, (edit shift) => shift = copy beginning)
+  beginning = Attempt { shift: @puzzle.start }
+  @history.change(edit @attempt, (edit attempt) => attempt = copy beginning)
   if @place == :open_works { find_foreman_at_work() }
 }
 
@@ -110,7 +155,7 @@ pub fn start_over() {
 pub live unfinished_jobs = @shelf.keys()
   .filter_map(place => {
     game = @shelf[place]
-    is_unfinished = game.history.can_undo() and not game.shift.works.are_orders_filled()
+    is_unfinished = game.history.can_undo() and not game.attempt.shift.works.are_orders_filled()
     if place is :odd_job(number) and is_unfinished { some(number) } else { none }
   })
   .sorted()
@@ -129,18 +174,21 @@ pub fn any_odd_job() -> Place { :odd_job(1 + Random.below(999)) }
 pub fn show_solution() {
   solution = @puzzle.solution else return
   halt()
-  @history.change(edit @shift, (edit shift) => shift = copy solution)
+  revise((edit shift) => shift = copy solution)
   @solutions_seen.add(@place)
 }
 
 // ## Planning
 
-// Makes a change that can be undone, or says why it can't be made.
+// Makes a change that can be undone.
+fn revise<E>(make: fn(edit Shift) fails E) fails E {
+  @history.change(edit @attempt, (edit attempt) => make(edit attempt.shift))
+}
+
+// Takes over from the foreman and makes a change, or says why it can't be made.
 fn change(make: fn(edit Shift) fails Stall) {
   if @foreman is not none { dismiss_foreman() }
-  @history.change(edit @shift, make) catch refusal {
-    toasts.show(words.explain(refusal), kind: :warning)
-  }
+  revise(make) catch refusal { toasts.show(words.explain(refusal), kind: :warning) }
 }
 
 pub fn add(liquid: Liquid) { change((edit shift) => shift.request(:pump(liquid))) }
@@ -153,32 +201,32 @@ pub fn turn_valve(valve: Spot) {
 
 pub fn reorder(move: Move<Int>) {
   @foreman = none
-  @history.change(edit @shift, (edit shift) => move.apply(edit shift.plan.steps, step => step.id))
+  revise((edit shift) => move.apply(edit shift.plan.steps, step => step.id))
 }
 
 pub fn shorten(id: Int) {
   index = @shift.plan.steps.find_where(step => step.id == id) else return
   @foreman = none
-  @history.change(edit @shift, (edit shift) => shift.plan.shorten(index))
+  revise((edit shift) => shift.plan.shorten(index))
 }
 
 pub fn undo() {
   if not @history.can_undo() { return }
   halt()
-  @history.undo(edit @shift)
+  @history.undo(edit @attempt)
 }
 
 pub fn redo() {
   if not @history.can_redo() { return }
   halt()
-  @history.redo(edit @shift)
+  @history.redo(edit @attempt)
 }
 
 // The foreman takes his plan with him, so that what the player asks for comes next.
 pub fn dismiss_foreman() {
   @foreman = none
   @is_running = false
-  @history.change(edit @shift, (edit shift) => shift.plan.steps.clear())
+  revise((edit shift) => shift.plan.steps.clear())
 }
 
 pub fn call_foreman() {
@@ -195,12 +243,12 @@ fn find_foreman_at_work() {
 // ## Laying pipe
 
 pub fn lay(sketch: Sketch) {
-  @history.change(edit @shift, (edit shift) => shift.works = sketch.works)
+  revise((edit shift) => shift.works = sketch.works)
   if sketch.snag is some(snag) { toasts.show(words.excuse(snag), kind: :warning) }
 }
 
 pub fn lift(cell: Cell, is_quiet: Bool = false) {
-  @history.change(edit @shift, (edit shift) => controls.lift(edit shift, cell)) catch snag {
+  revise((edit shift) => controls.lift(edit shift, cell)) catch snag {
     if not is_quiet { toasts.show(words.excuse(snag), kind: :warning) }
     return
   }
@@ -230,8 +278,6 @@ fn halt() {
   (@stroke, @progress) = (none, 1.0)
 }
 
-task open_for_the_day { run_pump() }
-
 action run_pump() {
   skip if running
 
@@ -252,17 +298,17 @@ action run_pump() {
 }
 
 fn beat() -> Bool {
-  before = copy @shift
+  before = copy @attempt
   if edit @foreman is some(foreman) {
-    open_works.ship_full_rolls(edit @shift.works)
-    foreman.top_up(edit @shift)
+    open_works.ship_full_rolls(edit @attempt.shift.works)
+    foreman.top_up(edit @attempt.shift)
   }
 
-  strokes_before = @shift.works.strokes.size
-  has_moved = @shift.beat()
-  @stroke = @shift.works.strokes.get(strokes_before)
+  strokes_before = @attempt.shift.works.strokes.size
+  has_moved = @attempt.shift.beat()
+  @stroke = @attempt.shift.works.strokes.get(strokes_before)
   if @stroke is some(stroke) { chimes.ring(stroke.emerged) }
-  if @is_new_run and @shift != before {
+  if @is_new_run and @attempt != before {
     @history.record(before)
     @is_new_run = false
   }

@@ -1,0 +1,32 @@
+// The games that the browser keeps. Each has its own key, so that damage to one costs no other.
+import ../puzzles/place { Place }
+import ../puzzles/puzzle { Puzzle }
+import ../puzzles/saved_game { SavedGame }
+
+const last_open_key = "last open"
+
+// The text of each game, as this tab last read or wrote it.
+var known = Map<Place, Text>()
+
+fn key_of(place: Place) -> Text { "game/{place.label()}" }
+
+fn write(key: Str, text: Str) -> ignorable Bool { Storage.set(:local, key, text) }
+
+pub fn last_open() -> Place {
+  Place.from_label(Storage.get(:local, last_open_key) else "") else :open_works
+}
+
+pub fn set_last_open(place: Place) { write(last_open_key, place.label()) }
+
+// The saved game, unless this tab has had it already, or it's damaged.
+pub fn take_news(place: Place, puzzle: Puzzle) -> SavedGame? {
+  text = try Storage.get(:local, key_of(place))
+  if @known.get(place) == text { return none }
+  @known[place] = text
+  saved_game.read(text, puzzle)
+}
+
+pub fn save(place: Place, game: SavedGame) {
+  text = saved_game.write(game)
+  if write(key_of(place), text) { @known[place] = text }
+}
