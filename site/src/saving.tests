@@ -7,20 +7,20 @@ import ./watching { Watcher }
 
 with test_tabs
 
-fn plan_on(tab: BrowserTab) -> List<Text> { tab.texts(css(".plan li")) }
+pub fn plan_on(tab: BrowserTab) -> List<Text> { tab.texts(css(".plan li")) }
 
-fn pump_to_the_end(tab: BrowserTab) {
+pub fn pump_to_the_end(tab: BrowserTab) {
   tab.click("Pump")
   while tab.is_visible("Pause") { wait(1s) }
 }
 
-fn has_three_stars(tab: BrowserTab) -> Bool {
+pub fn has_three_stars(tab: BrowserTab) -> Bool {
   expect tab.is_visible("Every order is filled.")
   tab.count(css(".verdict .rating")) == 1 and tab.name_of(css(".verdict .rating")) == "3 stars"
 }
 
 // In "The Missing Length", this lays three pieces straight down from the capped end.
-fn lay_three_pieces(tab: BrowserTab) {
+pub fn lay_three_pieces(tab: BrowserTab) {
   tab.focus(css("canvas"))
   for key in ["left", "left", "shift+down", "shift+down", "shift+down"] { tab.press(key) }
 }

@@ -1,4 +1,5 @@
-// The games that the browser keeps. Each has its own key, so that damage to one costs no other.
+// The games that the browser keeps. Each has its own key, so that damage to one costs no other,
+// and tabs that play different games never write over each other.
 import ../puzzles/place { Place }
 import ../puzzles/puzzle { Puzzle }
 import ../puzzles/saved_game { SavedGame }
@@ -12,11 +13,16 @@ fn key_of(place: Place) -> Text { "game/{place.label()}" }
 
 fn write(key: Str, text: Str) -> ignorable Bool { Storage.set(:local, key, text) }
 
+// A tab that's reloaded keeps to its own game, whatever other tabs have opened since.
 pub fn last_open() -> Place {
-  Place.from_label(Storage.get(:local, last_open_key) else "") else :open_works
+  label = Storage.get(:session, last_open_key) else Storage.get(:local, last_open_key) else ""
+  Place.from_label(label) else :open_works
 }
 
-pub fn set_last_open(place: Place) { write(last_open_key, place.label()) }
+pub fn set_last_open(place: Place) {
+  _ = Storage.set(:session, last_open_key, place.label())
+  write(last_open_key, place.label())
+}
 
 // The saved game, unless this tab has had it already, or it's damaged.
 pub fn take_news(place: Place, puzzle: Puzzle) -> SavedGame? {

@@ -80,7 +80,8 @@ live saved_form = SavedGame {
   is_forfeit: @has_seen_solution,
 }
 
-// The game as it was when it was opened or last saved. Only a change to it is saved.
+// The game as it was when it was opened or last saved. Only a change to it is saved, so a tab
+// that's merely open never writes over another's.
 var kept = @saved_form
 
 task keep_game {
@@ -89,6 +90,9 @@ task keep_game {
   if @saved_form == @kept { return }
   @kept = @saved_form
   saves.save(@place, @kept)
+
+  // A pump may be running in a tab that the player has left.
+  if not @is_running { saves.set_last_open(@place) }
 }
 
 // Takes up the game that's saved for this place, unless this tab has it already.
@@ -298,6 +302,10 @@ action run_pump() {
 }
 
 fn beat() -> Bool {
+  // A pump that was left running mustn't write over what the player has since done in another tab.
+  if not @is_new_run { catch_up() }
+  if not @is_running { return false }
+
   before = copy @attempt
   if edit @foreman is some(foreman) {
     open_works.ship_full_rolls(edit @attempt.shift.works)
