@@ -26,7 +26,7 @@ view Rules() {
     <b>"Fill each order exactly. "</b>
     "Its squares are the dyes that the vat wants, in turn. Water only leaves a thin line, which "
     "nobody minds. Take no more strokes than par for three stars. A puzzle earns none once "
-    "you've seen its solution."
+    "you've seen its solution, until you start over on a later visit."
   </p>
   <p>
     <b>"Make a plan, and then pump it. "</b>

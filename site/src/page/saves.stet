@@ -36,3 +36,31 @@ pub fn save(place: Place, game: SavedGame) {
   text = saved_game.write(game)
   if write(key_of(place), text) { @known[place] = text }
 }
+
+// ## Solutions that were shown
+
+// Each puzzle's showings are counted apart from its game, which another tab may write over.
+const showings_prefix = "showings/"
+
+var showings_on_arrival = Map.of(
+  Storage.keys(:local).filter(key => key.starts_with(showings_prefix)),
+  key => (key, showings_at(key)),
+)
+
+fn showings_key(place: Place) -> Text { "{showings_prefix}{place.label()}" }
+
+// All that matters is that the count changes, so one that's damaged can begin again.
+fn showings_at(key: Str) -> u32 {
+  u32.wrap((Storage.get(:local, key) else "").to_int() else 0)
+}
+
+pub fn count_showing(place: Place) {
+  key = showings_key(place)
+  write(key, "{showings_at(key) +% 1}")
+}
+
+// Whether any tab has shown this solution since this visit began.
+pub fn was_solution_shown(place: Place) -> Bool {
+  key = showings_key(place)
+  showings_at(key) != (@showings_on_arrival.get(key) else 0)
+}

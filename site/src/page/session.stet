@@ -69,6 +69,8 @@ tested claim if @is_running { run_pump.running }
 task keep_score {
   restart on @place, @stars
 
+  // Saving may find that another tab has shown the solution.
+  save_changes()
   if @place is :docket(_) and @stars > 0 { ledger.record(@puzzle.title, @stars) }
 }
 
@@ -87,7 +89,15 @@ var kept = @saved_form
 task keep_game {
   restart on @saved_form
 
-  if @saved_form == @kept { return }
+  save_changes()
+}
+
+fn save_changes() {
+  if @saved_form != @kept { save() }
+}
+
+fn save() {
+  if saves.was_solution_shown(@place) { @solutions_seen.add(@place) }
   @kept = @saved_form
   saves.save(@place, @kept)
 
@@ -180,6 +190,10 @@ pub fn show_solution() {
   halt()
   revise((edit shift) => shift = copy solution)
   @solutions_seen.add(@place)
+  saves.count_showing(@place)
+
+  // This may be no change here, when another tab has saved a game that isn't forfeit.
+  save()
 }
 
 // ## Planning
