@@ -121,3 +121,73 @@ test "whatever the player has done, in any game, a reload leaves it as it was" {
     tab.show()
   }
 }
+
+// ## Odd jobs
+
+// Opens an odd job by its number, as a new visit.
+fn visit_job(tab: BrowserTab, number: Int) {
+  tab.store(:session, "last open", "Odd Job {number}")
+  tab.reload()
+}
+
+fn jobs_listed(tab: BrowserTab) -> List<Int> {
+  tab.click("Puzzles")
+  labels = tab.texts(css(".order-book footer button"))
+  tab.click("Close")
+  labels.filter_map(label => (try label.strip_prefix("Back to Odd Job ")).to_int())
+}
+
+test "the ten odd jobs that were last played are kept, and only looking at one drops none" {
+  set_time_limit(4m)
+  tab = open_plain_page()
+  for number in [1, 2, 3, 4, 5, 6, 7, 8, 9, 10, 1, 11, 12] {
+    visit_job(tab, number)
+    tab.click("Add water")
+  }
+
+  visit_job(tab, 13)
+  expect tab.texts(css("h1")) == ["Odd Job 13"]
+  expect jobs_listed(tab) == [1, 4, 5, 6, 7, 8, 9, 10, 11, 12]
+  click_all(tab, ["Puzzles", "Back to Odd Job 1"])
+  expect plan_on(tab) == ["×2"]
+  choose(tab, "Always Full")
+  expect jobs_listed(tab) == [1, 4, 5, 6, 7, 8, 9, 10, 11, 12]
+  visit_job(tab, 2)
+  expect plan_on(tab).is_empty()
+}
+
+test "the order book lists the saved jobs that are unfinished, whichever tab played them" {
+  set_time_limit(4m)
+  (tab, other) = (open_plain_page(), open_plain_page())
+  choose(other, "Always Full")
+  visit_job(tab, 69)
+  expect tab.is_visible("Par 24")
+  click_all(tab, ["Show a solution", "Fast"])
+  expect jobs_listed(other) == [69]
+  pump_to_the_end(tab)
+  visit_job(tab, 1)
+  click_all(tab, ["Add water", "Undo"])
+  visit_job(tab, 2)
+  tab.click("Add water")
+  pump_to_the_end(tab)
+  expect jobs_listed(other) == [2] and jobs_listed(tab).is_empty()
+}
+
+test "damage to the list of odd jobs loses none of them" {
+  set_time_limit(4m)
+  tab = open_plain_page()
+  for number in 1..=9 {
+    visit_job(tab, number)
+    tab.click("Add water")
+  }
+
+  tab.store(
+    :local,
+    "odd jobs",
+    each("[9,", "[9,9,9,9,9,9,9,9,9,9,1]", "[20,21,22,-1,0,5,4,3,2,6,1]"),
+  )
+  visit_job(tab, 10)
+  tab.click("Add water")
+  visit_job(tab, 11)
+  expect jobs_listed(tab) == [1, 2, 3, 4, 5, 6, 7, 8, 9, 10]
+}

@@ -10,6 +10,8 @@ import ./session
 import ./swatch { Rating }
 
 pub view OrderBook(on.close) {
+  var unfinished_jobs = session.unfinished_jobs()
+
   fn choose(place: Place) {
     session.go_to(place)
     on.close()
@@ -40,7 +42,7 @@ pub view OrderBook(on.close) {
     <footer class="row">
       <button on.click={choose(:open_works)}>"Visit the open works"</button>
       <button on.click={choose(session.any_odd_job())}>"Take an odd job"</button>
-      for number in session.unfinished_jobs {
+      for number in @unfinished_jobs {
         <button on.click={choose(:odd_job(number))}>"Back to Odd Job {number}"</button>
       }
     </footer>

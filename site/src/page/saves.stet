@@ -1,15 +1,17 @@
 // The games that the browser keeps. Each has its own key, so that damage to one costs no other,
 // and tabs that play different games never write over each other.
+import json
 import ../puzzles/place { Place }
 import ../puzzles/puzzle { Puzzle }
 import ../puzzles/saved_game { SavedGame }
 
+const game_prefix = "game/"
 const last_open_key = "last open"
 
 // The text of each game, as this tab last read or wrote it.
 var known = Map<Place, Text>()
 
-fn key_of(place: Place) -> Text { "game/{place.label()}" }
+fn key_of(place: Place) -> Text { "{game_prefix}{place.label()}" }
 
 fn write(key: Str, text: Str) -> ignorable Bool { Storage.set(:local, key, text) }
 
@@ -24,17 +26,62 @@ pub fn set_last_open(place: Place) {
   write(last_open_key, place.label())
 }
 
-// The saved game, unless this tab has had it already, or it's damaged.
-pub fn take_news(place: Place, puzzle: Puzzle) -> SavedGame? {
+// What's saved of a game, unless this tab has had it already.
+fn news_of(place: Place) -> Text? {
   text = try Storage.get(:local, key_of(place))
-  if @known.get(place) == text { return none }
+  if @known.get(place) == text { none } else { text }
+}
+
+pub fn take_news(place: Place, puzzle: Puzzle) -> SavedGame? {
+  text = try news_of(place)
   @known[place] = text
   saved_game.read(text, puzzle)
 }
 
 pub fn save(place: Place, game: SavedGame) {
   text = saved_game.write(game)
-  if write(key_of(place), text) { @known[place] = text }
+  if not write(key_of(place), text) { return }
+  @known[place] = text
+  if place is :odd_job(number) { put_job_first(number) }
+}
+
+// ## Odd jobs
+
+const jobs_to_keep = 10
+
+// The numbers of the jobs that were last played, from the latest.
+const jobs_key = "odd jobs"
+
+// A job is only dropped as it leaves the end of the list, so losing the list loses no job.
+fn put_job_first(number: Int) {
+  listed = json.try_decode<List<Int>>(Storage.get(:local, jobs_key) else "") else []
+  if listed.first() == number { return }
+  saved = saved_jobs()
+  var jobs: List<Int> = [number]
+  for other in listed {
+    if jobs.has(other) or not saved.has(other) { continue }
+    if jobs.size < jobs_to_keep {
+      jobs.push(other)
+    } else {
+      _ = Storage.set(:local, key_of(:odd_job(other)), none)
+    }
+  }
+
+  write(jobs_key, json.encode(jobs))
+}
+
+fn saved_jobs() -> List<Int> {
+  Storage.keys(:local).filter_map(key => {
+    :odd_job(number) = try Place.from_label(try key.strip_prefix(game_prefix)) else return none
+    some(number)
+  })
+}
+
+// For each saved job that this tab hasn't had yet, whether it's unfinished.
+pub fn news_of_jobs() -> List<(Int, Bool)> {
+  saved_jobs().filter_map(number => {
+    some((number, try saved_game.is_unfinished_job(try news_of(:odd_job(number)))))
+  })
 }
 
 // ## Solutions that were shown

@@ -166,13 +166,19 @@ pub fn start_over() {
 }
 
 // The numbers of the odd jobs that the player has begun, and left with orders to fill.
-pub live unfinished_jobs = @shelf.keys()
-  .filter_map(place => {
-    game = @shelf[place]
-    is_unfinished = game.history.can_undo() and not game.attempt.shift.works.are_orders_filled()
-    if place is :odd_job(number) and is_unfinished { some(number) } else { none }
-  })
-  .sorted()
+pub fn unfinished_jobs() -> List<Int> {
+  var is_unfinished = Map<Int, Bool>()
+  for place, game in @shelf {
+    :odd_job(number) = place else continue
+    is_begun = game.history.can_undo() or game.attempt.shift != game.puzzle.start
+    is_unfinished[number] = is_begun and not game.attempt.shift.works.are_orders_filled()
+  }
+
+  for (number, is_so) in saves.news_of_jobs() { is_unfinished[number] = is_so }
+  is_unfinished.keys()
+    .filter(number => is_unfinished[number] and @place != :odd_job(number))
+    .sorted()
+}
 
 // After the last puzzle in the book, there are odd jobs for ever.
 pub fn go_on() {
