@@ -1,19 +1,32 @@
 // The games that the browser keeps. Each has its own key, so that damage to one costs no other,
 // and tabs that play different games never write over each other.
 import json
+import widgets/toasts
 import ../puzzles/place { Place }
 import ../puzzles/puzzle { Puzzle }
 import ../puzzles/saved_game { SavedGame }
+import ./words
 
 const game_prefix = "game/"
 const last_open_key = "last open"
 
 // The text of each game, as this tab last read or wrote it.
 var known = Map<Place, Text>()
+var has_warned = false
 
 fn key_of(place: Place) -> Text { "{game_prefix}{place.label()}" }
 
-fn write(key: Str, text: Str) -> ignorable Bool { Storage.set(:local, key, text) }
+fn write(key: Str, text: Str) -> ignorable Bool {
+  is_written = Storage.set(:local, key, text)
+  if not is_written { warn_once() }
+  is_written
+}
+
+pub fn warn_once() {
+  if not replace(edit @has_warned, true) {
+    toasts.show(words.cannot_save, kind: :warning, duration: 15s)
+  }
+}
 
 // A tab that's reloaded keeps to its own game, whatever other tabs have opened since.
 pub fn last_open() -> Place {
