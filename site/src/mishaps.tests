@@ -1,9 +1,9 @@
 // Tests of a browser that won't save, and of damage to what it has saved.
-import test_tabs { css, role, wait }
-import ./games { open_plain_page }
+import test_tabs { BrowserTab, css, in_row, open_blank_tab, role, wait }
+import ./games { game_on, open_plain_page }
 import ./looking { choose, click_all }
 import ./page/words
-import ./saving { has_three_stars, lay_three_pieces, plan_on, pump_to_the_end }
+import ./saving { has_three_stars, lay_three_pieces, plan_on, pump_to_the_end, visit_job }
 
 with test_tabs
 
@@ -38,4 +38,83 @@ test "saving begins again when the browser allows it" {
   tab.press("shift+down")
   tab.reload()
   expect tab.texts(css(".spare")) == ["15 spare"]
+}
+
+// Earns three stars, and leaves work in an odd job and two puzzles, with a solution shown in one.
+fn play_a_while(tab: BrowserTab) {
+  wait(1s)
+  choose(tab, "Always Full")
+  click_all(tab, ["Add blue", "Add blue", "Flush", "Fast"])
+  pump_to_the_end(tab)
+  visit_job(tab, 2)
+  tab.click("Add water")
+  choose(tab, "The Siding")
+  tab.click("Show a solution")
+  choose(tab, "The Missing Length")
+  lay_three_pieces(tab)
+}
+
+const entrances: List<(Text, Text)> = [
+  ("game/Always Full", css(".docket", showing: "Always Full")),
+  ("game/The Siding", css(".docket", showing: "The Siding")),
+  ("game/Odd Job 2", "Back to Odd Job 2"),
+  ("game/The Missing Length", css(".docket", showing: "The Missing Length")),
+]
+
+fn game_behind(tab: BrowserTab, entrance: Str) -> List<Text> {
+  click_all(tab, ["Puzzles", entrance])
+  game_on(tab)
+}
+
+fn damage(text: Str) -> List<Text> {
+  [
+    "",
+    text[..text.size / 2],
+    "null",
+    "[".repeat(100_000),
+    "Odd Job 9223372036854775807",
+    text.replace("3", "7"),
+    text.replace(":1", ":9007199254740993"),
+    text.replace(`"count":`, `"count":99999`),
+    text.replace("red", "blue"),
+  ]
+}
+
+test "no damage to anything that's saved stops the page, or costs another game or the stars" {
+  set_time_limit(4m)
+  tab = open_plain_page()
+  play_a_while(tab)
+  games = entrances.map(((_, entrance)) => game_behind(tab, entrance))
+  keys = tab.stored_keys(:local)
+  sound = keys.map(key => tab.stored(:local, key) else "")
+  way = each(0..damage("").size)
+  for which, key in keys {
+    for i, other in keys { tab.store(:local, other, sound[i], is_heard: false) }
+    tab.store(:local, key, damage(sound[which])[way], is_heard: false)
+
+    // The page opens on the damaged game, if it's a game that's damaged.
+    tab.store(:session, "last open", key.strip_prefix("game/"))
+    tab.reload()
+    wait(1s)
+    tab.click("Puzzles")
+    expect (key, tab.name_of(in_row("1. Always Full", css(".rating")))) == (key, "3 stars")
+    tab.click("Visit the open works")
+    for i, (own_key, entrance) in entrances {
+      if own_key != key { expect (key, game_behind(tab, entrance)) == (key, games[i]) }
+    }
+  }
+}
+
+test "stars from before there was a second copy get one, and a damaged copy is mended" {
+  set_time_limit(4m)
+  tab = open_blank_tab()
+  tab.store(:local, "ledger", `{"stars":{"The Siding":2}}`)
+  tab.visit("/")
+  for key in ["ledger", "spare ledger", "ledger"] {
+    tab.store(:local, key, "?", is_heard: false)
+    tab.reload()
+  }
+
+  tab.click("Puzzles")
+  expect tab.name_of(in_row("9. The Siding", css(".rating"))) == "2 stars"
 }

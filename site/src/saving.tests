@@ -125,7 +125,7 @@ test "whatever the player has done, in any game, a reload leaves it as it was" {
 // ## Odd jobs
 
 // Opens an odd job by its number, as a new visit.
-fn visit_job(tab: BrowserTab, number: Int) {
+pub fn visit_job(tab: BrowserTab, number: Int) {
   tab.store(:session, "last open", "Odd Job {number}")
   tab.reload()
 }
