@@ -156,6 +156,19 @@ test "the ten odd jobs that were last played are kept, and only looking at one d
   expect plan_on(tab).is_empty()
 }
 
+test "an older job from this visit is saved again when the player goes back to it" {
+  set_time_limit(4m)
+  tab = open_plain_page()
+  visit_job(tab, 1000)
+  click_all(tab, ["Add water", "Add water"])
+  while jobs_listed(tab).size <= 10 { click_all(tab, ["Puzzles", "Take an odd job", "Add water"]) }
+  expect tab.stored(:local, "game/Odd Job 1000") is none
+
+  click_all(tab, ["Puzzles", "Back to Odd Job 1000"])
+  tab.reload()
+  expect tab.texts(css("h1")) == ["Odd Job 1000"] and plan_on(tab) == ["×2"]
+}
+
 test "the order book lists the saved jobs that are unfinished, whichever tab played them" {
   set_time_limit(4m)
   (tab, other) = (open_plain_page(), open_plain_page())

@@ -39,6 +39,8 @@ pub fn set_last_open(place: Place) {
   write(last_open_key, place.label())
 }
 
+pub fn has(place: Place) -> Bool { Storage.get(:local, key_of(place)) is not none }
+
 // What's saved of a game, unless this tab has had it already.
 fn news_of(place: Place) -> Text? {
   text = try Storage.get(:local, key_of(place))

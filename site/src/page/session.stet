@@ -156,6 +156,9 @@ fn enter(place: Place, take game: Game) {
   @kept = @saved_form
   catch_up()
   saves.set_last_open(place)
+
+  // The shelf may still have an odd job that's too old to be saved.
+  if not saves.has(place) and @shift != @puzzle.start { save() }
 }
 
 pub fn start_over() {
