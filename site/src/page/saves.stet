@@ -112,9 +112,7 @@ var showings_on_arrival = Map.of(
 fn showings_key(place: Place) -> Text { "{showings_prefix}{place.label()}" }
 
 // All that matters is that the count changes, so one that's damaged can begin again.
-fn showings_at(key: Str) -> u32 {
-  u32.wrap((Storage.get(:local, key) else "").to_int() else 0)
-}
+fn showings_at(key: Str) -> u32 { u32.wrap((Storage.get(:local, key) else "").to_int() else 0) }
 
 pub fn count_showing(place: Place) {
   key = showings_key(place)

@@ -5,7 +5,8 @@ import ../rules/liquid { Liquid }
 import ../rules/network { Network }
 import ../rules/works { Stall }
 
-pub const cannot_save = "This browser won't save your games. You can play on, but a reload may lose them."
+pub const cannot_save =
+  "This browser won't save your games. You can play on, but a reload may lose them."
 
 pub fn state(stall: Stall) -> Text {
   match stall {
