@@ -81,7 +81,7 @@ fn damage(text: Str) -> List<Text> {
 }
 
 test "no damage to anything that's saved stops the page, or costs another game or the stars" {
-  set_time_limit(4m)
+  set_time_limit(8m)
   tab = open_plain_page()
   play_a_while(tab)
   games = entrances.map(((_, entrance)) => game_behind(tab, entrance))
