@@ -57,6 +57,43 @@ pub fn Plan.shorten(edit self, index: Size) {
   if @steps[index].count > 1 { @steps[index].count -= 1 } else { _ = @steps.remove(index) }
 }
 
+// How many units and turns come before a step.
+pub fn Plan.start_of(self, index: Size) -> Int {
+  require index <= @steps.size
+
+  @steps[..index].sum(step => step.count)
+}
+
+// How many units and turns there are in all.
+pub fn Plan.length(self) -> Int { @start_of(@steps.size) }
+
+// The step that has the unit or turn at this position, counting from 0.
+pub fn Plan.step_at(self, position: Int) -> Size {
+  var end = 0
+  for index, step in @steps {
+    end += step.count
+    if position < end { return index }
+  }
+
+  panic("the position is in the plan")
+}
+
+// Keeps this many units and turns, and returns the rest. A batch may be cut in two.
+pub fn Plan.split_off(edit self, kept: Int) -> List<Step> {
+  if kept == @length() { return [] }
+  index = @step_at(kept)
+  inside = kept - @start_of(index)
+  var later: List<Step> = @steps[index..]
+  @steps.truncate(index)
+  if inside > 0 {
+    @steps.push(Step { ..later[0], count: Count(inside) })
+    later[0] = Step { ..later[0], id: @next_id, count: Count(later[0].count - inside) }
+    @next_id += 1
+  }
+
+  later
+}
+
 pub spec fn Plan.size(self) -> Int { @steps.sum(step => step.count) }
 
 // All that the plan asks for, one unit or one turn at a time.
