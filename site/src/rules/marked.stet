@@ -1,4 +1,7 @@
 // A shift with a mark in its plan, at which the player looks at the works and changes the plan.
+import ./controls
+import ./grid { Spot }
+import ./liquid { Liquid }
 import ./shift { Shift }
 import ./works { Works }
 
@@ -28,6 +31,43 @@ pub fn Marked.put_mark(edit self, wanted: Int) {
 }
 
 pub fn Marked.clear_mark(edit self) { @mark = none }
+
+pub type Addition = liquid(Liquid) | flush | turn(valve: Spot)
+
+fn add_at_end(edit shift: Shift, addition: Addition) {
+  match addition {
+    :liquid(liquid) => shift.request(:pump(liquid))
+    :flush => controls.flush(edit shift)
+    :turn(valve) => controls.turn_valve(edit shift, valve)
+  }
+}
+
+// Adds at the mark just as if the plan ended there, and then puts the later steps back.
+pub fn Marked.add(edit self, addition: Addition) {
+  mark = @mark else return add_at_end(edit @shift, addition)
+  var shift = copy @shift
+  later = shift.plan.split_off(mark)
+  earlier = copy shift.plan
+  add_at_end(edit shift, addition)
+
+  // A flush may have nothing to add.
+  if shift.plan == earlier { return }
+  (seam, position) = (shift.plan.steps.size, shift.plan.length())
+  shift.plan.steps.append(later)
+  shift.plan.join_at(seam)
+  (@shift, @mark) = (shift, if shift.plan.steps.is_empty() { none } else { position })
+}
+
+// Takes the unit or turn at this position out of the plan.
+pub fn Marked.remove(edit self, position: Int) {
+  index = @shift.plan.step_at(position)
+  was_whole_step = @shift.plan.steps[index].count == 1
+  @shift.plan.shorten(index)
+  mark = @mark else return
+  kept = if position < mark { mark - 1 } else { mark }
+  if was_whole_step and kept == position { @shift.plan.join_at(index) }
+  @put_mark(kept)
+}
 
 // Makes a beat, unless the pump has got to the mark, which it then clears. It returns false if the
 // pump stops.

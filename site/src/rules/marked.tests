@@ -1,6 +1,6 @@
 import ./chart { liquids }
 import ./controls { Deed, Pick, act }
-import ./liquid { Liquid }
+import ./grid { spot }
 import ./plan { Action, Plan }
 import ../puzzles/book
 
@@ -26,6 +26,49 @@ test "the mark stops before a stall, and an empty plan has none" {
   stalling.put_mark(each(2..=5))
   empty.put_mark(0)
   expect stalling.mark == 2 and empty.mark is none
+}
+
+fn counts(marked: Marked) -> List<Int> { marked.shift.plan.steps.map(step => Int(step.count)) }
+
+test "another liquid splits a batch, which is whole again when that's taken back" {
+  var marked = planned(0, "~~~~~")
+  marked.put_mark(2)
+  marked.add(:liquid(:water))
+  expect counts(marked) == [6] and marked.mark == 3
+  marked.add(:liquid(:blue))
+  expect counts(marked) == [3, 1, 3] and marked.mark == 4
+  marked.remove(3)
+  expect counts(marked) == [6] and marked.mark == 3
+}
+
+test "batches that come to touch away from the mark stay apart" {
+  var marked = planned(0, "~~b~~~")
+  marked.put_mark(5)
+  marked.remove(2)
+  expect counts(marked) == [2, 3] and marked.mark == 4
+}
+
+test "a flush with nothing to add leaves the plan just as it was" {
+  var marked = planned(0, "~".repeat(20))
+  marked.put_mark(15)
+  before = copy marked
+  marked.add(:flush)
+  expect marked == before
+}
+
+test "a turn just after the mark keeps its exit, and one just before it goes round" {
+  (valve, north, south) = (spot(4, 4), spot(4, 3), spot(4, 5))
+  var marked = planned(3, "")
+  marked.add(:turn(valve))
+  marked.put_mark(0)
+  marked.add(:turn(valve))
+  expect one_by_one(marked.shift.plan) == [:turn(valve, south), :turn(valve, south)]
+  marked.add(:turn(valve))
+  expect one_by_one(marked.shift.plan) == [:turn(valve, south)] and marked.mark == 0
+  marked.put_mark(1)
+  marked.add(:turn(valve))
+  expect marked.shift.plan.steps.is_empty() and marked.mark is none
+  expect marked.ahead().network.next(valve) == north
 }
 
 // ## A plain model, in which a plan is a list of single units and turns
@@ -85,4 +128,86 @@ test "the pump stops at the mark, with the works as they were shown and the rest
 
   expect marked.shift.works == works[mark] and marked.mark is none
   expect one_by_one(marked.shift.plan) == actions[mark..]
+}
+
+type Edit = move(Pick) | pour(Liquid) | flush | tap(Pick) | take_back | remove(Pick)
+
+fn drop_last_turn(edit actions: List<Action>, valve: Spot) {
+  if actions.last() is some(:turn(turned, _)) and turned == valve { _ = actions.pop() }
+}
+
+// What an addition makes of the actions before the mark. It's none if the pump would stall.
+fn with_addition(works: Works, take earlier: List<Action>, addition: Addition) -> List<Action>? {
+  network = stages(works, earlier)[earlier.size].network
+  match addition {
+    :liquid(liquid) => earlier.push(:pump(liquid))
+    :flush => loop {
+      there = (try stages(works, earlier).get(earlier.size)).network
+      if there.route().spots.all(piece => there.holds(piece) == :water) { break }
+      earlier.push(:pump(:water))
+    }
+    :turn(valve) => {
+      exit = network.pipes[valve].exits[1]
+      drop_last_turn(edit earlier, valve)
+      if stages(works, earlier)[earlier.size].network.next(valve) == exit { return earlier }
+
+      // As at the plan's end, only the last of two turns running is kept.
+      drop_last_turn(edit earlier, valve)
+      earlier.push(:turn(valve, exit))
+    }
+  }
+
+  if stages(works, earlier).size > earlier.size { earlier } else { none }
+}
+
+test "changes at the mark do what they would to a list of single units and turns" (
+  deeds: List<Deed>,
+  edits: List<Edit>,
+) {
+  var marked = Marked(meddled(each(3, 5, 11), deeds))
+  (works, valves) = (copy marked.shift.works, marked.shift.works.network.valves())
+  var actions = one_by_one(marked.shift.plan), mark: Int? = none
+  for change in [Edit.move(7)] + edits {
+    at = mark else actions.size
+    addition: Addition? = match change {
+      :pour(liquid) => :liquid(liquid)
+      :flush => :flush
+      :tap(pick) => :turn(valves[pick % valves.size])
+      else => none
+    }
+
+    removed: Int? = match change {
+      :take_back if at > 0 => at - 1
+      :remove(pick) if actions.size > 0 => pick % actions.size
+      else => none
+    }
+
+    if change is :move(wanted) {
+      marked.put_mark(wanted)
+      mark = wanted
+    } else if addition is some(added) and mark is not none {
+      before = copy marked
+      if with_addition(works, actions[..at], added) is some(earlier) {
+        marked.add(added)
+        (actions, mark) = (earlier + actions[at..], earlier.size)
+      } else {
+        expect marked.add(added) fails _
+        expect marked == before
+      }
+    } else if removed is some(position) {
+      marked.remove(position)
+      _ = actions.remove(position)
+      if mark is not none and position < at { mark = at - 1 }
+    }
+
+    reached = stages(works, actions)
+    mark = if actions.is_empty() { none } else { mark.map(place => min(place, reached.size - 1)) }
+    expect one_by_one(marked.shift.plan) == actions and marked.mark == mark
+    expect marked.shift.works == works and marked.ahead() == reached[mark else (reached.size - 1)]
+
+    // A saved game is refused unless its steps have ids of their own.
+    plan = marked.shift.plan
+    expect Set.of(plan.steps.map(step => step.id)).size == plan.steps.size
+    expect plan.steps.all(step => step.id < plan.next_id)
+  }
 }

@@ -94,6 +94,16 @@ pub fn Plan.split_off(edit self, kept: Int) -> List<Step> {
   later
 }
 
+// If the step at this index and the one before it are batches of one liquid, they become one.
+pub fn Plan.join_at(edit self, index: Size) {
+  if index == 0 or index >= @steps.size { return }
+  step = @steps[index]
+  if step.action is :pump(_) and @steps[index - 1].action == step.action {
+    @steps[index - 1].count += step.count
+    _ = @steps.remove(index)
+  }
+}
+
 pub spec fn Plan.size(self) -> Int { @steps.sum(step => step.count) }
 
 // All that the plan asks for, one unit or one turn at a time.
