@@ -2,7 +2,7 @@
 
 @palette { color: #e2ae4c; gray: warm }
 
-:root { --font-heading: "Iowan Old Style", Palatino, Georgia, serif; --radius: 10px; }
+:root { --font-heading: "Iowan Old Style", Palatino, Georgia, serif; --radius: 10px; --mark: #7fd8ff; }
 html, body { height: 100%; overflow: hidden; }
 
 main {
@@ -40,6 +40,10 @@ main {
 .stage canvas.has-wrench { cursor: crosshair; }
 .notice { position: absolute; inset: 40% 1rem auto; text-align: center; }
 
+.look-ahead { position: absolute; inset: 0; pointer-events: none; }
+.look-ahead:has(p) { box-shadow: inset 0 0 0 3px var(--mark), inset 0 0 2.5rem #7fd8ff50; }
+.look-ahead p { position: absolute; inset: auto auto 0 0; display: flex; gap: 0 0.7em; margin: 0; padding: 0.2em 0.8em; border-start-end-radius: var(--radius); font-size: 0.9rem; color: #08202c; background: var(--mark); }
+
 /* One em of the labels is one cell of the works. */
 .labels { position: absolute; inset: 0; pointer-events: none; user-select: none; }
 .labels > * { position: absolute; translate: -50% -50%; font-size: max(0.22em, 9px); }
@@ -49,13 +53,14 @@ main {
 
 .desk {
   display: grid;
-  grid-template-columns: minmax(0, 1fr) 24rem;
+  grid-template: "plan plan verdict" "taps marks switch" / minmax(0, 1fr) auto 24rem;
   align-items: center;
   gap: 0.5rem 1rem;
   padding: 0.6rem 1.25rem 0.75rem;
 }
 
 .plan {
+  grid-area: plan;
   display: flex;
   align-items: center;
   height: 2.9rem;
@@ -76,7 +81,7 @@ main {
 .plan li button { width: 1.6rem; min-width: 0; height: 1.8rem; min-height: 0; padding: 0; }
 .plan li > button:first-child { width: 0.6rem; height: 1.1rem; margin-inline-start: 0.4rem; opacity: 0.5; }
 
-.verdict { display: flex; align-items: center; justify-content: end; gap: 0.9rem; height: 2.9rem; }
+.verdict { grid-area: verdict; display: flex; align-items: center; justify-content: end; gap: 0.9rem; height: 2.9rem; }
 .verdict p { margin: 0; font-size: 0.85rem; line-height: 1.15; text-align: end; }
 .verdict .tally { flex: none; }
 .verdict .tally b { display: block; font-size: 1.05rem; }
@@ -85,10 +90,12 @@ main {
 .rating .earned { color: #f8c840; fill: currentColor; }
 .verdict .rating { font-size: 1.4rem; }
 
-.taps { display: flex; gap: 0.4rem; }
-.taps button, .switch button { height: 2.75rem; }
+.taps { grid-area: taps; display: flex; gap: 0.4rem; }
+.marks { grid-area: marks; display: flex; justify-content: end; }
+.marks button { gap: 0.15rem; padding-inline: 0.5rem; touch-action: manipulation; }
+.taps button, .marks button, .switch button { height: 2.75rem; }
 .tap { gap: 0.4rem; padding-inline: 0.6rem; font-size: 1.1rem; touch-action: manipulation; }
-.switch { flex-wrap: nowrap; justify-content: end; }
+.switch { grid-area: switch; flex-wrap: nowrap; justify-content: end; }
 .switch .primary { min-width: 7rem; font-size: 1.05rem; }
 
 .toasts { --toasts-inset: auto 1rem 8.5rem auto; }
@@ -108,6 +115,12 @@ dialog header { display: flex; align-items: center; justify-content: space-betwe
 .clashes { display: flex; flex-wrap: wrap; gap: 0.4rem 1.2rem; padding: 0; list-style: none; }
 .clashes li { display: flex; align-items: center; gap: 0.35rem; margin: 0; }
 
+/* Here the mark's buttons have no room for their words. */
+@media (60rem <= width < 76rem), (height < 30rem) {
+  .marks span { display: none; }
+  .marks button { min-width: 0; padding-inline: 0.35rem; }
+}
+
 @media (width < 60rem) {
   .masthead { flex-wrap: wrap; gap: 0.1rem 0.5rem; padding: 0.4rem 0.75rem; }
   .masthead hgroup { display: contents; }
@@ -116,19 +129,26 @@ dialog header { display: flex; align-items: center; justify-content: space-betwe
   .tools { --gap: 0; }
   .tools .icon { width: 2rem; min-width: 0; }
 
-  .desk { grid-template: "plan plan" "taps taps" "verdict switch" / minmax(0, 1fr) auto; gap: 0.35rem; padding: 0.4rem 0.6rem; }
-  .plan { grid-area: plan; }
+  .desk { grid-template: "plan plan" "taps taps" "verdict marks" "verdict switch" / minmax(0, 1fr) auto; gap: 0.35rem; padding: 0.4rem 0.6rem; }
   .plan p { font-size: 0.85rem; }
-  .taps { grid-area: taps; gap: 0.25rem; }
+  .taps { gap: 0.25rem; }
   .taps button { flex: 1; min-width: 0; gap: 0.1rem; padding-inline: 0.2rem; font-size: 0.9rem; }
-  .verdict { grid-area: verdict; flex-direction: row-reverse; gap: 0.5rem; }
+  .marks button { height: 2.2rem; min-height: 0; padding-inline: 0.2rem; font-size: 0.75rem; }
+  .verdict { flex-direction: row-reverse; gap: 0.5rem; }
   .verdict p { font-size: 0.7rem; text-align: start; }
   .verdict .tally b { font-size: 0.8rem; }
   .verdict .rating { font-size: 1rem; }
-  .switch { grid-area: switch; --gap: 0.1rem; }
+  .switch { --gap: 0.1rem; }
   .switch button { padding-inline: 0.5rem; }
   .switch .primary { min-width: 5.2rem; }
-  .toasts { --toasts-inset: auto 0.5rem 10.5rem auto; }
+  .switch .to-mark { width: 5.2rem; font-size: 0.85rem; line-height: 1; white-space: normal; }
+  .toasts { --toasts-inset: auto 0.5rem 13rem auto; }
+  .look-ahead p { font-size: 0.7rem; line-height: 1.2; }
+}
+
+/* Upright works leave only a corner free, beside the tanks. */
+@media (width < 40rem) and (orientation: portrait) {
+  .look-ahead p { flex-direction: column; width: 6.2rem; padding-inline: 0.5em 0.2em; }
 }
 
 /* A phone on its side has no height to spare. */
@@ -136,10 +156,6 @@ dialog header { display: flex; align-items: center; justify-content: space-betwe
   .masthead { padding-block: 0.1rem; }
   .masthead p { order: 0; flex: 3; width: auto; font-size: 0.7rem; line-height: 1.1; }
   .masthead h1 { flex: none; }
-  .desk { grid-template: "plan verdict" "taps switch" / minmax(0, 1fr) 19rem; gap: 0.15rem 0.5rem; padding-block: 0.2rem; }
-  .plan { grid-area: plan; }
-  .taps { grid-area: taps; }
-  .verdict { grid-area: verdict; }
-  .switch { grid-area: switch; }
-  .plan, .verdict, .taps button, .switch button { height: 2.1rem; min-height: 0; }
+  .desk { grid-template: "plan plan verdict" "taps marks switch" / minmax(0, 1fr) auto 19rem; gap: 0.15rem 0.5rem; padding-block: 0.2rem; }
+  .plan, .verdict, .taps button, .marks button, .switch button { height: 2.1rem; min-height: 0; }
 }

@@ -4,7 +4,17 @@ import ../rules/liquid { Liquid }
 import ./hand
 import ./session
 
-pub type Deed = add(Liquid) | flush | take_back | pump | wrench | undo | redo
+pub type Deed =
+  | add(Liquid)
+  | flush
+  | take_back
+  | earlier
+  | later
+  | clear_mark
+  | pump
+  | wrench
+  | undo
+  | redo
 
 pub live commands: List<Command<Deed>> = Liquid.all.map(liquid => Command {
   id: Deed.add(liquid),
@@ -14,6 +24,9 @@ pub live commands: List<Command<Deed>> = Liquid.all.map(liquid => Command {
   + [
     Command { id: Deed.flush, label: "Flush", keys: "f" },
     Command { id: Deed.take_back, label: "Shorten the plan", keys: "backspace" },
+    Command { id: Deed.earlier, label: "Mark earlier", keys: "," },
+    Command { id: Deed.later, label: "Mark later", keys: "." },
+    Command { id: Deed.clear_mark, label: "Clear mark", keys: "escape" },
     Command { id: Deed.pump, label: "Pump or pause", keys: "p" },
     Command { id: Deed.wrench, label: "Lift pipe", keys: "l" },
     Command { id: Deed.undo, label: "Undo", keys: "mod+z" },
@@ -28,6 +41,9 @@ pub fn press(key: KeyEvent) {
     :add(liquid) => session.add(liquid)
     :flush => session.flush()
     :take_back => session.shorten((session.shift.plan.steps.last() else return).id)
+    :earlier => session.mark_earlier()
+    :later => session.mark_later()
+    :clear_mark => session.clear_mark()
     :pump => session.toggle_pump()
     :wrench => hand.toggle_wrench()
     :undo => session.undo()

@@ -34,12 +34,48 @@ pub view Desk() {
         "Flush"
       </button>
     </div>
+    <MarkButtons/>
     <PumpSwitch/>
   </footer>
 }
 
+view MarkButtons() {
+  <div class="marks" role="group" aria-label="Move the mark">
+    <MarkButton
+      label="Earlier"
+      keys=","
+      disabled={not session.can_mark}
+      on.click={session.mark_earlier()}
+    >
+      <Icon name={icons.chevron_left}/>
+    </MarkButton>
+    <MarkButton
+      label="Later"
+      keys="."
+      disabled={not session.can_mark}
+      on.click={session.mark_later()}
+    >
+      <Icon name={icons.chevron_right}/>
+    </MarkButton>
+    <MarkButton
+      label="Clear mark"
+      keys="escape"
+      disabled={session.mark is none}
+      on.click={session.clear_mark()}
+    >
+      <Icon name={icons.x}/>
+    </MarkButton>
+  </div>
+}
+
+view MarkButton(label: Str, keys: Str, children: view(), ...button) {
+  <button class="ghost" aria-label={label} data-tip={label} data-tip-keys={keys} ...>
+    children()<span>{label}</span>
+  </button>
+}
+
 view Tap(liquid: Liquid) {
-  left = session.future.works.left_in_tank(liquid)
+  left = session.ahead.left_in_tank(liquid)
 
   <button
     class="tap"
@@ -80,11 +116,14 @@ view PumpSwitch() {
 view PumpButton() {
   <button
     class="primary"
+    class.to-mark={not session.is_running and session.mark is not none}
     disabled={not session.is_running and not session.has_work}
     on.click={session.toggle_pump()}
   >
     if session.is_running {
       <Icon name={icons.pause}/>"Pause"
+    } else if session.mark is not none {
+      <Icon name={icons.step_forward}/>"Pump to here"
     } else {
       <Icon name={icons.play}/>"Pump"
     }

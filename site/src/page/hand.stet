@@ -21,6 +21,7 @@ pub live sketch = laying.sketch(session.shift.works, session.puzzle.yard, @trail
 // A puzzle with no pipe to lay has no button for the wrench, so it mustn't be left in hand.
 pub fn toggle_wrench() {
   @has_wrench = not @has_wrench and session.puzzle.yard.stock != 0
+  if @has_wrench { session.clear_mark() }
 }
 
 task put_wrench_away {
@@ -52,6 +53,7 @@ pub fn move_to(input: Input, cell: Cell) {
     :lifting => sweep(from else panic("a press puts the cursor down"), cell)
     :tapping | :drawing => if @trail[0].is_on_grid() {
       @grip = :drawing
+      session.clear_mark()
       laying.extend(edit @trail, cell.nearest_on_grid())
     }
   }

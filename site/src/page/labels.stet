@@ -27,7 +27,7 @@ pub view Labels(lens: Lens) {
 // The canvas shows the order and the preview as rows of tokens, and these spell them out as well.
 view BenchLabels(lens: Lens, vat: Vat, index: Size) {
   row = F32(vat.spot.cell.y)
-  coming = shift.coming(session.shift.works, session.future.works, index)
+  coming = shift.coming(session.shown_works, session.future.works, index)
 
   <Label lens={lens} at={vec2(caption_x, row - row_offset)} class="caption order">
     if vat.order is some(order) {

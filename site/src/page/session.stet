@@ -13,6 +13,7 @@ import ../rules/foreman { Foreman }
 import ../rules/grid { Cell, Spot }
 import ../rules/laying { Sketch }
 import ../rules/liquid { Liquid }
+import ../rules/marked { Marked }
 import ../rules/shift { Shift }
 import ../rules/works { Stall, Stroke }
 import ./chimes
@@ -25,11 +26,11 @@ const turn_ms = 350.0
 const seeds = 1_000_000
 
 // What Undo brings back. An attempt is forfeit if its solution was shown on an earlier visit.
-pub data Attempt { shift: Shift, is_forfeit: Bool = false }
+pub data Attempt { marked: Marked, is_forfeit: Bool = false }
 
 pub var place = saves.last_open()
 pub var puzzle = puzzle_at(@place)
-var attempt = Attempt { shift: @puzzle.start }
+var attempt = Attempt { marked: Marked(@puzzle.start) }
 pub var history = new_history()
 pub var foreman: Foreman? = none
 pub var is_running = false
@@ -43,7 +44,8 @@ var is_new_run = false
 pub var stroke: Stroke? = none
 pub var progress = 1.0
 
-pub live shift = @attempt.shift
+pub live shift = @attempt.marked.shift
+pub live mark = @attempt.marked.mark
 pub live future = @shift.preview()
 pub live stall = @future.stall() else @future.works.blockage()
 
@@ -51,6 +53,13 @@ pub live has_work = @foreman is not none or not @shift.plan.steps.is_empty()
 live is_foreman_at_work = @foreman is not none and @is_running
 pub live is_idle = not @is_running and @stroke is none
 pub live is_solved = @is_idle and @shift.works.are_orders_filled()
+pub live can_mark = not @shift.plan.steps.is_empty() and not @is_foreman_at_work
+pub live is_looking_ahead = @is_idle and @mark is not none
+
+// The works on which an addition to the plan would act.
+pub live ahead = if @mark is none { @future.works } else { @attempt.marked.ahead() }
+pub live shown_works = if @is_looking_ahead { @ahead } else { @shift.works }
+
 pub live par = @puzzle.par()
 pub live has_seen_solution = @attempt.is_forfeit or @solutions_seen.has(@place)
 
@@ -62,6 +71,9 @@ pub live stars: Stars = if @par is some(par) and @is_solved and not @has_seen_so
 
 // The foreman refills the tanks when he ships the rolls, so he mustn't work at a puzzle.
 tested claim if @foreman is not none { @place == :open_works }
+
+// He plans as he goes, so there's no fixed place in his plan to mark.
+tested claim if @is_foreman_at_work { @mark is none }
 
 // The button only says "Pause" while the pump is really running.
 tested claim if @is_running { run_pump.running }
@@ -109,7 +121,7 @@ fn save() {
 fn catch_up() {
   saved = saves.take_news(@place, @puzzle) else return
   halt()
-  @attempt = Attempt { shift: saved.shift, is_forfeit: saved.is_forfeit }
+  @attempt = Attempt { marked: Marked(saved.shift), is_forfeit: saved.is_forfeit }
   @history.clear()
   if saved.has_foreman { find_foreman_at_work() }
   @kept = @saved_form
@@ -135,7 +147,7 @@ fn puzzle_at(place: Place) -> Puzzle {
 fn new_game(place: Place, puzzle: Puzzle) -> Game {
   Game {
     puzzle,
-    attempt: Attempt { shift: puzzle.start },
+    attempt: Attempt { marked: Marked(puzzle.start) },
     history: new_history(),
     has_foreman: place == :open_works,
   }
@@ -144,6 +156,7 @@ fn new_game(place: Place, puzzle: Puzzle) -> Game {
 task open_for_the_day { enter(@place, new_game(@place, @puzzle)) }
 
 pub fn go_to(place: Place) {
+  clear_mark()
   has_foreman = @is_foreman_at_work
   @shelf[@place] = Game { puzzle: @puzzle, attempt: @attempt, history: @history, has_foreman }
   enter(place, @shelf.swap_remove(place) else new_game(place, puzzle_at(place)))
@@ -163,8 +176,8 @@ fn enter(place: Place, take game: Game) {
 
 pub fn start_over() {
   halt()
-  beginning = Attempt { shift: @puzzle.start }
-  @history.change(edit @attempt, (edit attempt) => attempt = copy beginning)
+  beginning = Attempt { marked: Marked(@puzzle.start) }
+  revise((edit attempt) => attempt = copy beginning)
   if @place == :open_works { find_foreman_at_work() }
 }
 
@@ -173,8 +186,9 @@ pub fn unfinished_jobs() -> List<Int> {
   var is_unfinished = Map<Int, Bool>()
   for place, game in @shelf {
     :odd_job(number) = place else continue
-    is_begun = game.history.can_undo() or game.attempt.shift != game.puzzle.start
-    is_unfinished[number] = is_begun and not game.attempt.shift.works.are_orders_filled()
+    left = game.attempt.marked.shift
+    is_begun = game.history.can_undo() or left != game.puzzle.start
+    is_unfinished[number] = is_begun and not left.works.are_orders_filled()
   }
 
   for (number, is_so) in saves.news_of_jobs() { is_unfinished[number] = is_so }
@@ -197,7 +211,7 @@ pub fn any_odd_job() -> Place { :odd_job(1 + Random.below(999)) }
 pub fn show_solution() {
   solution = @puzzle.solution else return
   halt()
-  revise((edit shift) => shift = copy solution)
+  rework((edit shift) => shift = copy solution)
   @solutions_seen.add(@place)
   saves.count_showing(@place)
 
@@ -205,17 +219,51 @@ pub fn show_solution() {
   save()
 }
 
+// ## Moving the mark
+
+pub fn put_mark(position: Int) {
+  if not @can_mark { return }
+  pause_at_once()
+  @attempt.marked.put_mark(position)
+}
+
+pub fn mark_earlier() {
+  put_mark(@mark.map(mark => mark - 1) else @shift.plan.length())
+}
+
+pub fn mark_later() { put_mark(@mark.map(mark => mark + 1) else 0) }
+
+// A pump that was running to the mark mustn't go on past it.
+pub fn clear_mark() {
+  if @mark is none { return }
+  pause_at_once()
+  @attempt.marked.clear_mark()
+}
+
 // ## Planning
 
+// Where the mark stands is no part of the game.
+fn has_changed_since(before: Attempt) -> Bool {
+  @attempt.marked.shift != before.marked.shift or @attempt.is_forfeit != before.is_forfeit
+}
+
 // Makes a change that can be undone.
-fn revise<E>(make: fn(edit Shift) fails E) fails E {
-  @history.change(edit @attempt, (edit attempt) => make(edit attempt.shift))
+fn revise<E>(make: fn(edit Attempt) fails E) fails E {
+  before = copy @attempt
+  make(edit @attempt)
+  if has_changed_since(before) { @history.record(before) }
+}
+
+// Makes a change that can be undone, and that clears the mark.
+fn rework<E>(make: fn(edit Shift) fails E) fails E {
+  if @mark is not none { pause_at_once() }
+  revise((edit attempt) => attempt.marked.rework(make))
 }
 
 // Takes over from the foreman and makes a change, or says why it can't be made.
 fn change(make: fn(edit Shift) fails Stall) {
   if @foreman is not none { dismiss_foreman() }
-  revise(make) catch refusal { toasts.show(words.explain(refusal), kind: :warning) }
+  rework(make) catch refusal { toasts.show(words.explain(refusal), kind: :warning) }
 }
 
 pub fn add(liquid: Liquid) { change((edit shift) => shift.request(:pump(liquid))) }
@@ -228,13 +276,13 @@ pub fn turn_valve(valve: Spot) {
 
 pub fn reorder(move: Move<Int>) {
   @foreman = none
-  revise((edit shift) => move.apply(edit shift.plan.steps, step => step.id))
+  rework((edit shift) => move.apply(edit shift.plan.steps, step => step.id))
 }
 
 pub fn shorten(id: Int) {
   index = @shift.plan.steps.find_where(step => step.id == id) else return
   @foreman = none
-  revise((edit shift) => shift.plan.shorten(index))
+  rework((edit shift) => shift.plan.shorten(index))
 }
 
 pub fn undo() {
@@ -253,10 +301,11 @@ pub fn redo() {
 pub fn dismiss_foreman() {
   @foreman = none
   @is_running = false
-  revise((edit shift) => shift.plan.steps.clear())
+  rework((edit shift) => shift.plan.steps.clear())
 }
 
 pub fn call_foreman() {
+  clear_mark()
   @foreman = Foreman(Random.below(seeds))
   start()
 }
@@ -270,12 +319,12 @@ fn find_foreman_at_work() {
 // ## Laying pipe
 
 pub fn lay(sketch: Sketch) {
-  revise((edit shift) => shift.works = sketch.works)
+  rework((edit shift) => shift.works = sketch.works)
   if sketch.snag is some(snag) { toasts.show(words.excuse(snag), kind: :warning) }
 }
 
 pub fn lift(cell: Cell, is_quiet: Bool = false) {
-  revise((edit shift) => controls.lift(edit shift, cell)) catch snag {
+  rework((edit shift) => controls.lift(edit shift, cell)) catch snag {
     if not is_quiet { toasts.show(words.excuse(snag), kind: :warning) }
     return
   }
@@ -286,7 +335,9 @@ pub fn lift(cell: Cell, is_quiet: Bool = false) {
 
 // ## Pumping
 
+// Pumping to the mark takes over from a foreman who was paused.
 fn start() {
+  if @mark is not none { @foreman = none }
   (@is_running, @is_new_run) = (true, true)
   run_pump()
 }
@@ -295,6 +346,9 @@ fn start() {
 pub fn toggle_pump() {
   if @is_running { @is_running = false } else if @has_work { start() }
 }
+
+// The stroke that's under way isn't shown to its end, so that the mark can be.
+fn pause_at_once() { (@is_running, @stroke) = (false, none) }
 
 pub fn set_fast(is_fast: Bool) { @is_fast = is_fast }
 
@@ -331,15 +385,17 @@ fn beat() -> Bool {
 
   before = copy @attempt
   if edit @foreman is some(foreman) {
-    open_works.ship_full_rolls(edit @attempt.shift.works)
-    foreman.top_up(edit @attempt.shift)
+    @attempt.marked.rework((edit shift) => {
+      open_works.ship_full_rolls(edit shift.works)
+      foreman.top_up(edit shift)
+    })
   }
 
-  strokes_before = @attempt.shift.works.strokes.size
-  has_moved = @attempt.shift.beat()
-  @stroke = @attempt.shift.works.strokes.get(strokes_before)
+  strokes_before = @attempt.marked.shift.works.strokes.size
+  has_moved = @attempt.marked.beat()
+  @stroke = @attempt.marked.shift.works.strokes.get(strokes_before)
   if @stroke is some(stroke) { chimes.ring(stroke.emerged) }
-  if @is_new_run and @attempt != before {
+  if @is_new_run and has_changed_since(before) {
     @history.record(before)
     @is_new_run = false
   }

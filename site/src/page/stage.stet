@@ -20,19 +20,24 @@ var has_gpu: Bool? = none
 // This lens measures the canvas in the page's pixels.
 pub var lens = Lens(1280, 600)
 
-// While a plan is being made, the valves stand as they will at its end.
-live shown_works = if session.is_idle {
+// While a plan is being made with no mark, the valves stand as they will at its end.
+live drawn_works = if session.is_looking_ahead {
+  session.shown_works
+} else if session.is_idle {
   controls.with_valves_of(hand.sketch.works, session.future.works)
 } else {
   hand.sketch.works
 }
 
-live scene = Scene.of(@shown_works, session.puzzle.yard.clutter, session.stroke, list_tokens())
+live scene = Scene.of(@drawn_works, session.puzzle.yard.clutter, session.stroke, list_tokens())
 
 fn list_tokens() -> List<Token> {
-  var tokens = forecast.on_benches(session.shift.works, session.future.works)
+  var tokens = forecast.on_benches(session.shown_works, session.future.works)
   if session.is_idle {
-    tokens.append(forecast.beside_pipes(session.shift.works, session.future.works))
+    if not session.is_looking_ahead {
+      tokens.append(forecast.beside_pipes(session.shift.works, session.future.works))
+    }
+
     if session.stall is some(stall) and hand.sketch.reach < 2 {
       tokens.push(forecast.warning(stall))
     }
@@ -123,5 +128,16 @@ pub view Stage() {
     if @has_gpu == false {
       <p class="notice">"This page needs WebGPU to draw the works."</p>
     }
+    <LookAhead/>
   </section>
+}
+
+// A frame round the works, which says that they aren't shown as they are now.
+view LookAhead() {
+  <div class="look-ahead" role="status">
+    if session.is_looking_ahead {
+      strokes = session.future.works.strokes.size.with_noun("stroke", "strokes")
+      <p><b>"Looking ahead"</b><span>"After {session.ahead.strokes.size} of {strokes}"</span></p>
+    }
+  </div>
 }

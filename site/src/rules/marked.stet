@@ -32,6 +32,12 @@ pub fn Marked.put_mark(edit self, wanted: Int) {
 
 pub fn Marked.clear_mark(edit self) { @mark = none }
 
+// Makes any other change to the shift, which clears the mark.
+pub fn Marked.rework<E>(edit self, make: fn(edit Shift) fails E) fails E {
+  @mark = none
+  make(edit @shift)
+}
+
 pub type Addition = liquid(Liquid) | flush | turn(valve: Spot)
 
 fn add_at_end(edit shift: Shift, addition: Addition) {
