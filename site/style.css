@@ -77,9 +77,16 @@ main {
 .plan > * { flex: none; }
 .plan p { margin: 0 auto 0 0.4rem; }
 .plan ul { display: flex; flex-wrap: nowrap; gap: 0.35rem; margin: 0 auto 0 0; padding: 0; }
-.plan li { display: flex; align-items: center; gap: 0.3rem; padding: 0.1rem 0.2rem; border-radius: 2rem; background: #2e251f; }
+.plan li { position: relative; display: flex; align-items: center; gap: 0.3rem; padding: 0.1rem 0.2rem; border-radius: 2rem; background: #2e251f; }
 .plan li button { width: 1.6rem; min-width: 0; height: 1.8rem; min-height: 0; padding: 0; }
 .plan li > button:first-child { width: 0.6rem; height: 1.1rem; margin-inline-start: 0.4rem; opacity: 0.5; }
+
+/* All of a step is its button, apart from the handle and the minus, which lie on top. */
+.plan li > button, .step > * { position: relative; z-index: 1; }
+.plan li .step { position: static; z-index: auto; display: flex; align-items: center; gap: 0.3rem; width: auto; }
+.plan li .step::before { content: ""; position: absolute; inset: 0; border-radius: inherit; }
+.plan .mark { position: absolute; z-index: 2; inset-block: -0.15rem; width: 3px; translate: -50%; scroll-margin-inline: 4rem; pointer-events: none; background: var(--mark); box-shadow: 0 0 0 1px #0f0b09; }
+.plan .mark::before { content: ""; position: absolute; top: 0; left: 50%; translate: -50%; border: 6px solid transparent; border-top-color: var(--mark); }
 
 .verdict { grid-area: verdict; display: flex; align-items: center; justify-content: end; gap: 0.9rem; height: 2.9rem; }
 .verdict p { margin: 0; font-size: 0.85rem; line-height: 1.15; text-align: end; }

@@ -1,7 +1,8 @@
 // Tests of the mark: moving it, looking at the works there, and pumping to it.
-import test_tabs { BrowserTab, css, role, wait }
-import ./games { game_on, open_plain_page }
-import ./looking { choose, click_all, drag_through, hue_at, look, open_page, point_at, tap }
+import test_tabs { BrowserTab, css, wait }
+import ./games { open_plain_page }
+import ./watching { check_bolt }
+import ./looking { choose, click_all, hue_at, look, open_page, point_at, tap }
 import ./saving { has_three_stars, plan_on, pump_to_the_end }
 
 with test_tabs
@@ -44,12 +45,127 @@ test "the mark goes by one unit, with a plug going with its color, and stops at 
   expect mark_on(tab) == ""
 }
 
+test "clicking a step shows the works as they'll be after it, and earns nothing" {
+  set_time_limit(8m)
+  tab = open_page()
+  plan_always_full(tab)
+  tab.click("Mark after 2 blue")
+  expect mark_on(tab) == "After 2 of 14 strokes" and tab.texts(css(".tap .number")) == ["0"]
+  expect tab.is_visible("This plan fills every order.") and tab.is_visible("14 strokes")
+  expect tab.texts(css(".coming"))
+    == ["Coming : 1 orange, 2 yellow, 1 orange, 2 red, 4 water, 2 blue"]
+  check_bolt(tab, 4, "red red")
+  look(tab, () => {
+    expect [1, 2, 9].map(x => hue_at(tab, F32(x) + 0.25, 4)) == ["orange", "yellow", "blue"]
+    expect hue_at(tab, 12.22, 6) == "dark"
+  })
+
+  tab.click("Mark after 12 water")
+  wait(1s)
+  expect mark_on(tab) == "After 14 of 14 strokes"
+    and tab.texts(css(".coming")) == ["Coming : nothing"]
+  check_bolt(
+    tab,
+    4,
+    "red red orange yellow yellow orange red red water water water water blue blue",
+  )
+  look(tab, () => {
+    floor = List.filled_by(60, k => hue_at(tab, F32(k % 12) * 0.5 - 7, F32(k / 12) * 0.6 + 5.5))
+    expect floor.all(hue => hue == "dark")  // No scraps of cloth are falling.
+  })
+
+  expect tab.count(css(".verdict .rating")) == 0 and tab.stored(:local, "ledger") is none
+  expect tab.count("Next") == 0 and tab.is_visible("This plan fills every order.")
+
+  tab.click("Clear mark")
+  check_bolt(tab, 4, "")
+  tab.click("Undo")
+  expect plan_on(tab) == ["×2"] and mark_on(tab) == ""
+}
+
+test "Pump to here stops at the mark, with the cloth that was shown there" {
+  set_time_limit(8m)
+  tab = open_page()
+  plan_always_full(tab)
+  click_all(tab, ["Mark after 2 blue", "Later", "Later", "Later"])
+  expect mark_on(tab) == "After 5 of 14 strokes"
+  expect tab.name_of(css(".mark")) == "The mark, after 3 of 12 water"
+  check_bolt(tab, 4, "red red orange yellow yellow")
+  coming = tab.texts(css(".coming"))
+
+  tab.click("Pump to here")
+  wait(6s)
+  check_bolt(tab, 4, "red red orange yellow yellow")
+  expect plan_on(tab) == ["×9"] and tab.texts(css(".coming")) == coming
+  expect mark_on(tab) == "" and tab.count(css(".mark")) == 0
+  pump_to_the_end(tab)
+  expect has_three_stars(tab)
+}
+
+test "a step can still be dragged, which puts no mark after it" {
+  set_time_limit(4m)
+  tab = open_plain_page()
+  plan_always_full(tab)
+  tab.click("Later")
+  tab.point_at("Mark after 2 blue", 10, 10)
+  tab.pointer_down()
+  for x in [100.0, 260.0] {
+    tab.point_at(css(".plan"), x, 20)
+    wait(500ms)
+  }
+
+  tab.pointer_up()
+  wait(1s)
+  expect plan_on(tab) == ["×12", "×2"] and mark_on(tab) == ""
+  tab.click("Undo")
+  expect plan_on(tab) == ["×2", "×12"] and mark_on(tab) == "After 0 of 14 strokes"
+}
+
+pub fn is_in_strip(tab: BrowserTab, target: Str) -> Bool {
+  (strip, box) = (tab.bounding_box(css(".plan")), tab.bounding_box(target))
+  strip.x <= box.x and box.x + box.width <= strip.x + strip.width
+}
+
+test "the strip keeps the mark in view, and goes back to the plan's end without it" {
+  set_time_limit(4m)
+  tab = open_plain_page()
+  choose(tab, "The Guild's Commission")
+  tab.click("Show a solution")
+  for _ in 0..42 {
+    tab.press(".")
+    wait(250ms)
+    expect is_in_strip(tab, css(".mark"))
+  }
+
+  tab.resize(360, 700)
+  for _ in 0..42 {
+    wait(250ms)
+    expect is_in_strip(tab, css(".mark"))
+    tab.press(",")
+  }
+
+  tab.press("escape")
+  wait(250ms)
+  expect is_in_strip(tab, css(".plan li:last-child"))
+
+  press_all(tab, ", , , , , , , , , , , , p")
+  while tab.count(css(".mark")) == 1 {
+    expect is_in_strip(tab, css(".mark"))
+    wait(250ms)
+  }
+}
+
 test "the valves are shown as they'll be at the mark, with no beads beside the pipes" {
   set_time_limit(8m)
   tab = open_page()
   choose(tab, "Yesterday's Leavings")
   tap(tab, 4, 4)
-  press_all(tab, "g g y w .")
+  press_all(tab, "g g y w")
+  look(tab, () => {
+    expect hue_at(tab, 4.03, 3.62) != "water" and hue_at(tab, 3.61, 5) == "violet"
+  })
+
+  tab.press(".")
   look(tab, () => {
     expect hue_at(tab, 4.03, 3.62) == "water" and hue_at(tab, 3.61, 5) == "dark"
   })

@@ -54,6 +54,13 @@ pub fn Watcher.check_bolts(self, rows: [F32]) {
   })
 }
 
+// Reads the cloth on one bench, which should have just these stripes, as in "red red water".
+pub fn check_bolt(tab: BrowserTab, row: F32, stripes: Str) {
+  var bolt = List<Text>()
+  for stripe in stripes.words() { bolt.push(stripe) }
+  look(tab, () => check_cloth(tab, row, bolt))
+}
+
 // A dye's stripe is half a cell wide, and water's a tenth. The cloth is too dark to read where it
 // leaves the tub and where it meets the roll.
 fn check_cloth(tab: BrowserTab, row: F32, bolt: [Text]) {

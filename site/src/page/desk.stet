@@ -1,26 +1,15 @@
 // The desk under the works, where the plan is made and the pump is started.
 import icons { Icon }
-import extra/sortable { Sortable }
-import ../rules/grid { Spot }
 import ../rules/liquid { Liquid }
-import ../rules/plan { Step }
-import ../scene/paint { center_of }
 import ./hand
 import ./session
-import ./stage
+import ./strip { Strip }
 import ./swatch { Swatch }
 import ./verdict { Verdict }
-import ./words
 
 pub view Desk() {
   <footer class="desk">
-    <div class="plan" class.is-idle={session.is_idle}>
-      if session.shift.plan.steps.is_empty() {
-        <p class="muted">"The plan is empty. Choose what to pump, or tap a valve."</p>
-      } else {
-        <Steps/>
-      }
-    </div>
+    <Strip/>
     <Verdict/>
     <div class="taps" role="group" aria-label="Add to the plan">
       for liquid in Liquid.all {
@@ -156,45 +145,4 @@ view Wrench() {
       <span class="spare number" class.wide-only={session.is_solved}>"{spare} spare"</span>
     }
   </button>
-}
-
-view Steps() {
-  <Sortable
-    items={session.shift.plan.steps}
-    id={step => step.id}
-    name={step => describe(step)}
-    label="Plan"
-    flow={:across}
-    on.move={session.reorder(value)}
-  >
-    view row(step) {
-      match step.action {
-        :pump(liquid) => {
-          <Swatch liquid={liquid}/><span class="number">"×{step.count}"</span>
-        }
-        :turn(valve, exit) => <Turn valve={valve} exit={exit}/>
-      }
-      <button
-        class="ghost icon small"
-        aria-label="Shorten {describe(step)}"
-        on.click={session.shorten(step.id)}
-      >
-        <Icon name={icons.minus}/>
-      </button>
-    }
-  </Sortable>
-}
-
-view Turn(valve: Spot, exit: Spot) {
-  way = stage.lens.turn(center_of(exit.cell) - center_of(valve.cell))
-
-  <span class="valve-name">{words.valve_name(session.shift.works.network, valve)}</span>
-  <Icon name={icons.arrow_right} style.rotate="{way.y.atan2(way.x)}rad"/>
-}
-
-fn describe(step: Step) -> Text {
-  match step.action {
-    :pump(liquid) => "{step.count} {liquid.name}"
-    :turn(valve, _) => "turn of valve {words.valve_name(session.shift.works.network, valve)}"
-  }
 }

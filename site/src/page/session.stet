@@ -227,6 +227,11 @@ pub fn put_mark(position: Int) {
   @attempt.marked.put_mark(position)
 }
 
+pub fn mark_after(id: Int) {
+  index = @shift.plan.steps.find_where(step => step.id == id) else return
+  put_mark(@shift.plan.start_of(index + 1))
+}
+
 pub fn mark_earlier() {
   put_mark(@mark.map(mark => mark - 1) else @shift.plan.length())
 }
