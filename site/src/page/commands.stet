@@ -38,9 +38,9 @@ var listener = shortcuts.Listener()
 pub fn press(key: KeyEvent) {
   deed = @listener.press(key, @commands) else return
   match deed {
-    :add(liquid) => session.add(liquid)
-    :flush => session.flush()
-    :take_back => session.shorten((session.shift.plan.steps.last() else return).id)
+    :add(liquid) => session.add(:liquid(liquid))
+    :flush => session.add(:flush)
+    :take_back => session.take_back()
     :earlier => session.mark_earlier()
     :later => session.mark_later()
     :clear_mark => session.clear_mark()

@@ -18,7 +18,7 @@ pub view Desk() {
       <button
         data-tip="Add enough water to empty the open pipe"
         data-tip-keys="F"
-        on.click={session.flush()}
+        on.click={session.add(:flush)}
       >
         "Flush"
       </button>
@@ -72,7 +72,7 @@ view Tap(liquid: Liquid) {
     data-tip="Add {liquid.name}"
     data-tip-keys={liquid.name[..1].upper_ascii()}
     disabled={left == 0}
-    on.click={session.add(liquid)}
+    on.click={session.add(:liquid(liquid))}
   >
     <Swatch liquid={liquid}/>
     if left is some(units) { <span class="number">{units}</span> }

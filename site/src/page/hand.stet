@@ -87,8 +87,8 @@ pub fn withdraw() {
 }
 
 fn tap(cell: Cell) {
-  if session.shift.works.network.valves().has(Spot { cell }) { session.turn_valve(Spot { cell }) }
-  if tank_at(cell) is some(liquid) { session.add(liquid) }
+  if session.shift.works.network.valves().has(Spot { cell }) { session.add(:turn(Spot { cell })) }
+  if tank_at(cell) is some(liquid) { session.add(:liquid(liquid)) }
 }
 
 fn tank_at(cell: Cell) -> Liquid? {

@@ -10,12 +10,11 @@ import ../puzzles/puzzle { Puzzle, Stars, stars_for }
 import ../puzzles/saved_game { SavedGame }
 import ../rules/controls
 import ../rules/foreman { Foreman }
-import ../rules/grid { Cell, Spot }
+import ../rules/grid { Cell }
 import ../rules/laying { Sketch }
-import ../rules/liquid { Liquid }
-import ../rules/marked { Marked }
+import ../rules/marked { Addition, Marked }
 import ../rules/shift { Shift }
-import ../rules/works { Stall, Stroke }
+import ../rules/works { Stroke }
 import ./chimes
 import ./ledger
 import ./saves
@@ -265,18 +264,14 @@ fn rework<E>(make: fn(edit Shift) fails E) fails E {
   revise((edit attempt) => attempt.marked.rework(make))
 }
 
-// Takes over from the foreman and makes a change, or says why it can't be made.
-fn change(make: fn(edit Shift) fails Stall) {
-  if @foreman is not none { dismiss_foreman() }
-  rework(make) catch refusal { toasts.show(words.explain(refusal), kind: :warning) }
-}
-
-pub fn add(liquid: Liquid) { change((edit shift) => shift.request(:pump(liquid))) }
-
-pub fn flush() { change((edit shift) => controls.flush(edit shift)) }
-
-pub fn turn_valve(valve: Spot) {
-  change((edit shift) => controls.turn_valve(edit shift, valve))
+// Takes over from the foreman and adds to the plan, or says why that can't be done. A player who
+// has marked his plan wants to keep it.
+pub fn add(addition: Addition) {
+  if @foreman is not none and @mark is none { dismiss_foreman() }
+  @foreman = none
+  revise((edit attempt) => attempt.marked.add(addition)) catch refusal {
+    toasts.show(words.explain(refusal), kind: :warning)
+  }
 }
 
 pub fn reorder(move: Move<Int>) {
@@ -286,8 +281,15 @@ pub fn reorder(move: Move<Int>) {
 
 pub fn shorten(id: Int) {
   index = @shift.plan.steps.find_where(step => step.id == id) else return
+  remove_before(@shift.plan.start_of(index + 1))
+}
+
+pub fn take_back() { remove_before(@mark else @shift.plan.length()) }
+
+fn remove_before(position: Int) {
+  if position == 0 { return }
   @foreman = none
-  rework((edit shift) => shift.plan.shorten(index))
+  revise((edit attempt) => attempt.marked.remove(position - 1))
 }
 
 pub fn undo() {
