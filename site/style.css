@@ -85,12 +85,15 @@ main {
 .plan li > button, .step > * { position: relative; z-index: 1; }
 .plan li .step { position: static; z-index: auto; display: flex; align-items: center; gap: 0.3rem; width: auto; }
 .plan li .step::before { content: ""; position: absolute; inset: 0; border-radius: inherit; }
-.plan .mark { position: absolute; z-index: 2; inset-block: -0.15rem; width: 3px; translate: -50%; scroll-margin-inline: 4rem; pointer-events: none; background: var(--mark); box-shadow: 0 0 0 1px #0f0b09; }
+.plan li:has(.flag) { background: #4a1d18; box-shadow: inset 0 0 0 2px #ff6a58; }
+.plan .flag { display: flex; color: #ff6a58; }
+.plan .flag svg { fill: currentColor; }
+.plan .mark { position: absolute; z-index: 2; inset-block: -0.15rem; width: 3px; translate: -50%; scroll-margin-inline: 6rem; pointer-events: none; background: var(--mark); box-shadow: 0 0 0 1px #0f0b09; }
 .plan .mark::before { content: ""; position: absolute; top: 0; left: 50%; translate: -50%; border: 6px solid transparent; border-top-color: var(--mark); }
 
 .verdict { grid-area: verdict; display: flex; align-items: center; justify-content: end; gap: 0.9rem; height: 2.9rem; }
 .verdict p { margin: 0; font-size: 0.85rem; line-height: 1.15; text-align: end; }
-.verdict .tally { flex: none; }
+.verdict .tally, .verdict button { flex: none; }
 .verdict .tally b { display: block; font-size: 1.05rem; }
 
 .rating { display: inline-flex; flex: none; gap: 0.1em; color: #6a5a48; }
@@ -122,10 +125,11 @@ dialog header { display: flex; align-items: center; justify-content: space-betwe
 .clashes { display: flex; flex-wrap: wrap; gap: 0.4rem 1.2rem; padding: 0; list-style: none; }
 .clashes li { display: flex; align-items: center; gap: 0.35rem; margin: 0; }
 
-/* Here the mark's buttons have no room for their words. */
-@media (60rem <= width < 76rem), (height < 30rem) {
+/* Here the mark's buttons have no room for their words, or beside the taps. */
+@media (60rem <= width < 80rem), (height < 30rem) {
+  .desk { grid-template-areas: "plan marks verdict" "taps taps switch"; }
   .marks span { display: none; }
-  .marks button { min-width: 0; padding-inline: 0.35rem; }
+  .marks button { width: 2.1rem; min-width: 0; }
 }
 
 @media (width < 60rem) {
@@ -140,9 +144,11 @@ dialog header { display: flex; align-items: center; justify-content: space-betwe
   .plan p { font-size: 0.85rem; }
   .taps { gap: 0.25rem; }
   .taps button { flex: 1; min-width: 0; gap: 0.1rem; padding-inline: 0.2rem; font-size: 0.9rem; }
-  .marks button { height: 2.2rem; min-height: 0; padding-inline: 0.2rem; font-size: 0.75rem; }
-  .verdict { flex-direction: row-reverse; gap: 0.5rem; }
+  .marks button { height: 2.2rem; min-height: 0; padding-inline: 0.3rem; font-size: 0.75rem; }
+  .verdict { flex-wrap: wrap; align-content: center; justify-content: start; gap: 0.15rem 0.5rem; height: 5.3rem; }
+  .verdict button { height: 1.7rem; min-height: 0; padding-inline: 0.5rem; font-size: 0.75rem; }
   .verdict p { font-size: 0.7rem; text-align: start; }
+  .verdict p:first-child { flex: 100%; }
   .verdict .tally b { font-size: 0.8rem; }
   .verdict .rating { font-size: 1rem; }
   .switch { --gap: 0.1rem; }
@@ -155,7 +161,7 @@ dialog header { display: flex; align-items: center; justify-content: space-betwe
 
 /* Upright works leave only a corner free, beside the tanks. */
 @media (width < 40rem) and (orientation: portrait) {
-  .look-ahead p { flex-direction: column; width: 6.2rem; padding-inline: 0.5em 0.2em; }
+  .look-ahead p { flex-direction: column; width: 5.4rem; padding-inline: 0.4em 0; font-size: 0.66rem; }
 }
 
 /* A phone on its side has no height to spare. */
@@ -163,6 +169,7 @@ dialog header { display: flex; align-items: center; justify-content: space-betwe
   .masthead { padding-block: 0.1rem; }
   .masthead p { order: 0; flex: 3; width: auto; font-size: 0.7rem; line-height: 1.1; }
   .masthead h1 { flex: none; }
-  .desk { grid-template: "plan plan verdict" "taps marks switch" / minmax(0, 1fr) auto 19rem; gap: 0.15rem 0.5rem; padding-block: 0.2rem; }
+  .desk { grid-template: "plan marks verdict" "taps taps switch" / minmax(0, 1fr) auto 19rem; gap: 0.15rem 0.5rem; padding-block: 0.2rem; }
+  .verdict { flex-wrap: nowrap; }
   .plan, .verdict, .taps button, .marks button, .switch button { height: 2.1rem; min-height: 0; }
 }

@@ -8,9 +8,11 @@ import ./saving { has_three_stars, plan_on, pump_to_the_end }
 with test_tabs
 
 // The plan, as in "1 green, A, 2 water".
-fn steps_on(tab: BrowserTab) -> Text {
+pub fn steps_on(tab: BrowserTab) -> Text {
   List.filled_by(plan_on(tab).size, i => step_name(tab, i + 1)).join(", ")
 }
+
+pub fn flagged_on(tab: BrowserTab) -> List<Text> { tab.texts(css(".plan li:has(.flag)")) }
 
 fn step_name(tab: BrowserTab, number: Int) -> Text {
   label = tab.name_of(css(".plan li:nth-child({number}) .step"))
@@ -27,8 +29,8 @@ test "an addition is accepted though later steps would stall, and the mark stops
   expect steps_on(tab) == "3 blue, 12 water" and mark_on(tab) == "After 1 of 2 strokes"
   expect tab.is_visible("There's no more blue.")
 
-  tab.click("Later")
-  expect mark_on(tab) == "After 2 of 2 strokes"
+  tab.click("Show me")
+  expect mark_on(tab) == "After 2 of 2 strokes" and flagged_on(tab) == ["×3"]
   for way in ["Later", "Mark after 12 water"] {
     tab.click(way)
     expect mark_on(tab) == "After 2 of 2 strokes"
@@ -58,6 +60,9 @@ test "a puzzle is solved by tapping a valve inside its batches" {
   choose(tab, "Yesterday's Leavings")
   press_all(tab, "g g y f")
   expect steps_on(tab) == "2 green, 1 yellow, 16 water"
+  expect tab.is_visible("This plan would spoil order 1.") and flagged_on(tab) == ["×16"]
+  tab.click("Show me")
+  expect mark_on(tab) == "After 6 of 19 strokes"
   click_all(tab, ["Mark after 2 green", "Earlier"])
   for moves in ["", ". . .", ". .", ". ."] {
     press_all(tab, moves)
@@ -67,6 +72,7 @@ test "a puzzle is solved by tapping a valve inside its batches" {
   expect steps_on(tab)
     == "1 green, A, 1 green, 1 yellow, 1 water, A, 2 water, A, 2 water, A, 11 water"
   expect mark_on(tab) == "After 8 of 19 strokes" and tab.is_visible("This plan fills every order.")
+  expect flagged_on(tab).is_empty() and tab.count("Show me") == 0
   click_all(tab, ["Clear mark", "Fast"])
   pump_to_the_end(tab)
   expect has_three_stars(tab)
@@ -78,7 +84,7 @@ test "an addition that would stall is refused, and a full circle makes a batch w
   choose(tab, "Keep Them Apart")
   press_all(tab, "w w w . .")
   tap(tab, 4, 4)
-  expect steps_on(tab) == "1 water, A, 2 water"
+  expect steps_on(tab) == "1 water, A, 2 water" and flagged_on(tab) == ["×2"]
   expect tab.has_text(css(".verdict"), "Clashing colors would meet.")
 
   before = game_on(tab)

@@ -9,6 +9,7 @@ import ../puzzles/place { Place }
 import ../puzzles/puzzle { Puzzle, Stars, stars_for }
 import ../puzzles/saved_game { SavedGame }
 import ../rules/controls
+import ../rules/fault { first_fault }
 import ../rules/foreman { Foreman }
 import ../rules/grid { Cell }
 import ../rules/laying { Sketch }
@@ -47,6 +48,7 @@ pub live shift = @attempt.marked.shift
 pub live mark = @attempt.marked.mark
 pub live future = @shift.preview()
 pub live stall = @future.stall() else @future.works.blockage()
+pub live fault = first_fault(@shift, @future)
 
 pub live has_work = @foreman is not none or not @shift.plan.steps.is_empty()
 live is_foreman_at_work = @foreman is not none and @is_running

@@ -20,6 +20,11 @@ fn perch_in(plan: Plan, mark: Int) -> Perch {
   Perch { id: plan.steps[index].id, passed: mark - plan.start_of(index) }
 }
 
+live flagged_id = session.fault.map(fault => {
+  plan = session.shift.plan
+  plan.steps[plan.step_at(fault.position)].id
+})
+
 pub view Strip() {
   task keep_mark_in_view {
     run while session.mark is not none
@@ -70,6 +75,11 @@ view Steps() {
           :turn(valve, exit) => <Turn valve={valve} exit={exit}/>
         }
       </button>
+      if @flagged_id == step.id {
+        <span class="flag" role="img" aria-label="The plan first goes wrong in {describe(step)}">
+          <Icon name={icons.flag}/>
+        </span>
+      }
       <button
         class="ghost icon small"
         aria-label="Shorten {describe(step)}"

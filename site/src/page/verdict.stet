@@ -17,7 +17,7 @@ fn judge() -> Remark {
     return Remark { text: "Order {vat + 1} is spoiled. Undo, or start over.", tone: "danger" }
   }
 
-  if future.first_spoiled() is some(vat) {
+  if session.fault?.spoils is some(vat) {
     return Remark { text: "This plan would spoil order {vat + 1}.", tone: "danger" }
   }
 
@@ -32,6 +32,15 @@ fn judge() -> Remark {
 pub view Verdict() {
   <div class="verdict">
     <p role="status" class={@remark.tone}>{@remark.text}</p>
+    if session.fault is some(fault) {
+      <button
+        class="small"
+        disabled={not session.can_mark}
+        on.click={session.put_mark(fault.position)}
+      >
+        "Show me"
+      </button>
+    }
     if session.stars > 0 { <Rating stars={session.stars}/> }
     if session.is_solved and session.has_seen_solution {
       <p class="muted">"No stars after a solution."</p>

@@ -1,0 +1,88 @@
+// Tests of finding where a plan goes wrong.
+import test_tabs { BrowserTab, css, open_blank_tab, wait }
+import ./changing { flagged_on, steps_on }
+import ./games { open_plain_page }
+import ./looking { choose, click_all, open_page, tap }
+import ./marks { is_in_strip, mark_on, press_all }
+import ./watching { check_bolt }
+
+with test_tabs
+
+test "the verdict names the order that would be spoiled soonest, and shows where" {
+  set_time_limit(8m)
+  tab = open_page()
+  choose(tab, "Two Customers")
+  tap(tab, 3, 4)
+  press_all(tab, "w w w w w w w")
+  tap(tab, 3, 4)
+  tab.click("Flush")
+  expect steps_on(tab) == "A, 7 water, A, 9 water"
+  expect tab.is_visible("This plan would spoil order 2.") and flagged_on(tab) == ["×7"]
+  tab.click("Show me")
+  expect mark_on(tab) == "After 5 of 16 strokes"
+}
+
+test "on a phone, a step that's one short is found and mended, and the mark isn't saved" {
+  set_time_limit(8m)
+  tab = open_blank_tab()
+  tab.add_touch_screen()
+  tab.add_gpu()
+  tab.resize(390, 800)
+  tab.set_frame_rate(8)
+  tab.visit("/")
+  tab.set_gpu_drawing(false)
+  choose(tab, "The Guild's Commission")
+  tab.tap("Show a solution")
+  solution = steps_on(tab)
+  for button in ["Shorten 4 water", "Show me"] { tab.tap(button) }
+  wait(250ms)
+  expect mark_on(tab) == "After 13 of 27 strokes" and is_in_strip(tab, css(".mark"))
+  expect tab.count(css(".plan li:nth-child(15) .mark")) == 1
+  expect tab.name_of(css(".mark")) == "The mark, after 2 of 5 water"
+
+  for button in [css(".plan li:nth-child(2)"), "Add water"] { tab.tap(button) }
+  expect steps_on(tab) == solution and mark_on(tab) == "After 4 of 28 strokes"
+  expect tab.is_visible("This plan fills every order.")
+
+  tab.reload()
+  tab.set_gpu_drawing(false)
+  wait(250ms)
+  expect steps_on(tab) == solution and tab.count(css(".plan li")) == 22
+  expect mark_on(tab) == "" and tab.count(css(".mark")) == 0
+  for row in [1, 3, 5, 7] { check_bolt(tab, F32(row), "") }
+}
+
+test "a route that's blocked only after the plan's end is no fault of any step" {
+  set_time_limit(4m)
+  tab = open_plain_page()
+  choose(tab, "Keep Them Apart")
+  tab.click("Add water")
+  tab.focus(css("canvas"))
+  press_all(tab, "left left left left left left enter")
+  expect steps_on(tab) == "1 water, A" and tab.is_visible("Clashing colors would meet.")
+  expect flagged_on(tab).is_empty() and tab.count("Show me") == 0
+}
+
+fn check_desk_fits(tab: BrowserTab, width: Int, height: Int) {
+  parts = tab.bounding_boxes(css(".plan, .verdict > *, .taps > *, .marks > *, .switch > *"))
+  for i, part in parts {
+    expect 0 <= part.x and part.x + part.width <= F64(width) and part.y + part.height <= F64(height)
+    expect (width, parts[..i].any(other => other.overlaps(part))) == (width, false)
+  }
+}
+
+test "the desk fits any window with a mark and a fault, and neither moves the works" {
+  set_time_limit(4m)
+  tab = open_plain_page()
+  for (width, height) in [(320, 640), (360, 700), (667, 375), (700, 900), (960, 600), (1400, 900)] {
+    tab.resize(width, height)
+    choose(tab, "The Guild's Commission")
+    tab.click("Start over")
+    canvas = tab.bounding_box(css("canvas"))
+    click_all(tab, ["Show a solution", "Shorten 4 water", "Show me"])
+    expect (width, tab.bounding_box(css("canvas"))) == (width, canvas)
+    check_desk_fits(tab, width, height)
+    click_all(tab, ["Puzzles", "Visit the open works", "Add red", "Later"])
+    check_desk_fits(tab, width, height)
+  }
+}
