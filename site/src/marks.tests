@@ -285,3 +285,17 @@ test "showing the solution again only clears the mark, which is no step to undo"
   click_all(tab, ["Show a solution", "Later", "Show a solution", "Undo"])
   expect plan_on(tab).is_empty()
 }
+
+test "the help explains the mark, and closing it by Escape leaves the mark" {
+  set_time_limit(4m)
+  tab = open_plain_page()
+  plan_always_full(tab)
+  click_all(tab, ["Later", "How to play"])
+  for words in ["Earlier and Later", "Clear mark", "Pump to here", "Backspace", "Show me"] {
+    expect tab.has_text(css(".help .wide"), words)
+  }
+
+  tab.press("escape")
+  wait(1s)
+  expect tab.count(css(".help")) == 0 and mark_on(tab) == "After 0 of 14 strokes"
+}

@@ -34,6 +34,17 @@ view Rules() {
     "vat, and what will be left in the pipes. A step can be dragged to another place in the plan."
   </p>
   <p>
+    <b>"Tap a step to look ahead. "</b>
+    "That puts a mark after it, and shows the works as they'll be there. Earlier and Later move "
+    "the mark by one unit or turn, and Clear mark takes it away. Pump to here runs to it and stops."
+  </p>
+  <p>
+    <b>"Change the plan at the mark. "</b>
+    "Liquids, Flush and valves act there, and Backspace removes what's just before it. If the plan "
+    "would spoil an order or stall, that step is flagged, and Show me goes to the unit at fault. "
+    "Working on the pipes or reordering the plan clears the mark."
+  </p>
+  <p>
     <b>"Drag to lay pipe, "</b>
     "from the pump, a pipe or a vat. Leave a pipe to make a valve, stop on one to join it, or go "
     "straight across to bridge it. With the works in focus, the arrow keys move, Shift draws, "
