@@ -2,8 +2,8 @@
 import ./grid { Cell, Spot }
 import ./laying
 import ./network { Network, keeps_layout }
-import ./plan { Count, Step, repeated }
-import ./shift { Shift }
+import ./plan { Count, Step, repeated, spelled_out }
+import ./shift { Shift, outcome, outcome_of_both }
 import ./works { Works, keeps_goods }
 
 // Opens a valve's next exit.
@@ -16,6 +16,7 @@ pub fn turn_valve(edit shift: Shift, valve: Spot) {
   }
 
   claim without_turns_of(valve, shift.plan.steps) == without_turns_of(valve, old shift.plan.steps)
+  claim up_to_last_batch(shift.plan.steps) == up_to_last_batch(old shift.plan.steps)
 
   pipe = shift.preview().works.network.pipes.get(valve) else return
   exit = pipe.exits.get(1) else return
@@ -34,10 +35,36 @@ spec fn without_turns_of(valve: Spot, steps: [Step]) -> [Step] {
   steps.filter(step => not (step.action is :turn(turned, _) and turned == valve))
 }
 
+pub spec fn up_to_last_batch(steps: [Step]) -> [Step] {
+  if steps.last()?.action is some(:turn(_, _)) {
+    up_to_last_batch(steps[..steps.size - 1])
+  } else {
+    steps
+  }
+}
+
+// Turns that end a plan make no stroke, and can't stall the pump.
+pub proof fn last_turns_make_no_stroke(works: Works, steps: [Step]) {
+  claim outcome(works, spelled_out(steps))?.strokes
+    == outcome(works, spelled_out(up_to_last_batch(steps)))?.strokes
+  decreases steps.size
+
+  if steps.last() is some(last) and last.action is :turn(_, _) {
+    others = steps[..steps.size - 1]
+    last_turns_make_no_stroke(works, others)
+    prove spelled_out(steps) == spelled_out(others) + repeated(last.action, last.count)
+    outcome_of_both(works, spelled_out(others), repeated(last.action, last.count))
+  }
+}
+
 // Adds just enough water to push all the dye on the open route into its vat.
 pub fn flush(edit shift: Shift) {
   claim identical(shift.works, old shift.works)
   claim if fails { identical(shift, old shift) }
+
+  claim if succeeds {
+    identical(shift, old shift) or shift.preview().plan.steps.is_empty()
+  }
 
   // It adds a unit of water for each piece from the dye that's nearest the pump to the route's end.
   claim if succeeds {

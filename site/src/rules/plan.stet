@@ -60,15 +60,26 @@ pub fn Plan.shorten(edit self, index: Size) {
 // How many units and turns come before a step.
 pub fn Plan.start_of(self, index: Size) -> Int {
   require index <= @steps.size
+  claim result == spelled_out(@steps[..index]).size
 
   @steps[..index].sum(step => step.count)
 }
 
 // How many units and turns there are in all.
-pub fn Plan.length(self) -> Int { @start_of(@steps.size) }
+pub fn Plan.length(self) -> Int {
+  claim result == @size() and result == @actions().size
+  claim (result == 0) == @steps.is_empty()
+
+  @start_of(@steps.size)
+}
 
 // The step that has the unit or turn at this position, counting from 0.
 pub fn Plan.step_at(self, position: Int) -> Size {
+  require position >= 0
+  claim result < @steps.size
+  spec start = spelled_out(@steps[..result]).size
+  claim start <= position < start + @steps[result].count
+
   var end = 0
   for index, step in @steps {
     end += step.count
@@ -80,6 +91,8 @@ pub fn Plan.step_at(self, position: Int) -> Size {
 
 // Keeps this many units and turns, and returns the rest. A batch may be cut in two.
 pub fn Plan.split_off(edit self, kept: Int) -> List<Step> {
+  claim @actions().size == kept and @actions() + spelled_out(result) == (old self).actions()
+
   if kept == @length() { return [] }
   index = @step_at(kept)
   inside = kept - @start_of(index)
@@ -96,6 +109,8 @@ pub fn Plan.split_off(edit self, kept: Int) -> List<Step> {
 
 // If the step at this index and the one before it are batches of one liquid, they become one.
 pub fn Plan.join_at(edit self, index: Size) {
+  claim @actions() == (old self).actions()
+
   if index == 0 or index >= @steps.size { return }
   step = @steps[index]
   if step.action is :pump(_) and @steps[index - 1].action == step.action {

@@ -1,8 +1,9 @@
 // A shift at the works: a plan that's carried out one beat at a time, and the preview of its end.
 import json { Json }
+import ./grid { Spot }
 import ./liquid { Liquid, clashes }
 import ./network { is_turned, keeps_layout }
-import ./plan { Action, Count, Plan }
+import ./plan { Action, Count, Plan, repeated, spelled_out }
 import ./works { Stall, Stroke, Works, keeps_goods, units_sent }
 
 pub data Shift is Json { works: Works, plan: Plan = Plan {} }
@@ -69,6 +70,9 @@ pub fn Shift.preview(self) -> Shift {
   claim terminates
   claim never panics
   claim carries_on(self, result)
+  claim if result.plan.steps.first() is some(step) {
+    after_action(result.works, step.action) is none
+  }
 
   // If the plan runs to its end, a turn that ends it has opened its exit.
   claim if result.plan.steps.is_empty() and @plan.steps.last()?.action is some(:turn(valve, exit)) {
@@ -106,8 +110,13 @@ pub fn Shift.request(edit self, action: Action, count: Count = 1) {
     identical(self, asked) and @plan.steps.last()?.action == action
   }
 
+  claim if action is :pump(_) {
+    succeeds == (outcome(@works, (old @plan).actions() + repeated(action, count)) is not none)
+  }
+
   var longer = copy self
   longer.plan.add(action, count)
+  proof preview_is_outcome(longer, longer.plan.actions().size)
   if longer.preview().stall() is some(stall) { fail stall }
   @plan = longer.plan
 }
@@ -149,6 +158,115 @@ pub proof fn what_is_coming_arrives(shift: Shift, vat: Size) {
   preview_comes_true(shift)
 }
 
+// The works after these units and turns, or none if the pump would stall at one of them. It takes
+// no account of how a plan groups them into steps.
+pub spec fn outcome(works: Works, actions: [Action]) -> Works? {
+  claim if result is some(after) { keeps_strokes(works, after) }
+  claim if every action in actions { action is :turn(_, _) } {
+    result is some(after) and after.strokes == works.strokes
+  }
+
+  decreases actions.size
+
+  action = actions.first() else return works
+  outcome(try after_action(works, action), actions[1..])
+}
+
+pub spec fn keeps_strokes(before: Works, after: Works) -> Bool {
+  after.strokes.size >= before.strokes.size
+    and after.strokes[..before.strokes.size] == before.strokes
+}
+
+// A color that clashes takes two strokes, of which the first is its plug.
+spec fn after_action(works: Works, action: Action) -> Works? {
+  match action {
+    :pump(liquid) => {
+      next = try after_stroke(works, liquid)
+      if clashes(works.last_pumped(), liquid) { after_stroke(next, liquid) } else { next }
+    }
+    :turn(valve, exit) => after_turn(works, valve, exit)
+  }
+}
+
+pub proof fn outcome_of_both(works: Works, first: [Action], second: [Action]) {
+  claim if outcome(works, first) is some(between) {
+    identical(outcome(works, first + second), outcome(between, second))
+  } else {
+    outcome(works, first + second) is none
+  }
+
+  decreases first.size
+
+  if first.size > 0 and after_action(works, first[0]) is some(next) {
+    outcome_of_both(next, first[1..], second)
+  }
+}
+
+// A beat doesn't change what the plan's first few actions come to.
+pub proof fn beat_keeps_outcome(shift: Shift, count: Int) {
+  require 1 <= count <= shift.plan.actions().size
+
+  spec actions = shift.plan.actions()
+  claim if after_beat(shift) is some(next) {
+    done = actions.size - next.plan.actions().size
+    0 <= done <= 1
+      and next.plan.actions() == actions[done..]
+      and identical(
+        outcome(next.works, actions[done..count]),
+        outcome(shift.works, actions[..count]),
+      )
+  }
+}
+
+pub proof fn stall_leaves_no_outcome(shift: Shift, count: Int) {
+  require 1 <= count <= shift.plan.actions().size
+  claim if after_action(shift.works, shift.plan.steps[0].action) is none {
+    outcome(shift.works, shift.plan.actions()[..count]) is none
+  }
+
+  steps = shift.plan.steps
+  prove steps == steps[..1] + steps[1..]
+  prove shift.plan.actions() == repeated(steps[0].action, steps[0].count) + spelled_out(steps[1..])
+  prove shift.plan.actions()[0] == steps[0].action
+}
+
+proof fn ending_keeps_outcome(shift: Shift, count: Int) {
+  require 0 <= count <= shift.plan.actions().size
+
+  spec actions = shift.plan.actions()
+  spec end = ending(shift)
+  spec done = actions.size - end.plan.actions().size
+  spec expected = outcome(shift.works, actions[..count])
+  claim done >= 0
+  claim if count <= done { expected is not none }
+  claim if count > done or count == actions.size {
+    identical(expected, outcome(end.works, end.plan.actions()[..count - done]))
+  }
+
+  decreases beats_left(shift)
+
+  if after_beat(shift) is some(next) {
+    beat_keeps_outcome(shift, max(count, 1))
+    ending_keeps_outcome(next, max(count - actions.size + next.plan.actions().size, 0))
+  }
+}
+
+// The preview gets through just as many of the plan's actions as can be done.
+pub proof fn preview_is_outcome(shift: Shift, count: Int) {
+  require 0 <= count <= shift.plan.actions().size
+
+  spec actions = shift.plan.actions()
+  spec future = shift.preview()
+  spec done = actions.size - future.plan.actions().size
+  claim done >= 0
+  claim (outcome(shift.works, actions[..count]) is not none) == (count <= done)
+  claim if done == actions.size { identical(outcome(shift.works, actions), some(future.works)) }
+
+  ending_keeps_outcome(shift, count)
+  ending_keeps_outcome(shift, actions.size)
+  if count > done { stall_leaves_no_outcome(future, count - done) }
+}
+
 // Whether one shift is a later stage of another. The pipes and orders are the same, the cloth has
 // only grown, and each dye that has left the plan has gone into the pump, in the plan's order.
 pub spec fn carries_on(earlier: Shift, later: Shift) -> Bool {
@@ -177,6 +295,11 @@ fn after_stroke(works: Works, wanted: Liquid) -> Works? {
   var next = copy works
   _ = next.pump(wanted) catch _ { return none }
   next
+}
+
+fn after_turn(take works: Works, valve: Spot, exit: Spot) -> Works {
+  works.turn(valve, exit)
+  works
 }
 
 fn after_beat(shift: Shift) -> Shift? {
