@@ -21,6 +21,9 @@ pub fn turn_valve(edit shift: Shift, valve: Spot) {
   pipe = shift.preview().works.network.pipes.get(valve) else return
   exit = pipe.exits.get(1) else return
 
+  // Pumping changes no link, so the valve has that exit already.
+  prove shift.works.network.leads_to(valve, exit)
+
   // Turning a valve again replaces the last turn, and a full circle leaves no step at all.
   var revised = copy shift
   if revised.plan.steps.last()?.action is some(:turn(turned, _)) and turned == valve {
@@ -52,7 +55,6 @@ pub proof fn last_turns_make_no_stroke(works: Works, steps: [Step]) {
   if steps.last() is some(last) and last.action is :turn(_, _) {
     others = steps[..steps.size - 1]
     last_turns_make_no_stroke(works, others)
-    prove spelled_out(steps) == spelled_out(others) + repeated(last.action, last.count)
     outcome_of_both(works, spelled_out(others), repeated(last.action, last.count))
   }
 }

@@ -187,6 +187,9 @@ pub fn Marked.remove(edit self, position: Int) {
 // Makes a beat, unless the pump has got to the mark, which it then clears. It returns false if the
 // pump stops.
 pub fn Marked.beat(edit self) -> Bool {
+  // Until then, it's just the beat that the shift would make with no mark.
+  claim if old @mark != 0 { identical((@shift, result), plain_beat(old @shift)) }
+
   // It gets to the mark without stalling, and leaves the later steps alone.
   claim if old @mark is some(mark) {
     result == (mark > 0)
@@ -228,6 +231,11 @@ pub proof fn look_ahead_comes_true(marked: Marked) {
       identical(marked.shift.works, shown)
     }
   }
+}
+
+fn plain_beat(take shift: Shift) -> (Shift, Bool) {
+  has_moved = shift.beat()
+  (shift, has_moved)
 }
 
 fn after_beat(take marked: Marked) -> Marked? {

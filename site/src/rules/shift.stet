@@ -225,9 +225,7 @@ pub proof fn stall_leaves_no_outcome(shift: Shift, count: Int) {
   }
 
   steps = shift.plan.steps
-  prove steps == steps[..1] + steps[1..]
   prove shift.plan.actions() == repeated(steps[0].action, steps[0].count) + spelled_out(steps[1..])
-  prove shift.plan.actions()[0] == steps[0].action
 }
 
 proof fn ending_keeps_outcome(shift: Shift, count: Int) {
