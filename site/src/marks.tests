@@ -155,6 +155,18 @@ test "the strip keeps the mark in view, and goes back to the plan's end without 
   }
 }
 
+test "a step that's moved stays in view, though that clears the mark" {
+  set_time_limit(4m)
+  tab = open_plain_page()
+  choose(tab, "The Guild's Commission")
+  tab.resize(390, 800)
+  click_all(tab, ["Show a solution", "Later"])
+  tab.press_in("Move 4 water", "space")
+  press_all(tab, "left space")
+  wait(1s)
+  expect mark_on(tab) == "" and is_in_strip(tab, "Move 4 water")
+}
+
 test "the valves are shown as they'll be at the mark, with no beads beside the pipes" {
   set_time_limit(8m)
   tab = open_page()

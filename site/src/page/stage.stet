@@ -134,7 +134,7 @@ pub view Stage() {
 
 // A frame round the works, which says that they aren't shown as they are now.
 view LookAhead() {
-  <div class="look-ahead" role="status">
+  <div class="look-ahead" aria-live="polite">
     if session.is_looking_ahead {
       strokes = session.future.works.strokes.size.with_noun("stroke", "strokes")
       <p><b>"Looking ahead"</b><span>"After {session.ahead.strokes.size} of {strokes}"</span></p>

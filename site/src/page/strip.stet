@@ -1,6 +1,6 @@
 // The strip on the desk that shows the plan's steps, and the mark among them.
 import icons { Icon }
-import extra/sortable { Sortable }
+import extra/sortable { Move, Sortable }
 import ../rules/grid { Spot }
 import ../rules/plan { Plan, Step }
 import ../scene/paint { center_of }
@@ -25,6 +25,14 @@ live flagged_id = session.fault.map(fault => {
   plan.steps[plan.step_at(fault.position)].id
 })
 
+// Whether the mark was cleared by a reordering, after which the moved step should stay in view.
+var is_cleared_by_move = false
+
+fn reorder(move: Move<Int>) {
+  @is_cleared_by_move = session.mark is not none
+  session.reorder(move)
+}
+
 pub view Strip() {
   task keep_mark_in_view {
     run while session.mark is not none
@@ -41,7 +49,7 @@ pub view Strip() {
   task scroll_back {
     run while session.mark is none
 
-    Window.scroll("plan", 0, 0)
+    if not replace(edit @is_cleared_by_move, false) { Window.scroll("plan", 0, 0) }
   }
 
   <div id="plan" class="plan" class.is-idle={session.is_idle}>
@@ -60,7 +68,7 @@ view Steps() {
     name={step => describe(step)}
     label="Plan"
     flow={:across}
-    on.move={session.reorder(value)}
+    on.move={reorder(value)}
   >
     view row(step) {
       <button
