@@ -1,4 +1,5 @@
 // Tests of changing the plan at the mark.
+import random
 import test_tabs { BrowserTab, css, wait }
 import ./games { game_on, open_plain_page }
 import ./looking { choose, click_all, open_page, tap }
@@ -136,4 +137,35 @@ test "adding at a mark in the foreman's plan takes over from him, and loses none
   plan = steps_on(tab)
   press_all(tab, ". w")
   expect steps_on(tab) == "1 water, {plan}" and not tab.is_checked("Foreman")
+}
+
+test "after any play, Pump to here leaves what was shown at the mark, and a reload keeps it" {
+  set_time_limit(4m)
+  var rng = random.new(each(1..=3))
+  tab = open_plain_page()
+  choose(tab, "Keep Them Apart")
+  keys = [",", ",", ".", ".", "w", "b", "o", "f", "backspace", "enter", "escape", "ctrl+z", "p"]
+  for _ in 0..6 {
+    click_all(tab, ["Show a solution", "Fast"])
+    tab.focus(css("canvas"))
+    press_all(tab, "left left left left left left . . . . . . . .")  // The cursor is on valve A.
+    for _ in 0..15 {
+      tab.press(keys[rng.below(keys.size)])
+      wait(250ms)
+    }
+
+    tab.press(".")
+    if mark_on(tab) == "" { continue }
+    (mark, tanks, tally) = (mark_on(tab), tab.texts(css(".tap")), tab.texts(css(".tally")))
+    tab.press("p")
+    while tab.is_visible("Pause") { wait(1s) }
+    expect tab.count(css(".mark")) == 0 and tab.texts(css(".tally")) == tally
+
+    // A mark at the start of what's left shows the works as they are now.
+    plan = plan_on(tab)
+    tab.reload()
+    tab.press(".")
+    expect plan_on(tab) == plan and tab.texts(css(".tap")) == tanks
+    expect plan.is_empty() or mark_on(tab) == mark
+  }
 }
