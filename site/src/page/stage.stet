@@ -137,7 +137,10 @@ view LookAhead() {
   <div class="look-ahead" aria-live="polite">
     if session.is_looking_ahead {
       strokes = session.future.works.strokes.size.with_noun("stroke", "strokes")
-      <p><b>"Looking ahead"</b><span>"After {session.ahead.strokes.size} of {strokes}"</span></p>
+      <p>
+        <b>"Looking ahead"</b>
+        <span>"After {session.ahead.strokes.size.with_commas()} of {strokes}"</span>
+      </p>
     }
   </div>
 }
