@@ -159,6 +159,12 @@ dialog header { display: flex; align-items: center; justify-content: space-betwe
   .look-ahead p { font-size: 0.7rem; line-height: 1.2; }
 }
 
+/* On a short phone, the works need the height that the desk can spare. */
+@media (width < 60rem) and (height < 45rem) {
+  .desk { row-gap: 0.2rem; padding-block: 0.2rem; }
+  .taps button { height: 2.25rem; min-height: 0; }
+}
+
 /* Upright works leave only a corner free, beside the tanks. */
 @media (width < 40rem) and (orientation: portrait) {
   .look-ahead p { flex-direction: column; width: 5.4rem; padding-inline: 0.4em 0; font-size: 0.66rem; }
