@@ -83,6 +83,14 @@ pub fn flush(edit shift: Shift) {
   shift.request(:pump(:water), Count(route.size - last_dye))
 }
 
+// Adds a copy of the whole plan, unless the pump would then stall.
+pub fn repeat(edit shift: Shift) {
+  var longer = copy shift
+  longer.plan.double()
+  if longer.preview().stall() is some(stall) { fail stall }
+  shift.plan = longer.plan
+}
+
 // Lifting a piece also takes from the plan any turn that has lost its valve or its exit.
 pub fn lift(edit shift: Shift, cell: Cell) {
   claim keeps_goods(old shift.works, shift.works)

@@ -88,7 +88,7 @@ pub fn Marked.rework<E>(edit self, make: fn(edit Shift) fails E) fails E {
   make(edit @shift)
 }
 
-pub type Addition = liquid(Liquid) | flush | turn(valve: Spot)
+pub type Addition = liquid(Liquid) | flush | turn(valve: Spot) | repeat
 
 fn add_at_end(edit shift: Shift, addition: Addition) {
   spec works = old shift.works
@@ -118,6 +118,7 @@ fn add_at_end(edit shift: Shift, addition: Addition) {
       controls.turn_valve(edit shift, valve)
       proof controls.last_turns_make_no_stroke(works, shift.plan.steps)
     }
+    :repeat => controls.repeat(edit shift)
   }
 }
 
@@ -154,7 +155,7 @@ pub fn Marked.add(edit self, addition: Addition) {
   earlier = copy shift.plan
   add_at_end(edit shift, addition)
 
-  // A flush may have nothing to add.
+  // There may be nothing to flush, or to repeat.
   if shift.plan == earlier { return }
   (seam, position) = (shift.plan.steps.size, shift.plan.length())
   shift.plan.steps.append(later)

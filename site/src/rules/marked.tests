@@ -2,6 +2,7 @@ import ./chart { liquids }
 import ./controls { Deed, Pick, act }
 import ./grid { spot }
 import ./plan { Action, Plan }
+import ./works { Stall }
 import ../puzzles/book
 
 // The start of one of the book's puzzles, with a plan to pump these units.
@@ -71,6 +72,30 @@ test "a turn just after the mark keeps its exit, and one just before it goes rou
   expect marked.ahead().network.next(valve) == north
 }
 
+test "a copy joins the batches at both of its ends, and no others" {
+  var marked = planned(0, "~~b~~~")
+  marked.remove(2)
+  marked.put_mark(4)
+  marked.add(:repeat)
+  expect counts(marked) == [2, 4, 3] and marked.mark == 8
+}
+
+test "with nothing before the mark, there's nothing to repeat" {
+  var marked = planned(0, each("", "~b~"))
+  marked.put_mark(0)
+  before = copy marked
+  marked.add(:repeat)
+  expect marked == before
+}
+
+test "a copy is refused whole, though the pump would only stall at its last unit" {
+  var marked = planned(2, "~g~g")
+  if each(true, false) { marked.put_mark(4) }
+  before = copy marked
+  expect marked.add(:repeat) fails Stall.empty_tank(:green)
+  expect marked == before
+}
+
 // ## A plain model, in which a plan is a list of single units and turns
 
 pub fn one_by_one(plan: Plan) -> List<Action> {
@@ -130,7 +155,7 @@ test "the pump stops at the mark, with the works as they were shown and the rest
   expect one_by_one(marked.shift.plan) == actions[mark..]
 }
 
-type Edit = move(Pick) | pour(Liquid) | flush | tap(Pick) | take_back | remove(Pick)
+type Edit = move(Pick) | pour(Liquid) | flush | repeat | tap(Pick) | take_back | remove(Pick)
 
 fn drop_last_turn(edit actions: List<Action>, valve: Spot) {
   if actions.last() is some(:turn(turned, _)) and turned == valve { _ = actions.pop() }
@@ -146,6 +171,7 @@ fn with_addition(works: Works, take earlier: List<Action>, addition: Addition) -
       if there.route().spots.all(piece => there.holds(piece) == :water) { break }
       earlier.push(:pump(:water))
     }
+    :repeat => earlier = earlier + earlier
     :turn(valve) => {
       exit = network.pipes[valve].exits[1]
       drop_last_turn(edit earlier, valve)
@@ -172,6 +198,7 @@ test "changes at the mark do what they would to a list of single units and turns
     addition: Addition? = match change {
       :pour(liquid) => :liquid(liquid)
       :flush => :flush
+      :repeat if at < 100 => :repeat  // The model keeps every stage, so it can't go on doubling.
       :tap(pick) => :turn(valves[pick % valves.size])
       else => none
     }
@@ -210,4 +237,51 @@ test "changes at the mark do what they would to a list of single units and turns
     expect Set.of(plan.steps.map(step => step.id)).size == plan.steps.size
     expect plan.steps.all(step => step.id < plan.next_id)
   }
+}
+
+// The steps of a plan and of what's put after it, where two batches of one liquid become one.
+fn joined(first: [(Action, Int)], second: [(Action, Int)]) -> List<(Action, Int)> {
+  if first.last() is some((:pump(behind), some_units))
+      and second.first() is some((:pump(ahead), more_units))
+      and behind == ahead {
+    return first[..first.size - 1] + [(Action.pump(ahead), some_units + more_units)] + second[1..]
+  }
+
+  first + second
+}
+
+// The plan's steps, cut down to the units and turns between two positions.
+fn steps_between(plan: Plan, from: Int, to: Int) -> List<(Action, Int)> {
+  var steps = List<(Action, Int)>(), start = 0
+  for step in plan.steps {
+    count = min(start + step.count, to) - max(start, from)
+    if count > 0 { steps.push((step.action, count)) }
+    start += step.count
+  }
+
+  steps
+}
+
+test "in any plan, a copy keeps its steps apart, and is only joined at its ends" (
+  deeds: List<Deed>,
+  wanted: Pick?,
+) {
+  // The tanks are endless, so that most copies are accepted.
+  var shift = meddled(each(3, 4, 11), deeds)
+  shift.works = Works(shift.works.network, shift.works.vats, :endless)
+  var marked = Marked(shift)
+  if wanted is some(position) { marked.put_mark(position) }
+  (before, actions) = (copy marked, one_by_one(shift.plan))
+  at = marked.mark else actions.size
+  if stages(shift.works, actions[..at] + actions[..at]).size <= 2 * at {
+    expect marked.add(:repeat) fails _
+    expect marked == before
+    return
+  }
+
+  marked.add(:repeat)
+  (earlier, later) = (steps_between(shift.plan, 0, at), steps_between(shift.plan, at, actions.size))
+  expect marked.shift.plan.steps.map(step => (step.action, Int(step.count)))
+    == joined(joined(earlier, earlier), later)
+  expect marked.mark == before.mark.map(mark => 2 * mark)
 }

@@ -43,6 +43,14 @@ pub fn Plan.add(edit self, action: Action, count: Count = 1) {
   @next_id += 1
 }
 
+// Follows the plan with a copy of itself. Unlike `add`, this keeps every turn.
+pub fn Plan.double(edit self) {
+  seam = @steps.size
+  for index in 0..seam { @steps.push(Step { ..@steps[index], id: @next_id + index }) }
+  @next_id += seam
+  @join_at(seam)
+}
+
 // Takes one unit off a batch, or takes a turn out of the plan.
 pub fn Plan.shorten(edit self, index: Size) {
   require index < @steps.size
