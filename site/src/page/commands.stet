@@ -7,6 +7,7 @@ import ./session
 pub type Deed =
   | add(Liquid)
   | flush
+  | repeat
   | take_back
   | earlier
   | later
@@ -23,6 +24,7 @@ pub live commands: List<Command<Deed>> = Liquid.all.map(liquid => Command {
 })
   + [
     Command { id: Deed.flush, label: "Flush", keys: "f" },
+    Command { id: Deed.repeat, label: "Repeat", keys: "d" },
     Command { id: Deed.take_back, label: "Shorten the plan", keys: "backspace" },
     Command { id: Deed.earlier, label: "Mark earlier", keys: "," },
     Command { id: Deed.later, label: "Mark later", keys: "." },
@@ -40,6 +42,8 @@ pub fn press(key: KeyEvent) {
   match deed {
     :add(liquid) => session.add(:liquid(liquid))
     :flush => session.add(:flush)
+    // A key that's held would double the plan many times a second.
+    :repeat => if not key.repeat { session.repeat() }
     :take_back => session.take_back()
     :earlier => session.mark_earlier()
     :later => session.mark_later()

@@ -55,6 +55,7 @@ live is_foreman_at_work = @foreman is not none and @is_running
 pub live is_idle = not @is_running and @stroke is none
 pub live is_solved = @is_idle and @shift.works.are_orders_filled()
 pub live can_mark = not @shift.plan.steps.is_empty() and not @is_foreman_at_work
+pub live can_repeat = @can_mark and @mark != 0
 pub live is_looking_ahead = @is_idle and @mark is not none
 
 // The works on which an addition to the plan would act.
@@ -271,9 +272,21 @@ fn rework<E>(make: fn(edit Shift) fails E) fails E {
 pub fn add(addition: Addition) {
   if @foreman is not none and @mark is none { dismiss_foreman() }
   @foreman = none
+  _ = try_adding(addition)
+}
+
+// A foreman who's paused leaves his plan to be repeated, and he stays if that's refused.
+pub fn repeat() {
+  if @can_repeat and try_adding(:repeat) { @foreman = none }
+}
+
+fn try_adding(addition: Addition) -> Bool {
   revise((edit attempt) => attempt.marked.add(addition)) catch refusal {
     toasts.show(words.explain(refusal), kind: :warning)
+    return false
   }
+
+  true
 }
 
 pub fn reorder(move: Move<Int>) {

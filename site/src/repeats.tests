@@ -1,0 +1,180 @@
+// Tests of repeating the plan.
+import test_tabs { BrowserTab, css, wait }
+import ./changing { steps_on }
+import ./games { game_on, open_plain_page }
+import ./looking { choose, click_all, open_page, tap }
+import ./marks { mark_on, press_all }
+import ./saving { has_three_stars, plan_on, pump_to_the_end }
+
+with test_tabs
+
+// Which way the arrow of each turn in the plan points.
+fn arrows_on(tab: BrowserTab) -> List<Text> {
+  var ways = List<Text>()
+  for number in 1..=plan_on(tab).size {
+    arrow = css(".plan li:nth-child({number}) .valve-name + svg")
+    if tab.count(arrow) == 0 { continue }
+    style = tab.attribute(arrow, "style") else ""
+    ways.push(
+      if style.contains(" -1.57") { "up" } else if style.contains(" 1.57") { "down" } else { style }
+    )
+  }
+
+  ways
+}
+
+test "each press doubles the plan, and is one step to undo" {
+  set_time_limit(4m)
+  tab = open_plain_page()
+  choose(tab, "Always Full")
+  tab.press("d")
+  expect tab.is_disabled("Repeat") and tab.is_disabled("Undo")
+  press_all(tab, "w w w d d")
+  expect steps_on(tab) == "12 water" and tab.texts(css(".tally b")) == ["12 strokes"]
+  tab.click("Undo")
+  expect steps_on(tab) == "6 water"
+  tab.click("Redo")
+  expect steps_on(tab) == "12 water"
+}
+
+test "holding the key down makes only one copy" {
+  set_time_limit(4m)
+  tab = open_plain_page()
+  choose(tab, "Always Full")
+  tab.press("w")
+  tab.key_down("d")
+  for _ in 0..3 { tab.key_repeat("d") }
+  tab.key_up("d")
+  expect steps_on(tab) == "2 water"
+}
+
+test "a copy that there's no dye for is refused, and is no step to undo" {
+  set_time_limit(4m)
+  tab = open_plain_page()
+  choose(tab, "Always Full")
+  click_all(tab, ["Add blue", "Repeat"])
+  expect steps_on(tab) == "2 blue" and tab.count(css(".toast")) == 0
+  tab.click("Repeat")
+  expect steps_on(tab) == "2 blue" and tab.has_text(css(".toast"), "There's no more blue.")
+  tab.click("Undo")
+  expect steps_on(tab) == "1 blue"
+}
+
+test "only what's before the mark is copied, and the mark then stands after the copy" {
+  set_time_limit(4m)
+  tab = open_plain_page()
+  choose(tab, "Always Full")
+  click_all(tab, ["Add blue", "Flush", "Later"])
+  tab.press("d")
+  expect steps_on(tab) == "1 blue, 12 water" and tab.is_disabled("Repeat")
+  click_all(tab, ["Mark after 1 blue", "Repeat"])
+  expect steps_on(tab) == "2 blue, 12 water" and mark_on(tab) == "After 2 of 14 strokes"
+  expect tab.is_visible("This plan fills every order.")
+
+  tab.click("Undo")
+  expect steps_on(tab) == "1 blue, 12 water" and mark_on(tab) == "After 1 of 13 strokes"
+  click_all(tab, ["Redo", "Clear mark", "Fast"])
+  pump_to_the_end(tab)
+  expect has_three_stars(tab)
+}
+
+test "a copy goes in inside a batch, though later steps would then stall" {
+  set_time_limit(4m)
+  tab = open_plain_page()
+  choose(tab, "Always Full")
+  press_all(tab, "w b b f")
+  click_all(tab, ["Later", "Later", "Later", "Repeat"])
+  expect steps_on(tab) == "1 water, 1 blue, 1 water, 2 blue, 12 water"
+  expect mark_on(tab) == "After 4 of 4 strokes" and tab.count(css(".toast")) == 0
+  expect tab.has_text(css(".verdict"), "There's no more blue.")
+
+  // With no mark, the pump wouldn't even get to a copy.
+  before = steps_on(tab)
+  click_all(tab, ["Clear mark", "Repeat"])
+  expect steps_on(tab) == before and tab.has_text(css(".toast"), "There's no more blue.")
+}
+
+test "a turn is copied though the valve already points that way, and an order may be spoiled" {
+  set_time_limit(8m)
+  tab = open_page()
+  choose(tab, "Two Customers")
+  tab.click("Add water")
+  tap(tab, 3, 4)
+  click_all(tab, ["Add water", "Add water", "Repeat"])
+  expect steps_on(tab) == "1 water, A, 3 water, A, 2 water" and arrows_on(tab) == ["down", "down"]
+  expect tab.texts(css(".tally b")) == ["6 strokes"]
+  expect tab.is_visible("This plan would spoil order 2.")
+}
+
+test "a turn is copied though the valve has just been turned, and a reload keeps both" {
+  set_time_limit(8m)
+  tab = open_page()
+  choose(tab, "Two Customers")
+  tap(tab, 3, 4)
+  click_all(tab, ["Add water", "Add water"])
+  tap(tab, 3, 4)
+  tab.click("Repeat")
+  for _ in 0..2 {
+    expect steps_on(tab) == "A, 2 water, A, A, 2 water, A"
+    expect arrows_on(tab) == ["down", "up", "down", "up"]
+    tab.reload()
+    tab.set_gpu_drawing(false)
+  }
+}
+
+test "a copy that would bring clashing colors together is refused" {
+  set_time_limit(8m)
+  tab = open_page()
+  choose(tab, "Keep Them Apart")
+  tab.click("Add water")
+  tap(tab, 4, 4)
+  tab.click("Repeat")
+  expect steps_on(tab) == "1 water, A"
+  expect tab.has_text(css(".toast"), "Clashing colors would meet.")
+}
+
+test "while the pump runs, what's still to be done is copied, and the pump carries on" {
+  set_time_limit(4m)
+  tab = open_plain_page()
+  choose(tab, "Always Full")
+  press_all(tab, "b w w w w p")
+  while steps_on(tab) != "3 water" { wait(250ms) }
+  tab.click("Repeat")
+  expect steps_on(tab) == "6 water" and tab.is_visible("Pause")
+  wait(8s)
+  expect steps_on(tab) == "" and tab.texts(css(".tally b")) == ["8 strokes"]
+  tab.click("Undo")
+  expect steps_on(tab) == "3 water" and tab.texts(css(".tally b")) == ["5 strokes"]
+}
+
+test "a pump that's running to the mark goes on to the end of the copy" {
+  set_time_limit(4m)
+  tab = open_plain_page()
+  choose(tab, "Always Full")
+  press_all(tab, "w w w w b , , p")
+  while steps_on(tab) != "3 water, 1 blue" { wait(250ms) }
+  tab.press("d")
+  expect steps_on(tab) == "6 water, 1 blue" and tab.is_visible("Pause")
+  wait(8s)
+  expect steps_on(tab) == "1 blue" and tab.texts(css(".tally b")) == ["8 strokes"]
+}
+
+test "the foreman isn't disturbed at his work, and his plan is repeated when he's paused" {
+  set_time_limit(4m)
+  tab = open_plain_page()
+  wait(1s)
+  game = game_on(tab)
+  tab.press("d")
+  expect tab.is_disabled("Repeat") and game_on(tab) == game
+  expect tab.is_checked("Foreman") and tab.is_visible("Pause")
+
+  // With the mark at the start, there's nothing to copy, and so no reason to take over.
+  press_all(tab, "p . d escape")
+  expect tab.is_checked("Foreman") and game_on(tab) == game
+
+  plan = steps_on(tab)
+  tab.click("Repeat")
+  expect steps_on(tab) == "{plan}, {plan}" and not tab.is_checked("Foreman")
+  tab.click("Undo")
+  expect steps_on(tab) == plan and tab.is_disabled("Undo")
+}
