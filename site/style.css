@@ -100,11 +100,13 @@ main {
 .rating .earned { color: #f8c840; fill: currentColor; }
 .verdict .rating { font-size: 1.4rem; }
 
-.taps { grid-area: taps; display: flex; gap: 0.4rem; }
+.taps { grid-area: taps; display: flex; gap: 0.4rem; container-type: inline-size; }
+.taps button { min-width: fit-content; touch-action: manipulation; }
 .marks { grid-area: marks; display: flex; justify-content: end; }
 .marks button { gap: 0.15rem; padding-inline: 0.5rem; touch-action: manipulation; }
 .taps button, .marks button, .switch button { height: 2.75rem; }
-.tap { gap: 0.4rem; padding-inline: 0.6rem; font-size: 1.1rem; touch-action: manipulation; }
+.taps .tap { flex-shrink: 1; min-width: 0; }
+.tap { gap: 0.4rem; padding-inline: 0.6rem; font-size: 1.1rem; }
 .switch { grid-area: switch; flex-wrap: nowrap; justify-content: end; }
 .switch .primary { min-width: 7rem; font-size: 1.05rem; }
 
@@ -142,8 +144,8 @@ dialog header { display: flex; align-items: center; justify-content: space-betwe
 
   .desk { grid-template: "plan plan" "taps taps" "verdict marks" "verdict switch" / minmax(0, 1fr) auto; gap: 0.35rem; padding: 0.4rem 0.6rem; }
   .plan p { font-size: 0.85rem; }
-  .taps { gap: 0.25rem; }
-  .taps button { flex: 1; min-width: 0; gap: 0.1rem; padding-inline: 0.2rem; font-size: 0.9rem; }
+  .taps { gap: min(0.25rem, 0.6vw); }
+  .taps button { flex: 1; gap: 0.1rem; padding-inline: 0.2rem; font-size: 0.9rem; }
   .marks button { height: 2.2rem; min-height: 0; padding-inline: 0.3rem; font-size: 0.75rem; }
   .verdict { flex-wrap: wrap; align-content: center; justify-content: start; gap: 0.15rem 0.5rem; height: 5.3rem; }
   .verdict button { height: 1.7rem; min-height: 0; padding-inline: 0.5rem; font-size: 0.75rem; }
@@ -165,6 +167,13 @@ dialog header { display: flex; align-items: center; justify-content: space-betwe
   .taps button { height: 2.25rem; min-height: 0; }
 }
 
+/* Where many liquids share a narrow row, the words are smaller, and counts go under their swatches. */
+@container (width < 28rem) {
+  .taps:has(.tap:nth-child(5)) button { gap: 0; font-size: 0.75rem; line-height: 1; }
+  .taps:has(.tap:nth-child(5)) .tap { flex-direction: column; padding: 0; }
+  .taps:has(.tap:nth-child(5)):not(:has(.number)) .tap { font-size: 0.9rem; }
+}
+
 /* Upright works leave only a corner free, beside the tanks. */
 @media (width < 40rem) and (orientation: portrait) {
   .look-ahead p { flex-direction: column; width: 5.4rem; padding-inline: 0.4em 0; font-size: 0.66rem; }
@@ -178,4 +187,10 @@ dialog header { display: flex; align-items: center; justify-content: space-betwe
   .desk { grid-template: "plan marks verdict" "taps taps switch" / minmax(0, 1fr) auto 19rem; gap: 0.15rem 0.5rem; padding-block: 0.2rem; }
   .verdict { flex-wrap: nowrap; }
   .plan, .verdict, .taps button, .marks button, .switch button { height: 2.1rem; min-height: 0; }
+}
+
+/* On a small one, the taps also take the room that the pump's switch doesn't need. */
+@media (width < 45rem) and (height < 30rem) {
+  .desk { grid-template: "plan marks verdict verdict" "taps taps taps switch" / minmax(0, 1fr) auto 2rem 16.5rem; }
+  .taps { gap: 0.12rem; }
 }

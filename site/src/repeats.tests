@@ -1,10 +1,10 @@
 // Tests of repeating the plan.
-import test_tabs { BrowserTab, css, wait }
+import test_tabs { BrowserTab, css, open_blank_tab, wait }
 import ./changing { steps_on }
 import ./games { game_on, open_plain_page }
 import ./looking { choose, click_all, open_page, tap }
 import ./marks { mark_on, press_all }
-import ./saving { has_three_stars, plan_on, pump_to_the_end }
+import ./saving { has_three_stars, plan_on, pump_to_the_end, visit_job }
 
 with test_tabs
 
@@ -177,4 +177,48 @@ test "the foreman isn't disturbed at his work, and his plan is repeated when he'
   expect steps_on(tab) == "{plan}, {plan}" and not tab.is_checked("Foreman")
   tab.click("Undo")
   expect steps_on(tab) == plan and tab.is_disabled("Undo")
+}
+
+test "on a phone, three taps make eight rounds of a pattern in the open works" {
+  set_time_limit(4m)
+  tab = open_blank_tab()
+  tab.add_touch_screen()
+  tab.resize(320, 640)
+  tab.set_frame_rate(4)
+  tab.visit("/")
+  expect tab.is_disabled("Repeat")
+  for button in ["Add red", "Add red", "Add yellow", "Repeat", "Repeat", "Repeat"] {
+    tab.tap(button)
+  }
+
+  expect steps_on(tab) == List.filled(8, "2 red, 1 yellow").join(", ")
+}
+
+test "at any size, Repeat fits beside Flush and seven liquids, with or without their counts" {
+  set_time_limit(4m)
+  tab = open_plain_page()
+  if each(true, false) { visit_job(tab, 11) }
+  for (width, height) in [
+    (320, 640), (360, 700), (430, 900), (500, 700), (568, 320), (667, 375), (740, 360), (960, 700),
+    (1280, 800),
+  ] {
+    tab.resize(width, height)
+    wait(250ms)
+    (row, buttons) = (tab.bounding_box(css(".taps")), tab.bounding_boxes(css(".taps button")))
+    expect buttons.size == 9 and buttons.all(button => button.width >= 24.0)
+    expect (width, buttons[8].x + buttons[8].width <= row.x + row.width + 0.5) == (width, true)
+    expect not tab.overflows_horizontally("Flush") and not tab.overflows_horizontally("Repeat")
+    for index, button in buttons[..7] {
+      for part in tab.bounding_boxes(css(".tap:nth-child({index + 1}) > *")) {
+        expect button.x <= part.x and part.x + part.width <= button.x + button.width
+        expect button.y <= part.y and part.y + part.height <= button.y + button.height
+      }
+    }
+
+    for other in tab.bounding_boxes(css(".marks > *, .switch > *")) {
+      expect other.x >= row.x + row.width
+        or other.y >= row.y + row.height
+        or other.y + other.height <= row.y
+    }
+  }
 }
