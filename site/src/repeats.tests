@@ -179,6 +179,17 @@ test "the foreman isn't disturbed at his work, and his plan is repeated when he'
   expect steps_on(tab) == plan and tab.is_disabled("Undo")
 }
 
+test "a copy that's too long to be saved is refused, so a reload loses nothing" {
+  set_time_limit(8m)
+  tab = open_plain_page()
+  choose(tab, "Always Full")
+  tab.press("w")
+  for _ in 0..17 { tab.press("d") }
+  expect tab.has_text(css(".toast"), "A plan can't have more than 100,000 units and turns.")
+  tab.reload()
+  expect steps_on(tab) == "65536 water"
+}
+
 test "on a phone, three taps make eight rounds of a pattern in the open works" {
   set_time_limit(4m)
   tab = open_blank_tab()

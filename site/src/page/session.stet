@@ -13,9 +13,9 @@ import ../rules/fault { first_fault }
 import ../rules/foreman { Foreman }
 import ../rules/grid { Cell }
 import ../rules/laying { Sketch }
-import ../rules/marked { Addition, Marked }
+import ../rules/marked { Addition, Marked, TooLong }
 import ../rules/shift { Shift }
-import ../rules/works { Stroke }
+import ../rules/works { Stall, Stroke }
 import ./chimes
 import ./ledger
 import ./saves
@@ -282,7 +282,12 @@ pub fn repeat() {
 
 fn try_adding(addition: Addition) -> Bool {
   revise((edit attempt) => attempt.marked.add(addition)) catch refusal {
-    toasts.show(words.explain(refusal), kind: :warning)
+    reason = match refusal {
+      Stall(stall) => words.explain(stall)
+      TooLong(_) => words.too_long
+    }
+
+    toasts.show(reason, kind: :warning)
     return false
   }
 

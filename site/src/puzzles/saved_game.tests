@@ -2,6 +2,7 @@ import ../rules/controls { Deed, act }
 import ../rules/foreman { Foreman }
 import ../rules/grid { spot }
 import ../rules/laying { Yard }
+import ../rules/marked { Addition, Marked, TooLong }
 import ./book
 import ./odd_jobs
 import ./open_works
@@ -52,6 +53,38 @@ test "so do the open works, on a visit that began with other cloth" (deeds: List
   var foreman = Foreman(3)
   foreman.top_up(edit game.shift)
   check_comes_back(game, open_works.puzzle(1))
+}
+
+test "nothing can be added past the longest plan that comes back" {
+  set_time_limit(4m)
+  puzzle = book.dockets[3].puzzle()
+  var shift = puzzle.start
+  shift.plan.add(:pump(:water), 49_999)
+  shift.plan.add(:pump(:green))
+  var marked = Marked(shift)
+  marked.add(:repeat)
+  expect marked.shift.plan.length() == 100_000
+  expect read(write(unattended(marked.shift)), puzzle) == unattended(marked.shift)
+
+  if each(true, false) { marked.put_mark(1) }
+  before = copy marked
+  for addition in [Addition.liquid(:water), :flush, :turn(spot(4, 4))] {
+    expect marked.add(addition) fails TooLong {}
+    expect marked == before
+  }
+
+  marked.put_mark(1)
+  expect marked.add(:repeat) fails TooLong {}
+  expect marked.shift == before.shift
+}
+
+test "nor does the foreman plan past it" {
+  set_time_limit(4m)
+  puzzle = open_works.puzzle(1)
+  var shift = Shift { works: puzzle.start.works }, foreman = Foreman(1)
+  shift.plan.add(:pump(:water), 99_996)
+  foreman.top_up(edit shift)
+  expect shift.plan.steps.size > 1 and read(write(unattended(shift)), puzzle) is not none
 }
 
 test "a game fits no puzzle but its own" {

@@ -3,7 +3,7 @@
 import random
 import ./grid { Spot }
 import ./liquid { Liquid, dyes }
-import ./plan { Count }
+import ./plan { Count, max_length }
 import ./shift { Shift }
 import ./works { Works }
 
@@ -20,7 +20,16 @@ pub fn Foreman.new(seed: Int) -> Foreman { Foreman { rng: random.new(seed) } }
 // work. He gives up if they lead nowhere.
 pub fn Foreman.top_up(edit self, edit shift: Shift) {
   if shift.stall() is not none { shift.plan.steps.clear() }
-  for _ in shift.plan.steps.size..batches_ahead { @add_batch(edit shift) }
+  for _ in shift.plan.steps.size..batches_ahead {
+    shorter = copy shift.plan
+    @add_batch(edit shift)
+
+    // The player may have left him a few batches that fill the plan.
+    if shift.plan.length() > max_length {
+      shift.plan = shorter
+      return
+    }
+  }
 }
 
 pub fn Foreman.add_batch(edit self, edit shift: Shift) {

@@ -2,7 +2,7 @@
 import ./controls
 import ./grid { Spot }
 import ./liquid { Liquid }
-import ./plan { Action }
+import ./plan { Action, max_length }
 import ./shift {
   Shift, beat_keeps_outcome, keeps_strokes, outcome, outcome_of_both, preview_is_outcome,
   stall_leaves_no_outcome,
@@ -90,6 +90,9 @@ pub fn Marked.rework<E>(edit self, make: fn(edit Shift) fails E) fails E {
 
 pub type Addition = liquid(Liquid) | flush | turn(valve: Spot) | repeat
 
+// An addition is refused if the plan would then be too long to be saved.
+pub data TooLong {}
+
 fn add_at_end(edit shift: Shift, addition: Addition) {
   spec works = old shift.works
   spec before = (old shift).plan.actions()
@@ -143,15 +146,20 @@ pub fn Marked.add(edit self, addition: Addition) {
   // No stroke before the mark is altered.
   claim extends(@shift.works, (old self).earlier(), @earlier())
 
-  // A liquid is accepted just when the pump would get through it, and goes in at the mark.
+  // No addition makes a plan that a reload would take for damage.
+  spec length = (old @shift).plan.actions().size
+  claim @shift.plan.actions().size <= max(length, 100_000)
+
+  // A liquid is accepted just when the pump would get through it and there's room, and goes in at
+  // the mark.
   claim if addition is :liquid(liquid) {
     asked = (old self).earlier() + [Action.pump(liquid)]
-    succeeds == (outcome(@shift.works, asked) is not none) and (fails or @earlier() == asked)
+    succeeds == (outcome(@shift.works, asked) is not none and length < 100_000)
+      and (fails or @earlier() == asked)
   }
 
-  mark = @mark else return add_at_end(edit @shift, addition)
   var shift = copy @shift
-  later = shift.plan.split_off(mark)
+  later = shift.plan.split_off(@mark else shift.plan.length())
   earlier = copy shift.plan
   add_at_end(edit shift, addition)
 
@@ -160,7 +168,9 @@ pub fn Marked.add(edit self, addition: Addition) {
   (seam, position) = (shift.plan.steps.size, shift.plan.length())
   shift.plan.steps.append(later)
   shift.plan.join_at(seam)
-  (@shift, @mark) = (shift, if shift.plan.steps.is_empty() { none } else { position })
+  if shift.plan.length() > max_length { fail TooLong {} }
+  @mark = if @mark is none or shift.plan.steps.is_empty() { none } else { position }
+  @shift = shift
 }
 
 // Takes the unit or turn at this position out of the plan.
