@@ -233,3 +233,11 @@ test "at any size, Repeat fits beside Flush and seven liquids, with or without t
     }
   }
 }
+
+test "the help explains Repeat, and gives its key" {
+  set_time_limit(4m)
+  tab = open_plain_page()
+  tab.click("How to play")
+  expect tab.has_text(css(".help .wide"), "Repeat doubles a pattern.")
+  expect tab.texts(css(".help dl > div", showing: "Repeat")) == ["Repeat D"]
+}

@@ -45,6 +45,12 @@ view Rules() {
     "Working on the pipes or reordering the plan clears the mark."
   </p>
   <p>
+    <b>"Repeat doubles a pattern. "</b>
+    "It adds a copy of the whole plan, turns and all, so three presses make eight rounds. With a "
+    "mark, it copies what's before the mark, and puts that in there. If the pump wouldn't get "
+    "through the copy, none of it goes in."
+  </p>
+  <p>
     <b>"Drag to lay pipe, "</b>
     "from the pump, a pipe or a vat. Leave a pipe to make a valve, stop on one to join it, or go "
     "straight across to bridge it. With the works in focus, the arrow keys move, Shift draws, "
