@@ -23,7 +23,13 @@ pub view Desk() {
         "Flush"
       </button>
       <button
-        data-tip={if session.mark is none { "Add a copy of the plan" } else { "Add a copy of what's before the mark" }}
+        data-tip={
+          if session.mark is none {
+            "Add a copy of the plan"
+          } else {
+            "Add a copy of what's before the mark"
+          }
+        }
         data-tip-keys="D"
         disabled={not session.can_repeat}
         on.click={session.repeat()}

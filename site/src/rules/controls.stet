@@ -3,7 +3,7 @@ import ./grid { Cell, Spot }
 import ./laying
 import ./network { Network, keeps_layout }
 import ./plan { Count, Step, repeated, spelled_out }
-import ./shift { Shift, outcome, outcome_of_both }
+import ./shift { Shift, outcome, outcome_of_both, preview_is_outcome }
 import ./works { Works, keeps_goods }
 
 // Opens a valve's next exit.
@@ -85,8 +85,14 @@ pub fn flush(edit shift: Shift) {
 
 // Adds a copy of the whole plan, unless the pump would then stall.
 pub fn repeat(edit shift: Shift) {
+  spec twice = (old shift).plan.actions() + (old shift).plan.actions()
+  claim identical(shift.works, old shift.works)
+  claim succeeds == (outcome(shift.works, twice) is not none)
+  claim if fails { identical(shift, old shift) } else { shift.plan.actions() == twice }
+
   var longer = copy shift
   longer.plan.double()
+  proof preview_is_outcome(longer, longer.plan.actions().size)
   if longer.preview().stall() is some(stall) { fail stall }
   shift.plan = longer.plan
 }

@@ -104,6 +104,11 @@ fn add_at_end(edit shift: Shift, addition: Addition) {
     succeeds == (outcome(works, asked) is not none) and (fails or shift.plan.actions() == asked)
   }
 
+  claim if addition is :repeat {
+    twice = before + before
+    succeeds == (outcome(works, twice) is not none) and (fails or shift.plan.actions() == twice)
+  }
+
   match addition {
     :liquid(liquid) => {
       shift.request(:pump(liquid))
@@ -121,7 +126,10 @@ fn add_at_end(edit shift: Shift, addition: Addition) {
       controls.turn_valve(edit shift, valve)
       proof controls.last_turns_make_no_stroke(works, shift.plan.steps)
     }
-    :repeat => controls.repeat(edit shift)
+    :repeat => {
+      controls.repeat(edit shift)
+      proof outcome_of_both(works, before, before)
+    }
   }
 }
 
@@ -156,6 +164,15 @@ pub fn Marked.add(edit self, addition: Addition) {
     asked = (old self).earlier() + [Action.pump(liquid)]
     succeeds == (outcome(@shift.works, asked) is not none and length < 100_000)
       and (fails or @earlier() == asked)
+  }
+
+  // So is a copy of all that's before the mark. It goes in whole, and the mark stands after it.
+  claim if addition is :repeat {
+    copied = (old self).earlier()
+    has_room = copied.is_empty() or length + copied.size <= 100_000
+    succeeds == (outcome(@shift.works, copied + copied) is not none and has_room)
+      and (fails or @shift.plan.actions() == copied + copied + (old self).later())
+      and (fails or @mark == (old @mark).map(mark => 2 * mark))
   }
 
   var shift = copy @shift

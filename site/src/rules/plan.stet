@@ -49,6 +49,8 @@ pub fn Plan.add(edit self, action: Action, count: Count = 1) {
 
 // Follows the plan with a copy of itself. Unlike `add`, this keeps every turn.
 pub fn Plan.double(edit self) {
+  claim @actions() == (old self).actions() + (old self).actions()
+
   seam = @steps.size
   for index in 0..seam { @steps.push(Step { ..@steps[index], id: @next_id + index }) }
   @next_id += seam
