@@ -144,7 +144,9 @@ test "after any play, Pump to here leaves what was shown at the mark, and a relo
   var rng = random.new(each(1..=3))
   tab = open_plain_page()
   choose(tab, "Keep Them Apart")
-  keys = [",", ",", ".", ".", "w", "b", "o", "f", "backspace", "enter", "escape", "ctrl+z", "p"]
+  keys = [
+    ",", ",", ".", ".", "w", "b", "o", "f", "d", "backspace", "enter", "escape", "ctrl+z", "p",
+  ]
   for _ in 0..6 {
     click_all(tab, ["Show a solution", "Fast"])
     tab.focus(css("canvas"))

@@ -179,6 +179,17 @@ test "the foreman isn't disturbed at his work, and his plan is repeated when he'
   expect steps_on(tab) == plan and tab.is_disabled("Undo")
 }
 
+test "a foreman who's paused stays if his plan can't be repeated" {
+  set_time_limit(4m)
+  tab = open_plain_page()
+  tab.press("w")
+  for _ in 0..16 { tab.press("d") }
+  click_all(tab, ["Foreman", "Pause"])
+  game = game_on(tab)
+  tab.click("Repeat")
+  expect tab.count(css(".toast")) == 1 and game_on(tab) == game and tab.is_checked("Foreman")
+}
+
 test "a copy that's too long to be saved is refused, so a reload loses nothing" {
   set_time_limit(8m)
   tab = open_plain_page()

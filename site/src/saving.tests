@@ -85,7 +85,7 @@ const entrances: List<Text> = [
 // Does one thing that a player can do within a game.
 fn meddle(tab: BrowserTab, edit rng: random.Rng) {
   match rng.below(10) {
-    0 | 1 | 2 => tab.press(["w", "b", "y", "f", "backspace"][rng.below(5)])
+    0 | 1 | 2 => tab.press(["w", "b", "y", "f", "d", "backspace"][rng.below(6)])
     3 => tab.press(["ctrl+z", "ctrl+shift+z"][rng.below(2)])
     4 | 5 => {
       tab.focus(css("canvas"))
