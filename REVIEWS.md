@@ -51,3 +51,61 @@ the code and its tests. No real GPU or phone was tried.
   rag vat, and the verdict is blank.
 - **Refusals pile up.** In The Missing Length on a phone, four taps on water leave four copies of
   one notice, which cover the works for five seconds. On a desktop, a dozen cover Undo and Puzzles.
+
+## 2027-01-09, a second look, at 0511327
+
+The code is as it was for the review above, whose findings aren't repeated here.
+
+**Tried,** on a plain build in Chromium, by its own mouse, touch and key events:
+
+- Two live tabs, with 25 takeovers in one while the foreman ran in the other, of which none was
+  lost. Quitting the browser and starting it again.
+- Laying and lifting pipe by the keys, shortcuts after the focused button has gone, a Cyrillic
+  layout, a drag that leaves the canvas, swiping the strip, and moving steps while the pump runs.
+- Windows from 280 to 4,400 pixels wide, and one that leaves the works no height.
+- The foreman among dead ends, and past 5,000 strokes on a quickened clock with the sound on.
+- Stars after a shown solution, and after stopping a plan early.
+
+Nothing panicked, and no game or earned star was lost. No real GPU, phone or screen reader was tried.
+
+### Bugs
+
+1. **A step that's moved by the keys while the pump runs lands in the wrong place.**
+   - Input: in the open works, plan 3 red, 1 orange, 1 yellow, 11 green, 1 blue, 1 violet and
+     1 water, and pump. At once, on the water's handle, press Space and then Left twice, which shows
+     it between the green and the blue. Wait three seconds, and press Space to drop it.
+   - Right: green, water, blue, violet, as with the pump stopped. That's where it was put, and both
+     its neighbors are still in the plan. README.md says "It can all be played from the keyboard."
+   - Seen: green, blue, violet, water. The held step slid to the end as earlier steps finished, with
+     no key pressed, while the text for a screen reader still said "1 water is 5 of 7 in Plan."
+2. **In a short, narrow window, the plan can't be seen and Pump is off the screen.**
+   - Input: a window of 360 by 400, as on a phone with a split screen. In Always Full, add two blue
+     and flush.
+   - Right: the plan and Pump are in view, or can be scrolled to. Both fit at 360 by 480.
+   - Seen: the strip is 13 pixels wide, only 14 of Pump's 84 pixels show, and a swipe doesn't scroll
+     the page. At 320 by 460 none of Pump shows, so a finger can't start it. In the open works, the
+     seven liquids are 8 pixels wide each and overlap. The strip is as narrow at 360 by 479 and at
+     412 by 450.
+3. **Pumping a game doesn't make it the one that the page opens on.** Nothing is lost by this.
+   - Input: in Always Full, add two blue and flush. Open a second tab, choose Two Customers, and
+     close that tab. In the first, pump to three stars. Quit the browser, and open the page again.
+   - Right: Always Full. README.md says "The page opens on the game that was last open", and it was
+     both the last open and the last played.
+   - Seen: Two Customers. With one water added after the pumping, it's Always Full.
+
+### For the owner to decide
+
+- **Nothing shows that a game can't earn stars until it's solved.** In A Plug of Water, show the
+  solution, start over and reload. It looks like a fresh puzzle, but solving it at par gives "No
+  stars after a solution." It needed another Start over first, which only How to play mentions.
+- **One stray tap forfeits a game for good.** On a phone, Show a solution is a 32-pixel icon between
+  Start over and Sound, and doesn't ask first. Undo brings back the player's own plan, but that
+  then earns no stars, even after a reload.
+- **An upright phone or tablet has Undo but no Redo.** The button is hidden at 768 pixels wide and
+  under, so without a keyboard one Undo too many can't be taken back.
+- **The foreman can give up where one turn would do.** In the open works, lay five one-piece dead
+  ends off the loop by the pump, three to the east and two to the north. Tap the valve nearest the
+  pump, pump that turn, and switch Foreman on. In 15 of 30 tries he did nothing, with his switch
+  still on. In the others he went to work.
+- **A screen reader isn't told which way a turn goes.** In Two Customers, the turns toward either
+  order are both just "turn of valve A".
