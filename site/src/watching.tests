@@ -79,7 +79,7 @@ fn check_cloth(tab: BrowserTab, row: F32, bolt: [Text]) {
 }
 
 // Each label is like "Coming : 2 red, 1 water".
-fn read_coming(tab: BrowserTab) -> List<List<Text>> {
+pub fn read_coming(tab: BrowserTab) -> List<List<Text>> {
   tab.texts(css(".coming")).map(label => {
     batches = label.strip_prefix("Coming : ") else panic("{label} isn't a preview")
     var units = List<Text>()

@@ -20,3 +20,8 @@ test "a preview of any length stays on its bench, in order" (coming: List<Liquid
   places = coming_row(waiting, [], coming).map(token => token.center.x)
   expect places == places.sorted() and places.all(x => row_start < x < row_start + row_length)
 }
+
+// The beads for these units, on the bench in this row.
+pub fn beads_for(units: [Liquid], row: Int) -> List<Token> {
+  coming_row(Vat { spot: spot(0, row) }, [], units)
+}

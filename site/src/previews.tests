@@ -1,0 +1,48 @@
+// Tests of the Coming rows of long plans.
+import test_tabs { BrowserTab, css, wait }
+import ./looking { hue_at, look, open_page }
+import ./marks { press_all }
+import ./rules/liquid { Liquid }
+import ./scene/forecast { beads_for }
+import ./watching { read_coming }
+
+with test_tabs
+
+// Checks that each bead has its unit's color on the canvas, and that the page counts the rest.
+// It returns how many beads there are, and how many units.
+fn check_rows(tab: BrowserTab) -> (Int, Int) {
+  var counts = List<Text>(), beads_in_all = 0, units_in_all = 0
+  look(tab, () => {
+    for vat, names in read_coming(tab) {
+      units = names.map(name => Liquid.from_name(name) else panic("{name} isn't a liquid"))
+      beads = beads_for(units, 2 * vat + 1)
+      for i, bead in beads {
+        // A bead's middle has its motif, and a plug is only a pixel or two across.
+        (x, y, off) = (bead.center.x, bead.center.y, bead.radius * 0.6)
+        around = [(x - off, y), (x, y - off), (x, y + off), (x + off, y)]
+        is_seen = units[i] == :water or around.any(at => hue_at(tab, at.0, at.1) == names[i])
+        expect (i, is_seen) == (i, true)
+      }
+
+      if beads.size < units.size {
+        counts.push("+{(units.size - beads.size).with_commas()} more")
+      }
+
+      beads_in_all += beads.size
+      units_in_all += units.size
+    }
+  })
+
+  expect tab.texts(css(".more")) == counts
+  (beads_in_all, units_in_all)
+}
+
+test "a long pattern's first beads can be told apart, and the rest are counted" {
+  set_time_limit(8m)
+  (width, height) = each((1280, 800), (390, 844))
+  tab = open_page(width, height)
+  press_all(tab, "r o y g b v d d d d d")
+  wait(1s)
+  (beads, units) = check_rows(tab)
+  expect beads >= 12 and units is 192 | 193
+}
