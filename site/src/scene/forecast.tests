@@ -21,6 +21,28 @@ test "a preview of any length stays on its bench, in order" (coming: List<Liquid
   expect places == places.sorted() and places.all(x => row_start < x < row_start + row_length)
 }
 
+fn check_legible(coming: [Liquid]) {
+  beads = coming_row(waiting, [], coming)
+  expect beads.size >= (if coming.size <= 48 { coming.size } else { 12 })
+  for i in 1..beads.size {
+    expect beads[i].center.x - beads[i - 1].center.x > beads[i].radius
+  }
+}
+
+test "in a preview of any length, no bead hides the middle of another" (
+  batches: List<(Liquid, u8)>,
+) {
+  check_legible(batches.flat_map(((liquid, count)) => List.filled(Int(count), liquid)))
+}
+
+test "nor does a dye hide the water before it, in any row that's shown whole" {
+  for units in 1..=48 {
+    for waters in 0..=units {
+      check_legible(List.filled(waters, Liquid.water) + List.filled(units - waters, Liquid.red))
+    }
+  }
+}
+
 // The beads for these units, on the bench in this row.
 pub fn beads_for(units: [Liquid], row: Int) -> List<Token> {
   coming_row(Vat { spot: spot(0, row) }, [], units)
