@@ -49,6 +49,8 @@ main {
 .labels > * { position: absolute; translate: -50% -50%; font-size: max(0.22em, 9px); }
 .labels .caption { translate: -100% -50%; white-space: nowrap; font-family: var(--font-heading); font-style: italic; color: #ecd8b0; }
 .labels.upright .caption { translate: -50% -100%; writing-mode: vertical-rl; }
+.labels .more { translate: 0 -50%; padding-inline: 0.3em; border-radius: 1em; white-space: nowrap; line-height: 1.2; color: #f1e7d2; background: #1b1512; }
+.labels.upright .more { translate: -50% 0; writing-mode: vertical-rl; }
 .labels .valve-name { box-shadow: 0 1px 3px #000; }
 
 .desk {

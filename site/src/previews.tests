@@ -1,6 +1,6 @@
 // Tests of the Coming rows of long plans.
 import test_tabs { BrowserTab, css, wait }
-import ./looking { hue_at, look, open_page }
+import ./looking { choose, hue_at, look, open_page, tap }
 import ./marks { press_all }
 import ./rules/liquid { Liquid }
 import ./scene/forecast { beads_for }
@@ -45,4 +45,45 @@ test "a long pattern's first beads can be told apart, and the rest are counted" 
   wait(1s)
   (beads, units) = check_rows(tab)
   expect beads >= 12 and units is 192 | 193
+}
+
+test "48 beads all show, with no count, and one more unit brings the count" {
+  set_time_limit(8m)
+  (width, height) = each((1280, 800), (390, 844))
+  tab = open_page(width, height)
+
+  // After a water, the first red needs no plug.
+  press_all(tab, "w p")
+  wait(2s)
+  press_all(tab, "r o y g b v d d d")
+  expect check_rows(tab) == (48, 48) and tab.count(css(".more")) == 0
+  tab.press("v")
+  expect check_rows(tab) == (16, 49) and tab.texts(css(".more")) == ["+33 more"]
+}
+
+test "each vat's row and count follow the mark and the pump, and the count is on the canvas" {
+  set_time_limit(8m)
+  (width, height) = each((1000, 660), (320, 640))
+  tab = open_page(width, height)
+  choose(tab, "Two Customers")
+  press_all(tab, "w w w w w w w d d d")
+  tap(tab, 3, 4)
+  for _ in 0..50 { tab.press("w") }
+  expect tab.texts(css(".more")) == ["+40 more", "+34 more"]
+  canvas = tab.bounding_box(css("canvas"))
+  for count in tab.bounding_boxes(css(".more")) {
+    expect canvas.x <= count.x and count.x + count.width <= canvas.x + canvas.width
+    expect canvas.y <= count.y and count.y + count.height <= canvas.y + canvas.height
+  }
+
+  for (keys, counts) in [
+    (". . . .", "+37 more, +34 more"),
+    ("p", "+37 more, +34 more"),
+    (". . . . .", "+33 more, +34 more"),
+    (".", "+34 more"),
+  ] {
+    press_all(tab, keys)
+    wait(3s)
+    expect tab.texts(css(".more")).join(", ") == counts
+  }
 }

@@ -2,7 +2,7 @@
 import shading { Vec2, vec2 }
 import ../rules/shift
 import ../rules/vat { Vat }
-import ../scene/forecast { row_offset, row_start }
+import ../scene/forecast { count_start, left_out, row_offset, row_start }
 import ../scene/lens { Lens }
 import ../scene/paint { center_of }
 import ./session
@@ -39,6 +39,14 @@ view BenchLabels(lens: Lens, vat: Vat, index: Size) {
   <Label lens={lens} at={vec2(caption_x, row + row_offset)} class="caption coming">
     "Coming"<span class="sr-only">": {words.batches(coming)}"</span>
   </Label>
+
+  // A screen reader has been given the whole row.
+  rest = left_out(coming.size)
+  if rest > 0 {
+    <Label lens={lens} at={vec2(count_start, row + row_offset)} class="more" aria-hidden="true">
+      "+{rest.with_commas()} more"
+    </Label>
+  }
 }
 
 view Label(lens: Lens, at: Vec2, children: view(), ...span) {

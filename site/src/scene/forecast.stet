@@ -14,6 +14,13 @@ pub const row_start: F32 = -5.95
 const row_length: F32 = 4.75
 const pitch: F32 = 0.4
 
+// With any more beads than this, a row can't be read. So it shows just its first few, and the count
+// of the rest begins where they end.
+const most_beads = 48
+const first_few = 16
+const first_few_length: F32 = 3.4
+pub const count_start = row_start + first_few_length
+
 pub fn on_benches(works: Works, future: Works) -> List<Token> {
   var tokens = List<Token>()
   for index, vat in works.vats {
@@ -42,24 +49,35 @@ fn order_row(vat: Vat, dyed: [Liquid], promised: [Liquid]) -> List<Token> {
   })
 }
 
+// How many of the units that are coming to a vat have no bead.
+pub fn left_out(units: Size) -> Size {
+  if units > most_beads { units - first_few } else { 0 }
+}
+
 // The first dye that would spoil the order is crossed out. Water's beads are small, and a long row
 // is squeezed to fit.
 fn coming_row(vat: Vat, dyed: [Liquid], promised: [Liquid]) -> List<Token> {
   require dyed.size <= promised.size
-  claim result.map(token => token.liquid) == promised[dyed.size..]
 
-  coming = promised[dyed.size..]
-  squeeze = min(row_length / max(coming.sum(room_for), pitch), 1.0)
+  // The beads are the vat's next units, and with the count of the rest they're all that it gets.
+  spec units = promised.size - dyed.size
+  claim result.map(token => token.liquid) == promised[dyed.size..dyed.size + result.size]
+  claim result.size + left_out(units) == units
+  claim result.size == (if units <= 48 { units } else { 16 })
+
+  rest = left_out(promised.size - dyed.size)
+  shown = promised[dyed.size..promised.size - rest]
+  (water_room, dye_room) = share_out(if rest == 0 { row_length } else { first_few_length }, shown)
   matched = vat.matched(promised)
   var tokens = List<Token>(), x = row_start, dyes_so_far = dyes_in(dyed).size
-  for liquid in coming {
+  for liquid in shown {
     if liquid != :water { dyes_so_far += 1 }
     is_wrong = liquid != :water and vat.order is not none and dyes_so_far == matched + 1
-    room = room_for(liquid) * squeeze
+    room = if liquid == :water { water_room } else { dye_room }
     tokens.push(Token {
       kind: if is_wrong { :wrong_bead } else { :bead },
       center: vec2(x + room / 2, F32(vat.spot.cell.y) + row_offset),
-      radius: room_for(liquid) * 0.39 * max(squeeze.sqrt(), 0.6),
+      radius: room_for(liquid) * 0.39 * max((room / room_for(liquid)).sqrt(), 0.6),
       liquid,
     })
 
@@ -67,6 +85,15 @@ fn coming_row(vat: Vat, dyed: [Liquid], promised: [Liquid]) -> List<Token> {
   }
 
   tokens
+}
+
+// The room that each water and each dye gets. Water is squeezed no further than the dyes of a full
+// row are, or the next bead would cover it.
+fn share_out(length: F32, units: [Liquid]) -> (F32, F32) {
+  squeeze = min(length / max(units.sum(room_for), pitch), 1.0)
+  water_room = max(room_for(:water) * squeeze, row_length / F32(most_beads))
+  waters = units.count(unit => unit == :water)
+  (water_room, min((length - F32(waters) * water_room) / F32(max(units.size - waters, 1)), pitch))
 }
 
 fn room_for(liquid: Liquid) -> F32 {

@@ -44,10 +44,13 @@ pub Token is Drawn {
 }
 
 fn Token.paint_bead(self, edit coat: Paint, at: Vec2) {
+  // On a bead of a few pixels, a pale rim and motif would only wash out its color.
+  detail = smoothstep(0.4, 0.3, coat.pixel)
   coat.shadow(circle(at - vec2(0.1, 0.15), 1.1), 0.3)
-  coat.fill(circle(at, 1.05), if @kind == :wrong_bead { alarm } else { linen })
+  rim = if @kind == :wrong_bead { alarm } else { black.mix(linen, detail) }
+  coat.fill(circle(at, 1.05), rim)
   coat.fill(circle(at, 0.86), color_of(@liquid) * (0.95 + at.dot(paint.toward_light) * 0.35))
-  coat.fill(palette.motif(@liquid, at, 0.42), palette.motif_color(@liquid))
+  coat.fill(palette.motif(@liquid, at, 0.42), palette.motif_color(@liquid), detail)
   if @kind == :wrong_bead {
     cross = line(at.abs(), Vec2.zero(), vec2(0.8, 0.8))
     coat.fill(cross - 0.24, black)
