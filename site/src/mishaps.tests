@@ -40,6 +40,32 @@ test "saving begins again when the browser allows it" {
   expect tab.texts(css(".spare")) == ["15 spare"]
 }
 
+// Opens "Always Full" from a save whose plan is this much water.
+fn open_with_water(units: Int) -> BrowserTab {
+  tab = open_plain_page()
+  choose(tab, "Always Full")
+  tab.click("Add water")
+  text = tab.stored(:local, "game/Always Full") else panic("a change is saved")
+  tab.store(:local, "game/Always Full", text.replace(`"count":1`, `"count":` + "{units}"))
+  tab.reload()
+  tab
+}
+
+test "a plan that's too long to be read back can be played, and the last save is kept" {
+  set_time_limit(8m)
+  tab = open_with_water(100_000)
+  expect plan_on(tab) == ["×100000"] and tab.count(css(".toast")) == 0
+  tab.click("Add water")
+  expect plan_on(tab) == ["×100001"] and tab.has_text(css(".toast"), words.cannot_save)
+  tab.reload()
+  expect plan_on(tab) == ["×100000"]
+
+  // Saving begins again once the plan is short enough.
+  for key in ["w", "backspace", "backspace"] { tab.press(key) }
+  tab.reload()
+  expect plan_on(tab) == ["×99999"]
+}
+
 // Earns three stars, and leaves work in an odd job and two puzzles, with a solution shown in one.
 fn play_a_while(tab: BrowserTab) {
   wait(1s)

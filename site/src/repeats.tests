@@ -201,6 +201,46 @@ test "a copy that's too long to be saved is refused, so a reload loses nothing" 
   expect steps_on(tab) == "65536 water"
 }
 
+const too_long = "Repeat can't make a plan of more than 2,000 units and turns."
+
+test "a copy that would take the plan past 2,000 is refused, and a reload loses nothing" {
+  set_time_limit(8m)
+  tab = open_page()
+  choose(tab, "Two Customers")
+  for _ in 0..2 {
+    tap(tab, 3, 4)
+    tab.press("w")
+  }
+
+  for _ in 0..8 { tab.press("d") }
+  expect tab.count(css(".plan li")) == 1024 and tab.count(css(".toast")) == 0
+  saved = tab.stored(:local, "game/Two Customers")
+  tab.press("d")
+  expect tab.count(css(".plan li")) == 1024 and tab.stored(:local, "game/Two Customers") == saved
+  expect tab.count(css(".toast")) == 1 and tab.has_text(css(".toast"), too_long)
+  tab.reload()
+  expect tab.count(css(".plan li")) == 1024 and tab.count(css(".toast")) == 0
+}
+
+test "the limit counts the steps after the mark, and is for Repeat alone" {
+  set_time_limit(4m)
+  tab = open_plain_page()
+  choose(tab, "Always Full")
+  for _ in 0..125 { tab.press("w") }
+  press_all(tab, "d d d d")
+  expect steps_on(tab) == "2000 water"
+  tab.press("backspace")
+  click_all(tab, ["Later", "Later", "Repeat"])
+  expect tab.name_of(css(".mark")) == "The mark, after 2 of 2000 water"
+  expect tab.count(css(".toast")) == 0
+
+  tab.click("Repeat")
+  expect tab.name_of(css(".mark")) == "The mark, after 2 of 2000 water"
+  expect tab.has_text(css(".toast"), too_long)
+  tab.click("Add water")
+  expect steps_on(tab) == "2001 water"
+}
+
 test "on a phone, three taps make eight rounds of a pattern in the open works" {
   set_time_limit(4m)
   tab = open_blank_tab()
