@@ -10,6 +10,7 @@ import ./page/stage { Stage }
 import ./puzzles/docket { Docket }
 import ./puzzles/odd_jobs
 import ./puzzles/open_works
+import ./puzzles/saved_game
 import ./rules/works { Works }
 
 // Whatever steps through the history stops the pump first.
@@ -24,6 +25,9 @@ claim never uses Works.new except [
   open_works.puzzle,
   open_works.ship_full_rolls,
 ]
+
+// No save is replaced by one that a reload would take for damage.
+claim before saved_game.write(game) { saved_game.fits(game: game) returned true }
 
 view Page() {
   <main class="dark" on.keydown={commands.press(event)}>

@@ -42,6 +42,7 @@ view BenchLabels(lens: Lens, vat: Vat, index: Size) {
 
   // A screen reader has been given the whole row.
   rest = left_out(coming.size)
+
   if rest > 0 {
     <Label lens={lens} at={vec2(count_start, row + row_offset)} class="more" aria-hidden="true">
       "+{rest.with_commas()} more"

@@ -53,7 +53,7 @@ spec fn total(works: Works, dye: Liquid) -> Int? {
   left + works.network.amount(dye) + works.strokes.count(stroke => stroke.emerged == dye)
 }
 
-fn fits(game: SavedGame, puzzle: Puzzle) -> Bool {
+pub fn fits(game: SavedGame, puzzle: Puzzle) -> Bool {
   works = game.shift.works
   works.began_like(puzzle.start.works)
     and is_on_floor(works, puzzle)

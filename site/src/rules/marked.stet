@@ -154,23 +154,24 @@ pub fn Marked.add(edit self, addition: Addition) {
   // No stroke before the mark is altered.
   claim extends(@shift.works, (old self).earlier(), @earlier())
 
-  // No addition makes a plan that a reload would take for damage.
-  spec length = (old @shift).plan.actions().size
-  claim @shift.plan.actions().size <= max(length, 100_000)
+  // Repeat is refused as too long just when it would make a plan of over 2,000 units and turns.
+  // Nothing else is, at any length.
+  spec copied = (old self).earlier()
+  spec is_too_long = addition is :repeat
+    and not copied.is_empty()
+    and (old @shift).plan.actions().size + copied.size > 2000
+  claim (fails TooLong {}) == is_too_long
 
-  // A liquid is accepted just when the pump would get through it and there's room, and goes in at
-  // the mark.
+  // A liquid is accepted just when the pump would get through it, and goes in at the mark.
   claim if addition is :liquid(liquid) {
     asked = (old self).earlier() + [Action.pump(liquid)]
-    succeeds == (outcome(@shift.works, asked) is not none and length < 100_000)
-      and (fails or @earlier() == asked)
+    succeeds == (outcome(@shift.works, asked) is not none) and (fails or @earlier() == asked)
   }
 
-  // So is a copy of all that's before the mark. It goes in whole, and the mark stands after it.
+  // So is a copy of all that's before the mark, unless it's too long. It goes in whole, and the
+  // mark stands after it.
   claim if addition is :repeat {
-    copied = (old self).earlier()
-    has_room = copied.is_empty() or length + copied.size <= 100_000
-    succeeds == (outcome(@shift.works, copied + copied) is not none and has_room)
+    succeeds == (outcome(@shift.works, copied + copied) is not none and not is_too_long)
       and (fails or @shift.plan.actions() == copied + copied + (old self).later())
       and (fails or @mark == (old @mark).map(mark => 2 * mark))
   }
