@@ -183,22 +183,11 @@ test "a foreman who's paused stays if his plan can't be repeated" {
   set_time_limit(4m)
   tab = open_plain_page()
   tab.press("w")
-  for _ in 0..16 { tab.press("d") }
+  for _ in 0..10 { tab.press("d") }
   click_all(tab, ["Foreman", "Pause"])
   game = game_on(tab)
   tab.click("Repeat")
   expect tab.count(css(".toast")) == 1 and game_on(tab) == game and tab.is_checked("Foreman")
-}
-
-test "a copy that's too long to be saved is refused, so a reload loses nothing" {
-  set_time_limit(8m)
-  tab = open_plain_page()
-  choose(tab, "Always Full")
-  tab.press("w")
-  for _ in 0..17 { tab.press("d") }
-  expect tab.has_text(css(".toast"), "A plan can't have more than 100,000 units and turns.")
-  tab.reload()
-  expect steps_on(tab) == "65536 water"
 }
 
 const too_long = "Repeat can't make a plan of more than 2,000 units and turns."

@@ -3,6 +3,7 @@ import icons { Icon }
 import widgets/dialog
 import widgets/shortcuts
 import ../rules/liquid { dyes }
+import ../rules/marked { max_repeated_length }
 import ./commands
 import ./swatch { Swatch }
 
@@ -48,7 +49,8 @@ view Rules() {
     <b>"Repeat doubles a pattern. "</b>
     "It adds a copy of the whole plan, turns and all, so three presses make eight rounds. With a "
     "mark, it copies what's before the mark, and puts that in there. If the pump wouldn't get "
-    "through the copy, none of it goes in."
+    "through the copy, or the plan would have more than {max_repeated_length.with_commas()} units "
+    "and turns, none of it goes in."
   </p>
   <p>
     <b>"Drag to lay pipe, "</b>

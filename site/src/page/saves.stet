@@ -53,7 +53,9 @@ pub fn take_news(place: Place, puzzle: Puzzle) -> SavedGame? {
   saved_game.read(text, puzzle)
 }
 
-pub fn save(place: Place, game: SavedGame) {
+// A game that a reload would take for damage mustn't replace the last one that was saved.
+pub fn save(place: Place, puzzle: Puzzle, game: SavedGame) {
+  if not saved_game.fits(game, puzzle) { return warn_once() }
   text = saved_game.write(game)
   if not write(key_of(place), text) { return }
   @known[place] = text

@@ -113,7 +113,7 @@ fn save_changes() {
 fn save() {
   if saves.was_solution_shown(@place) { @solutions_seen.add(@place) }
   @kept = @saved_form
-  saves.save(@place, @kept)
+  saves.save(@place, @puzzle, @kept)
 
   // A pump may be running in a tab that the player has left.
   if not @is_running { saves.set_last_open(@place) }

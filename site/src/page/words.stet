@@ -2,14 +2,14 @@
 import ../rules/grid { Spot }
 import ../rules/laying { Snag }
 import ../rules/liquid { Liquid }
+import ../rules/marked { max_repeated_length }
 import ../rules/network { Network }
-import ../rules/plan { max_length }
 import ../rules/works { Stall }
 
 pub const cannot_save =
   "This browser won't save your games. You can play on, but a reload may lose them."
 
-pub const too_long = "A plan can't have more than {max_length.with_commas()} units and turns."
+pub const too_long = "Repeat can't make a plan of more than {max_repeated_length.with_commas()} units and turns."
 
 pub fn state(stall: Stall) -> Text {
   match stall {

@@ -55,30 +55,28 @@ test "so do the open works, on a visit that began with other cloth" (deeds: List
   check_comes_back(game, open_works.puzzle(1))
 }
 
-test "nothing can be added past the longest plan that comes back" {
+test "anything but a copy can be added to the longest plan that comes back, which then doesn't fit" {
   set_time_limit(4m)
   puzzle = book.dockets[3].puzzle()
   var shift = puzzle.start
-  shift.plan.add(:pump(:water), 49_999)
+  shift.plan.add(:pump(:water), 99_999)
   shift.plan.add(:pump(:green))
-  var marked = Marked(shift)
-  marked.add(:repeat)
-  expect marked.shift.plan.length() == 100_000
-  expect read(write(unattended(marked.shift)), puzzle) == unattended(marked.shift)
+  expect fits(unattended(shift), puzzle)
+  expect read(write(unattended(shift)), puzzle) == unattended(shift)
 
+  var marked = Marked(shift)
   if each(true, false) { marked.put_mark(1) }
-  before = copy marked
   for addition in [Addition.liquid(:water), :flush, :turn(spot(4, 4))] {
-    expect marked.add(addition) fails TooLong {}
-    expect marked == before
+    var longer = copy marked
+    longer.add(addition)
+    expect longer.shift.plan.length() > 100_000 and not fits(unattended(longer.shift), puzzle)
   }
 
-  marked.put_mark(1)
   expect marked.add(:repeat) fails TooLong {}
-  expect marked.shift == before.shift
+  expect marked.shift == shift
 }
 
-test "nor does the foreman plan past it" {
+test "the foreman doesn't plan past the longest plan that comes back" {
   set_time_limit(4m)
   puzzle = open_works.puzzle(1)
   var shift = Shift { works: puzzle.start.works }, foreman = Foreman(1)

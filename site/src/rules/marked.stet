@@ -2,7 +2,7 @@
 import ./controls
 import ./grid { Spot }
 import ./liquid { Liquid }
-import ./plan { Action, max_length }
+import ./plan { Action }
 import ./shift {
   Shift, beat_keeps_outcome, keeps_strokes, outcome, outcome_of_both, preview_is_outcome,
   stall_leaves_no_outcome,
@@ -90,7 +90,8 @@ pub fn Marked.rework<E>(edit self, make: fn(edit Shift) fails E) fails E {
 
 pub type Addition = liquid(Liquid) | flush | turn(valve: Spot) | repeat
 
-// An addition is refused if the plan would then be too long to be saved.
+// A few presses of Repeat could make more steps than the page can draw or the browser can keep.
+pub const max_repeated_length = 2000
 pub data TooLong {}
 
 fn add_at_end(edit shift: Shift, addition: Addition) {
@@ -176,8 +177,14 @@ pub fn Marked.add(edit self, addition: Addition) {
       and (fails or @mark == (old @mark).map(mark => 2 * mark))
   }
 
+  length = @shift.plan.length()
+  before_mark = @mark else length
+  if addition is :repeat and before_mark > 0 and length + before_mark > max_repeated_length {
+    fail TooLong {}
+  }
+
   var shift = copy @shift
-  later = shift.plan.split_off(@mark else shift.plan.length())
+  later = shift.plan.split_off(before_mark)
   earlier = copy shift.plan
   add_at_end(edit shift, addition)
 
@@ -186,7 +193,6 @@ pub fn Marked.add(edit self, addition: Addition) {
   (seam, position) = (shift.plan.steps.size, shift.plan.length())
   shift.plan.steps.append(later)
   shift.plan.join_at(seam)
-  if shift.plan.length() > max_length { fail TooLong {} }
   @mark = if @mark is none or shift.plan.steps.is_empty() { none } else { position }
   @shift = shift
 }

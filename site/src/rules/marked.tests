@@ -96,6 +96,13 @@ test "a copy is refused whole, though the pump would only stall at its last unit
   expect marked == before
 }
 
+test "a copy that's too long is refused for that, even if the pump would also stall in it" {
+  var marked = planned(0, "bb" + "~".repeat(999))
+  expect marked.add(:repeat) fails TooLong {}
+  marked.remove(2)
+  expect marked.add(:repeat) fails Stall.empty_tank(:blue)
+}
+
 // ## A plain model, in which a plan is a list of single units and turns
 
 pub fn one_by_one(plan: Plan) -> List<Action> {
