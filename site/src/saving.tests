@@ -169,6 +169,34 @@ test "an older job from this visit is saved again when the player goes back to i
   expect tab.texts(css("h1")) == ["Odd Job 1000"] and plan_on(tab) == ["×2"]
 }
 
+// Takes this many different odd jobs, adds two water in each, and returns their titles.
+fn play_jobs(tab: BrowserTab, count: Int) -> List<Text> {
+  var titles = List<Text>()
+  while titles.size < count {
+    click_all(tab, ["Puzzles", "Take an odd job"])
+    title = tab.texts(css("h1"))[0]
+    if titles.has(title) { continue }
+    click_all(tab, ["Add water", "Add water"])
+    titles.push(title)
+  }
+
+  titles
+}
+
+test "going back to the eleventh job keeps it, and the ten that were played since" {
+  set_time_limit(4m)
+  tab = open_plain_page()
+  titles = play_jobs(tab, 11)
+  click_all(tab, ["Puzzles", "Back to {titles[0]}"])
+  tab.reload()
+  expect tab.texts(css("h1")) == [titles[0]] and plan_on(tab) == ["×2"]
+  expect jobs_listed(tab).size == 10
+  for title in titles[1..] {
+    click_all(tab, ["Puzzles", "Back to {title}"])
+    expect plan_on(tab) == ["×2"]
+  }
+}
+
 test "the order book lists the saved jobs that are unfinished, whichever tab played them" {
   set_time_limit(4m)
   (tab, other) = (open_plain_page(), open_plain_page())
