@@ -197,6 +197,62 @@ test "going back to the eleventh job keeps it, and the ten that were played sinc
   }
 }
 
+fn saved_games(tab: BrowserTab) -> Map<Text, Text> {
+  Map.of(
+    tab.stored_keys(:local).filter(key => key.starts_with("game/")),
+    key => (key, tab.stored(:local, key) else ""),
+  )
+}
+
+test "in any mix of playing and looking, only playing drops a job, and never one of the last ten" {
+  set_time_limit(8m)
+  var rng = random.new(each(1..=3))
+  tab = open_plain_page()
+  var played = play_jobs(tab, 14)
+  for turn in 0..40 {
+    before = saved_games(tab)
+    deed = rng.below(8)
+    match deed {
+      0 => tab.press("w")
+      1 => for key in [",", ",", ".", "escape"] { tab.press(key) }
+      2 => click_all(tab, ["Puzzles", "Take an odd job"])
+
+      // A reload forgets the jobs that aren't saved, so it only comes late.
+      3 if turn > 25 => tab.reload()
+      else => {
+        numbers = jobs_listed(tab)
+        click_all(tab, ["Puzzles", "Back to Odd Job {numbers[rng.below(numbers.size)]}"])
+      }
+    }
+
+    (title, after) = (tab.texts(css("h1"))[0], saved_games(tab))
+    if deed == 0 {
+      played = played.filter(other => other != title) + [title]
+    } else {
+      for key, text in before { expect (key, after.get(key) == text) == (key, true) }
+    }
+
+    for job in played[played.size - 10..] { expect (job, after.has("game/{job}")) == (job, true) }
+    expect plan_on(tab).is_empty() or after.has("game/{title}")
+  }
+
+  // The jobs that were only looked at don't pile up.
+  _ = play_jobs(tab, 1)
+  expect saved_games(tab).count((key, _) => key.contains("Odd Job")) == 10
+}
+
+test "a job counts as played even if that change can't be saved" {
+  set_time_limit(8m)
+  tab = open_plain_page()
+  titles = play_jobs(tab, 10)
+  key = "game/{titles[0]}"
+  tab.store(:local, key, saved_games(tab)[key].replace(`"count":2`, `"count":100000`))
+  click_all(tab, ["Puzzles", "Back to {titles[0]}", "Add water"])
+  expect plan_on(tab) == ["×100001"]
+  _ = play_jobs(tab, 1)
+  expect saved_games(tab).has(key) and not saved_games(tab).has("game/{titles[1]}")
+}
+
 test "the order book lists the saved jobs that are unfinished, whichever tab played them" {
   set_time_limit(4m)
   (tab, other) = (open_plain_page(), open_plain_page())
