@@ -59,20 +59,32 @@ pub fn save(place: Place, puzzle: Puzzle, game: SavedGame) {
   text = saved_game.write(game)
   if not write(key_of(place), text) { return }
   @known[place] = text
-  if place is :odd_job(number) { put_job_first(number) }
+  if place is :odd_job(number) { list_job(number) }
 }
 
 // ## Odd jobs
 
 const jobs_to_keep = 10
 
-// The numbers of the jobs that were last played, from the latest.
+// The numbers of the jobs that are saved, from the one that was last played.
 const jobs_key = "odd jobs"
 
-// A job is only dropped as it leaves the end of the list, so losing the list loses no job.
-fn put_job_first(number: Int) {
-  listed = json.try_decode<List<Int>>(Storage.get(:local, jobs_key) else "") else []
-  if listed.first() == number { return }
+fn listed_jobs() -> List<Int> {
+  json.try_decode<List<Int>>(Storage.get(:local, jobs_key) else "") else []
+}
+
+// Until it's played, a job that's new to the list comes last.
+fn list_job(number: Int) {
+  listed = listed_jobs()
+  if not listed.has(number) { write(jobs_key, json.encode(listed + [number])) }
+}
+
+// Puts a job that has a save first in the list, and drops those that are then past the tenth. A job
+// is dropped in no other way, so losing the list loses none.
+pub fn count_as_played(place: Place) {
+  :odd_job(number) = place else return
+  listed = listed_jobs()
+  if listed.first() == number or not has(place) { return }
   saved = saved_jobs()
   var jobs: List<Int> = [number]
   for other in listed {

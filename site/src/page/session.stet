@@ -107,7 +107,13 @@ task keep_game {
 }
 
 fn save_changes() {
-  if @saved_form != @kept { save() }
+  if @saved_form != @kept { save_play() }
+}
+
+// Only playing a job may push another out.
+fn save_play() {
+  save()
+  saves.count_as_played(@place)
 }
 
 fn save() {
@@ -158,6 +164,8 @@ fn new_game(place: Place, puzzle: Puzzle) -> Game {
 task open_for_the_day { enter(@place, new_game(@place, @puzzle)) }
 
 pub fn go_to(place: Place) {
+  claim never uses saves.count_as_played
+
   clear_mark()
   has_foreman = @is_foreman_at_work
   @shelf[@place] = Game { puzzle: @puzzle, attempt: @attempt, history: @history, has_foreman }
@@ -218,7 +226,7 @@ pub fn show_solution() {
   saves.count_showing(@place)
 
   // This may be no change here, when another tab has saved a game that isn't forfeit.
-  save()
+  save_play()
 }
 
 // ## Moving the mark
