@@ -1,8 +1,11 @@
 // Tests that the page can be used in any window of at least 320 by 400.
+import random
 import test_tabs { BoundingBox, BrowserTab, css, open_blank_tab, wait }
 import ./changing { steps_on }
-import ./marks { is_in_strip }
-import ./saving { has_three_stars }
+import ./games { open_plain_page }
+import ./looking { choose, click_all }
+import ./marks { is_in_strip, press_all }
+import ./saving { has_three_stars, pump_to_the_end, visit_job }
 
 with test_tabs
 
@@ -52,4 +55,97 @@ test "in a small window, a tap on each of the seven liquids adds that liquid" {
   }
 
   expect steps_on(tab) == liquids.map(liquid => "1 {liquid}").join(", ")
+}
+
+// ## Every size
+
+// Boxes that only touch are clear of each other.
+fn are_clear(boxes: [BoundingBox]) -> Bool {
+  inner = boxes.map(box => BoundingBox { ..box, width: box.width - 0.5, height: box.height - 0.5 })
+  inner.all(box => inner.count(other => box.overlaps(other)) == 1)
+}
+
+fn fits_a_finger(button: BoundingBox) -> Bool { min(button.width, button.height) >= 24.0 }
+
+const buttons = ".tools button, .desk > :not(.plan) :is(button, label)"
+
+// What's wrong with the page in its window.
+fn flaws(tab: BrowserTab) -> List<Text> {
+  (window, strip) = (tab.bounding_box(css("main")), tab.bounding_box(css(".plan")))
+  parts =
+    tab.bounding_boxes(css("{buttons}, h1, .masthead p, .stage, .plan, .verdict p:not(:empty)"))
+  var found = List<Text>()
+  if not parts.all(part => is_within(part, window)) { found.push("off the screen") }
+  if not are_clear(parts) { found.push("an overlap") }
+  if not tab.bounding_boxes(css(buttons)).all(fits_a_finger) { found.push("a small button") }
+  if tab.overflows_horizontally(css(buttons)) { found.push("a button that's cut off") }
+  if tab.bounding_box(css(".stage")).height < 120.0 { found.push("no room for the works") }
+  if tab.count(css(".plan li")) == 0 { return found }
+
+  // The strip scrolls sideways.
+  for step in tab.bounding_boxes(css(".plan li")) {
+    if not is_within(BoundingBox { ..step, x: strip.x }, strip) { found.push("a step is cut off") }
+  }
+
+  on_steps = tab.bounding_boxes(css(".plan li:nth-child(-n + 3) button"))
+  if not (on_steps.all(fits_a_finger) and are_clear(on_steps)) { found.push("a step's buttons") }
+  found
+}
+
+// The games in which the desk and the masthead have the most to show.
+type Crowd = open_works | odd_job | spoiling | solved
+
+fn set_up(tab: BrowserTab, crowd: Crowd) {
+  match crowd {
+    // The widest step, with a flag and a mark, and the foreman's switch.
+    :open_works => {
+      tab.press("w")
+      saved = tab.stored(:local, "game/Open Works") else panic("a change is saved")
+      tab.store(:local, "game/Open Works", saved.replace(`"count":1`, `"count":100000`))
+      tab.reload()
+
+      // This lays a dead end, and turns into it at the start of the plan.
+      tab.focus(css("canvas"))
+      press_all(tab, "left up shift+right left . enter")
+      expect tab.is_visible("Show me") and tab.is_visible("Pump to here")
+    }
+    :odd_job => {
+      visit_job(tab, 11)
+      tab.click("Show a solution")
+    }
+    :spoiling => {
+      choose(tab, "The Guild's Commission")
+      tab.click("Show a solution")
+      press_all(tab, ". w w w w w w w w w")
+      expect tab.is_visible("Show me") and tab.is_visible("Pump to here")
+    }
+    :solved => {
+      choose(tab, "The Missing Length")
+      click_all(tab, ["Show a solution", "Fast"])
+      pump_to_the_end(tab)
+      expect tab.is_visible("No stars after a solution.")
+    }
+  }
+}
+
+test "in any window, a step and every button are whole, clear of the rest and fit a finger" {
+  set_time_limit(8m)
+  tab = if each(true, false) { open_phone(1280, 800) } else { open_plain_page() }
+  set_up(tab, each(Crowd.all))
+
+  // The layout is tightest where one of the style sheet's ranges begins.
+  var sizes = List<(Int, Int)>(), rng = random.new(1)
+  for width in [320, 360, 412, 468, 568, 640, 672, 720, 769, 960, 1280] {
+    for height in [400, 479, 480, 720] { sizes.push((width, height)) }
+  }
+
+  for _ in 0..12 { sizes.push((rng.between(320, 1000), rng.between(400, 800))) }
+  var faulty = List<Text>()
+  for (width, height) in sizes {
+    tab.resize(width, height)
+    found = Set.of(flaws(tab))
+    for flaw in found { faulty.push("{width} by {height}: {flaw}") }
+  }
+
+  expect faulty.join("; ") == ""
 }
