@@ -31,7 +31,7 @@ main {
 .masthead h1 { margin: 0; font-size: 1.4rem; color: #f4dca0; }
 .masthead p { margin: 0; font-size: 0.9rem; line-height: 1.35; }
 .tools { --gap: 0.25rem; flex-wrap: nowrap; }
-.foreman { margin-inline: 0.5rem; }
+.foreman { flex: none; align-content: center; min-height: 2.1rem; margin-inline: 0.5rem; }
 
 .stage { position: relative; overflow: hidden; border-block: 1px solid #4a3820; }
 .stage canvas { position: absolute; inset: 0; width: 100%; height: 100%; touch-action: none; }
@@ -77,11 +77,11 @@ main {
 /* While a plan is being made, the strip stays scrolled to its newest step. */
 .plan.is-idle { flex-direction: row-reverse; }
 .plan > * { flex: none; }
-.plan p { margin: 0 auto 0 0.4rem; }
+.plan p { flex: initial; margin: 0 auto 0 0.4rem; line-height: 1.1; white-space: normal; }
 .plan ul { display: flex; flex-wrap: nowrap; gap: 0.35rem; margin: 0 auto 0 0; padding: 0; }
 .plan li { position: relative; display: flex; align-items: center; gap: 0.3rem; padding: 0.1rem 0.2rem; border-radius: 2rem; background: #2e251f; }
 .plan li button { width: 1.6rem; min-width: 0; height: 1.8rem; min-height: 0; padding: 0; }
-.plan li > button:first-child { width: 0.6rem; height: 1.1rem; margin-inline-start: 0.4rem; opacity: 0.5; }
+.plan li > button:first-child { width: 1.5rem; margin: 0 -0.3rem 0 0; padding: 0.35rem 0.3rem 0.35rem 0.6rem; background-origin: content-box; background-clip: content-box; opacity: 0.5; }
 
 /* All of a step is its button, apart from the handle and the minus, which lie on top. */
 .plan li > button, .step > * { position: relative; z-index: 1; }
@@ -110,7 +110,7 @@ main {
 .taps .tap { flex-shrink: 1; min-width: 0; }
 .tap { gap: 0.4rem; padding-inline: 0.6rem; font-size: 1.1rem; }
 .switch { grid-area: switch; flex-wrap: nowrap; justify-content: end; }
-.switch .primary { min-width: 7rem; font-size: 1.05rem; }
+.switch .primary { flex: none; min-width: 7rem; font-size: 1.05rem; }
 
 .toasts { --toasts-inset: auto 1rem 8.5rem auto; }
 
@@ -176,23 +176,56 @@ dialog header { display: flex; align-items: center; justify-content: space-betwe
   .taps:has(.tap:nth-child(5)):not(:has(.number)) .tap { font-size: 0.9rem; }
 }
 
-/* Upright works leave only a corner free, beside the tanks. */
-@media (width < 40rem) and (orientation: portrait) {
-  .look-ahead p { flex-direction: column; width: 5.4rem; padding-inline: 0.4em 0; font-size: 0.66rem; }
+/* Upright works leave only a corner free, beside the tanks, and small ones that lie down only an edge. */
+@media (width < 40rem) {
+  .look-ahead p { font-size: 0.66rem; }
+  .labels.upright ~ .look-ahead p { flex-direction: column; width: 5.4rem; padding-inline: 0.4em 0; }
+  .labels:not(.upright) ~ .look-ahead p { padding-block: 0; }
 }
 
-/* A phone on its side has no height to spare. */
+/* On a narrow phone, the pump's switch has to leave room for the verdict. */
+@media (width < 25rem) {
+  .switch button { min-width: 2.25rem; }
+  .switch .icon { width: 2.25rem; }
+  .foreman, .spare { font-size: 0.8rem; }
+  .verdict .tally b { display: inline; margin-inline-end: 0.3em; font-size: 0.7rem; }
+}
+
+/* With the foreman's it can't, so it gets a row of its own. */
+@media (width < 23rem) {
+  .desk:has(.foreman) {
+    grid-template-areas: "plan plan" "taps taps" "verdict marks" "switch switch";
+    .verdict { flex-wrap: nowrap; height: 2.2rem; }
+    .marks span { display: none; }
+    .marks button { width: 2.1rem; min-width: 0; }
+  }
+}
+
+/* A short window has no height to spare, though a mouse's scrollbar needs some under the steps. */
 @media (height < 30rem) {
   .masthead { padding-block: 0.1rem; }
-  .masthead p { order: 0; flex: 3; width: auto; font-size: 0.7rem; line-height: 1.1; }
-  .masthead h1 { flex: none; }
-  .desk { grid-template: "plan marks verdict" "taps taps switch" / minmax(0, 1fr) auto 19rem; gap: 0.15rem 0.5rem; padding-block: 0.2rem; }
-  .verdict { flex-wrap: nowrap; }
-  .plan, .verdict, .taps button, .marks button, .switch button { height: 2.1rem; min-height: 0; }
+  .masthead h1 { flex-basis: 5rem; }
+  .masthead p { font-size: 0.7rem; line-height: 1.1; }
+  .desk { row-gap: 0.15rem; padding-block: 0.2rem; }
+  .tools button, .plan, .taps button, .marks button, .switch button { height: 2.1rem; min-height: 0; }
+  .plan ul { min-height: 0; }
+
+  @media (pointer: fine) { .plan { height: 2.6rem; } }
 }
 
-/* On a small one, the taps also take the room that the pump's switch doesn't need. */
-@media (width < 45rem) and (height < 30rem) {
-  .desk { grid-template: "plan marks verdict verdict" "taps taps taps switch" / minmax(0, 1fr) auto 2rem 16.5rem; }
-  .taps { gap: 0.12rem; }
+/* If it's wide enough, as a phone is on its side, the masthead takes one row and the desk two. */
+@media (height < 30rem) and (width >= 40rem), (height < 25rem) and (width >= 35rem) {
+  .masthead p { order: 0; flex: 3; width: auto; }
+  .masthead h1 { flex: none; }
+  .desk { grid-template: "plan marks verdict" "taps taps switch" / minmax(0, 1fr) auto 19rem; column-gap: 0.5rem; }
+  .verdict { flex-wrap: nowrap; height: 2.1rem; }
+
+  /* In a small one, the strip and the taps take the room that the verdict and the switch don't need. */
+  @media (width < 45rem) {
+    .desk { grid-template: "plan marks marks verdict" "taps taps switch switch" / minmax(0, 1fr) 4.3rem 1.5rem 14.5rem; }
+    .taps { gap: 0.12rem; }
+    .switch .ghost { min-width: 2.1rem; }
+    .switch .icon { width: 2.1rem; }
+    .foreman { margin-inline: 0.2rem; font-size: 0.8rem; }
+  }
 }

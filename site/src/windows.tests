@@ -5,6 +5,7 @@ import ./changing { steps_on }
 import ./games { open_plain_page }
 import ./looking { choose, click_all }
 import ./marks { is_in_strip, press_all }
+import ./puzzles/book
 import ./saving { has_three_stars, pump_to_the_end, visit_job }
 
 with test_tabs
@@ -40,7 +41,7 @@ test "in a small window, a puzzle is planned and pumped by touch alone" {
   for label in ["Add blue", "Add blue", "Flush"] { touch(tab, label) }
   expect is_in_strip(tab, css(".plan li:first-child")) and steps_on(tab) == "2 blue, 12 water"
   touch(tab, "Pump")
-  wait(10s)
+  while tab.is_visible("Pause") { wait(1s) }
   expect has_three_stars(tab)
 }
 
@@ -135,7 +136,7 @@ test "in any window, a step and every button are whole, clear of the rest and fi
 
   // The layout is tightest where one of the style sheet's ranges begins.
   var sizes = List<(Int, Int)>(), rng = random.new(1)
-  for width in [320, 360, 412, 468, 568, 640, 672, 720, 769, 960, 1280] {
+  for width in [320, 360, 368, 400, 468, 568, 640, 720, 769, 960, 1280] {
     for height in [400, 479, 480, 720] { sizes.push((width, height)) }
   }
 
@@ -148,4 +149,34 @@ test "in any window, a step and every button are whole, clear of the rest and fi
   }
 
   expect faulty.join("; ") == ""
+}
+
+test "the smallest window has room for every puzzle's title and brief" {
+  set_time_limit(4m)
+  tab = open_phone(each(320, 640), 400)
+  for docket in book.dockets {
+    choose(tab, docket.title)
+    tab.click("Show a solution")
+    expect (docket.title, flaws(tab).join(", ")) == (docket.title, "")
+  }
+}
+
+test "in the smallest window, a dialog only has to be scrolled down, and a notice covers no button" {
+  set_time_limit(4m)
+  tab = open_phone(320, 400)
+  visit_job(tab, 999)
+  tab.press("w")
+  choose(tab, "Always Full")
+  for opener in ["Puzzles", "How to play"] {
+    touch(tab, opener)
+    inside = tab.bounding_boxes(css("dialog button"))
+    expect inside.all(fits_a_finger) and are_clear(inside)
+    expect is_within(tab.bounding_box(css("dialog")), tab.bounding_box(css("main")))
+    expect not tab.overflows_horizontally(css("dialog"))
+    touch(tab, "Close")
+  }
+
+  press_all(tab, "b b b")
+  expect tab.bounding_boxes(css(".toast button")).all(fits_a_finger)
+  expect are_clear(tab.bounding_boxes(css("{buttons}, .plan, .toast")))
 }
