@@ -3,6 +3,7 @@ import random
 import test_tabs { BrowserTab, css, wait }
 import ./changing { steps_on }
 import ./games { open_plain_page }
+import ./looking { choose }
 import ./marks { press_all }
 
 with test_tabs
@@ -91,4 +92,21 @@ test "a step that's dragged or tapped into place isn't lost to the pump or the f
   wait(3s)
   if is_dragged { tab.pointer_up() } else { tab.tap(css(".plan li:first-child .step")) }
   expect steps_on(tab) == "1 green, 1 orange, 1 yellow, {later}"
+}
+
+test "the pump doesn't wait for a step whose plan went while it was being dragged" {
+  set_time_limit(4m)
+  tab = open_plain_page()
+  choose(tab, "Always Full")
+  press_all(tab, "w b w")
+  tab.hover("Move 1 blue")
+  tab.pointer_down()
+  for x in [100.0, 20.0] { tab.point_at(css(".plan"), x, 20) }
+  tab.press_in("Start over", "enter")
+  tab.pointer_up()
+  press_all(tab, "w b w w")
+  expect steps_on(tab) == "1 water, 1 blue, 2 water"
+  tab.press("p")
+  wait(5s)
+  expect steps_on(tab) == ""
 }

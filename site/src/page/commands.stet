@@ -35,10 +35,16 @@ pub live commands: List<Command<Deed>> = Liquid.all.map(liquid => Command {
     Command { id: Deed.redo, label: "Redo", keys: "mod+shift+z" },
   ]
 
+table changes_plan(deed: Deed) -> Bool {
+  :earlier or :later or :clear_mark or :pump or :wrench => false
+  else => true
+}
+
 var listener = shortcuts.Listener()
 
 pub fn press(key: KeyEvent) {
   deed = @listener.press(key, @commands) else return
+  if session.is_step_held and changes_plan(deed) { return }
   match deed {
     :add(liquid) => session.add(:liquid(liquid))
     :flush => session.add(:flush)

@@ -32,7 +32,8 @@ view Rules() {
   <p>
     <b>"Make a plan, and then pump it. "</b>
     "Add batches, and tap valves between them. Round beads show the future: what's coming to each "
-    "vat, and what will be left in the pipes. A step can be dragged to another place in the plan."
+    "vat, and what will be left in the pipes. A step can be dragged to another place in the plan, "
+    "and the pump waits while it's held."
   </p>
   <p>
     <b>"Tap a step to look ahead. "</b>

@@ -37,6 +37,9 @@ pub var is_running = false
 pub var is_fast = false
 var solutions_seen = Set<Place>()
 
+// A held step's place is a count of the steps before it, so the plan has to stand still under it.
+pub var is_step_held = false
+
 // A run of the pump is one step of the history, from the first beat that changes anything.
 var is_new_run = false
 
@@ -302,6 +305,8 @@ fn try_adding(addition: Addition) -> Bool {
   true
 }
 
+pub fn set_step_held(is_held: Bool) { @is_step_held = is_held }
+
 pub fn reorder(move: Move<Int>) {
   @foreman = none
   rework((edit shift) => move.apply(edit shift.plan.steps, step => step.id))
@@ -398,7 +403,9 @@ action run_pump() {
   skip if running
 
   var last_frame = await Window.next_frame()
-  while @is_running and beat() {
+  loop {
+    while @is_running and @is_step_held { last_frame = await Window.next_frame() }
+    if not @is_running or not beat() { break }
     @progress = 0.0
     while @progress < 1.0 {
       // A hidden tab gets no frames, so the gap is limited.

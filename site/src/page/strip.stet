@@ -1,6 +1,6 @@
 // The strip on the desk that shows the plan's steps, and the mark among them.
 import icons { Icon }
-import extra/sortable { Move, Sortable }
+import extra/sortable { Column, Move }
 import ../rules/grid { Spot }
 import ../rules/plan { Plan, Step }
 import ../scene/paint { center_of }
@@ -33,7 +33,21 @@ fn reorder(move: Move<Int>) {
   session.reorder(move)
 }
 
+live board = sortable.board(
+  [session.shift.plan.steps],
+  step => step.id,
+  step => describe(step),
+  flow: :across,
+  on.move: reorder(value),
+)
+
 pub view Strip() {
+  task report_hold {
+    restart on @board.planned is none
+
+    session.set_step_held(@board.planned is not none)
+  }
+
   task keep_mark_in_view {
     run while session.mark is not none
     restart on session.mark, session.shift.plan, session.is_idle
@@ -62,14 +76,7 @@ pub view Strip() {
 }
 
 view Steps() {
-  <Sortable
-    items={session.shift.plan.steps}
-    id={step => step.id}
-    name={step => describe(step)}
-    label="Plan"
-    flow={:across}
-    on.move={reorder(value)}
-  >
+  <Column board={@board} index={0} label="Plan">
     view row(step) {
       <button
         class="plain step"
@@ -97,7 +104,7 @@ view Steps() {
       </button>
       if @perch is some(perch) and perch.id == step.id { <Mark step={step} passed={perch.passed}/> }
     }
-  </Sortable>
+  </Column>
 }
 
 view Mark(step: Step, passed: Int) {
