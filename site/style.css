@@ -188,11 +188,12 @@ dialog header { display: flex; align-items: center; justify-content: space-betwe
   .switch button { min-width: 2.25rem; }
   .switch .icon { width: 2.25rem; }
   .foreman, .spare { font-size: 0.8rem; }
-  .verdict .tally b { display: inline; margin-inline-end: 0.3em; font-size: 0.7rem; }
 }
 
-/* With the foreman's it can't, so it gets a row of its own. */
+/* On the narrowest, the tally takes one line, and a switch with the foreman's in it a whole row. */
 @media (width < 23rem) {
+  .verdict .tally b { display: inline; margin-inline-end: 0.3em; font-size: 0.7rem; }
+
   .desk:has(.foreman) {
     grid-template-areas: "plan plan" "taps taps" "verdict marks" "switch switch";
     .verdict { flex-wrap: nowrap; height: 2.2rem; }
