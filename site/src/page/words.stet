@@ -9,7 +9,8 @@ import ../rules/works { Stall }
 pub const cannot_save =
   "This browser won't save your games. You can play on, but a reload may lose them."
 
-pub const too_long = "Repeat can't make a plan of more than {max_repeated_length.with_commas()} units and turns."
+pub const too_long =
+  "Repeat can't make a plan of more than {max_repeated_length.with_commas()} units and turns."
 
 pub fn state(stall: Stall) -> Text {
   match stall {
