@@ -1,9 +1,9 @@
 import random
 import test_tabs { BrowserTab, css, in_row, open_blank_tab, open_tab, role, wait }
-import ./looking {
-  choose, click_all, drag_through, hue_at, look, open_page, pixel_at, point_at, tap,
-}
-import ./watching { Watcher }
+import ./test_helpers/canvas { drag_through, hue_at, look, pixel_at, point_at, tap }
+import ./test_helpers/open_page { open_page }
+import ./test_helpers/play_page { choose, click_all }
+import ./test_helpers/watcher { Watcher }
 
 with test_tabs
 

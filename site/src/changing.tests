@@ -1,24 +1,12 @@
 // Tests of changing the plan at the mark.
 import random
-import test_tabs { BrowserTab, css, wait }
-import ./games { game_on, open_plain_page }
-import ./looking { choose, click_all, open_page, tap }
-import ./marks { mark_on, plan_always_full, press_all }
-import ./saving { has_three_stars, plan_on, pump_to_the_end }
+import test_tabs { css, wait }
+import ./test_helpers/canvas { tap }
+import ./test_helpers/open_page { open_page, open_plain_page }
+import ./test_helpers/play_page { choose, click_all, plan_always_full, press_all, pump_to_the_end }
+import ./test_helpers/read_page { flagged_on, game_on, has_three_stars, mark_on, plan_on, steps_on }
 
 with test_tabs
-
-// The plan, as in "1 green, A, 2 water".
-pub fn steps_on(tab: BrowserTab) -> Text {
-  List.filled_by(plan_on(tab).size, i => step_name(tab, i + 1)).join(", ")
-}
-
-pub fn flagged_on(tab: BrowserTab) -> List<Text> { tab.texts(css(".plan li:has(.flag)")) }
-
-fn step_name(tab: BrowserTab, number: Int) -> Text {
-  label = tab.name_of(css(".plan li:nth-child({number}) .step"))
-  label.replace("Mark after ", "").replace("turn of valve ", "")
-}
 
 test "an addition is accepted though later steps would stall, and the mark stops short of that" {
   set_time_limit(4m)

@@ -1,10 +1,11 @@
 // Tests of finding where a plan goes wrong.
 import test_tabs { BrowserTab, css, open_blank_tab, wait }
-import ./changing { flagged_on, steps_on }
-import ./games { open_plain_page }
-import ./looking { choose, click_all, open_page, tap }
-import ./marks { is_in_strip, mark_on, press_all }
-import ./watching { check_bolt }
+import ./test_helpers/boxes { is_in_strip }
+import ./test_helpers/canvas { tap }
+import ./test_helpers/open_page { open_page, open_plain_page }
+import ./test_helpers/play_page { choose, click_all, press_all }
+import ./test_helpers/read_page { flagged_on, mark_on, steps_on }
+import ./test_helpers/watcher { check_bolt }
 
 with test_tabs
 

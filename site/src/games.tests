@@ -1,21 +1,11 @@
 // Tests that what the player has done in a game can be undone, and isn't lost.
 import random
-import test_tabs { BrowserTab, css, open_tab, wait }
-import ./looking { choose, click_all }
+import test_tabs { BrowserTab, css, wait }
+import ./test_helpers/open_page { open_plain_page }
+import ./test_helpers/play_page { choose, click_all }
+import ./test_helpers/read_page { game_on }
 
 with test_tabs
-
-// These tests draw nothing, so they need no GPU.
-pub fn open_plain_page() -> BrowserTab {
-  tab = open_tab("/")
-  tab.set_frame_rate(4)
-  tab
-}
-
-// The title, the plan, the strokes, the tanks and the spare pipe, as the page gives them.
-pub fn game_on(tab: BrowserTab) -> List<Text> {
-  tab.texts(css("h1, .plan li, .tally b, .tap, .spare"))
-}
 
 // In "The Missing Length", this lifts the first piece of the solution.
 fn cut_pipe(tab: BrowserTab) {
@@ -86,7 +76,7 @@ test "a puzzle is still as it was left when it's chosen again" {
 }
 
 // Lays a piece of pipe, pumps a unit, and plans another.
-pub fn do_some_work(tab: BrowserTab) {
+fn do_some_work(tab: BrowserTab) {
   tab.focus(css("canvas"))
   tab.press("left")
   tab.press("shift+down")

@@ -1,6 +1,8 @@
 // Tests of the drags that lay and lift pipe.
 import test_tabs { BrowserTab, css }
-import ./looking { choose, drag_through, open_page, pixel_at, point_at }
+import ./test_helpers/canvas { drag_through, pixel_at, point_at }
+import ./test_helpers/open_page { open_page }
+import ./test_helpers/play_page { choose }
 
 with test_tabs
 

@@ -1,24 +1,13 @@
 // Tests of the mark: moving it, looking at the works there, and pumping to it.
-import test_tabs { BrowserTab, css, wait }
-import ./games { open_plain_page }
-import ./watching { check_bolt }
-import ./looking { choose, click_all, hue_at, look, open_page, point_at, tap }
-import ./saving { has_three_stars, plan_on, pump_to_the_end }
+import test_tabs { css, wait }
+import ./test_helpers/boxes { is_in_strip }
+import ./test_helpers/canvas { hue_at, look, point_at, tap }
+import ./test_helpers/open_page { open_page, open_plain_page }
+import ./test_helpers/play_page { choose, click_all, plan_always_full, press_all, pump_to_the_end }
+import ./test_helpers/read_page { has_three_stars, mark_on, plan_on }
+import ./test_helpers/watcher { check_bolt }
 
 with test_tabs
-
-// What the page says of the mark, as in "After 5 of 14 strokes". It's empty if there's no look
-// ahead.
-pub fn mark_on(tab: BrowserTab) -> Text { tab.texts(css(".look-ahead span")).join("") }
-
-pub fn press_all(tab: BrowserTab, keys: Str) {
-  for key in keys.words() { tab.press(key) }
-}
-
-pub fn plan_always_full(tab: BrowserTab) {
-  choose(tab, "Always Full")
-  click_all(tab, ["Add blue", "Add blue", "Flush"])
-}
 
 test "the mark goes by one unit, with a plug going with its color, and stops at either end" {
   set_time_limit(4m)
@@ -119,11 +108,6 @@ test "a step can still be dragged, which puts no mark after it" {
   expect plan_on(tab) == ["×12", "×2"] and mark_on(tab) == ""
   tab.click("Undo")
   expect plan_on(tab) == ["×2", "×12"] and mark_on(tab) == "After 0 of 14 strokes"
-}
-
-pub fn is_in_strip(tab: BrowserTab, target: Str) -> Bool {
-  (strip, box) = (tab.bounding_box(css(".plan")), tab.bounding_box(target))
-  strip.x <= box.x and box.x + box.width <= strip.x + strip.width
 }
 
 test "the strip keeps the mark in view, and goes back to the plan's end without it" {

@@ -1,10 +1,9 @@
 // Tests of repeating the plan.
 import test_tabs { BrowserTab, css, open_blank_tab, wait }
-import ./changing { steps_on }
-import ./games { game_on, open_plain_page }
-import ./looking { choose, click_all, open_page, tap }
-import ./marks { mark_on, press_all }
-import ./saving { has_three_stars, plan_on, pump_to_the_end, visit_job }
+import ./test_helpers/canvas { tap }
+import ./test_helpers/open_page { open_page, open_plain_page }
+import ./test_helpers/play_page { choose, click_all, press_all, pump_to_the_end, visit_job }
+import ./test_helpers/read_page { game_on, has_three_stars, mark_on, plan_on, steps_on }
 
 with test_tabs
 

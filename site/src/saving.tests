@@ -1,29 +1,12 @@
 // Tests that games outlast a reload.
 import random
-import test_tabs { BrowserTab, css, open_tab, role, wait }
-import ./games { game_on, open_plain_page }
-import ./looking { choose, click_all, open_page }
-import ./watching { Watcher }
+import test_tabs { BrowserTab, css, wait }
+import ./test_helpers/open_page { open_page, open_plain_page }
+import ./test_helpers/play_page { choose, click_all, lay_three_pieces, pump_to_the_end, visit_job }
+import ./test_helpers/read_page { game_on, has_three_stars, jobs_listed, plan_on }
+import ./test_helpers/watcher { Watcher }
 
 with test_tabs
-
-pub fn plan_on(tab: BrowserTab) -> List<Text> { tab.texts(css(".plan li")) }
-
-pub fn pump_to_the_end(tab: BrowserTab) {
-  tab.click("Pump")
-  while tab.is_visible("Pause") { wait(1s) }
-}
-
-pub fn has_three_stars(tab: BrowserTab) -> Bool {
-  expect tab.is_visible("Every order is filled.")
-  tab.count(css(".verdict .rating")) == 1 and tab.name_of(css(".verdict .rating")) == "3 stars"
-}
-
-// In "The Missing Length", this lays three pieces straight down from the capped end.
-pub fn lay_three_pieces(tab: BrowserTab) {
-  tab.focus(css("canvas"))
-  for key in ["left", "left", "shift+down", "shift+down", "shift+down"] { tab.press(key) }
-}
 
 test "the page opens on the game that was last open, with its plan" {
   set_time_limit(4m)
@@ -123,19 +106,6 @@ test "whatever the player has done, in any game, a reload leaves it as it was" {
 }
 
 // ## Odd jobs
-
-// Opens an odd job by its number, as a new visit.
-pub fn visit_job(tab: BrowserTab, number: Int) {
-  tab.store(:session, "last open", "Odd Job {number}")
-  tab.reload()
-}
-
-fn jobs_listed(tab: BrowserTab) -> List<Int> {
-  tab.click("Puzzles")
-  labels = tab.texts(css(".order-book footer button"))
-  tab.click("Close")
-  labels.filter_map(label => (try label.strip_prefix("Back to Odd Job ")).to_int())
-}
 
 test "the ten odd jobs that were last played are kept, and only looking at one drops none" {
   set_time_limit(4m)

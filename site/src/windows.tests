@@ -1,30 +1,13 @@
 // Tests that the page can be used in any window of at least 320 by 400.
 import random
-import test_tabs { BoundingBox, BrowserTab, css, open_blank_tab, wait }
-import ./changing { steps_on }
-import ./games { open_plain_page }
-import ./looking { choose, click_all }
-import ./marks { is_in_strip, press_all }
+import test_tabs { BoundingBox, BrowserTab, css, wait }
 import ./puzzles/book
-import ./saving { has_three_stars, pump_to_the_end, visit_job }
+import ./test_helpers/boxes { are_clear, is_in_strip, is_within }
+import ./test_helpers/open_page { open_phone, open_plain_page }
+import ./test_helpers/play_page { choose, click_all, press_all, pump_to_the_end, visit_job }
+import ./test_helpers/read_page { has_three_stars, steps_on }
 
 with test_tabs
-
-fn open_phone(width: Int, height: Int) -> BrowserTab {
-  tab = open_blank_tab()
-  tab.add_touch_screen()
-  tab.resize(width, height)
-  tab.set_frame_rate(4)
-  tab.visit("/")
-  tab
-}
-
-fn is_within(inner: BoundingBox, outer: BoundingBox) -> Bool {
-  outer.x <= inner.x + 0.5
-    and inner.x + inner.width <= outer.x + outer.width + 0.5
-    and outer.y <= inner.y + 0.5
-    and inner.y + inner.height <= outer.y + outer.height + 0.5
-}
 
 // A test's tap would scroll to a button that a finger can't get to.
 fn touch(tab: BrowserTab, label: Str) {
@@ -59,12 +42,6 @@ test "in a small window, a tap on each of the seven liquids adds that liquid" {
 }
 
 // ## Every size
-
-// Boxes that only touch are clear of each other.
-fn are_clear(boxes: [BoundingBox]) -> Bool {
-  inner = boxes.map(box => BoundingBox { ..box, width: box.width - 0.5, height: box.height - 0.5 })
-  inner.all(box => inner.count(other => box.overlaps(other)) == 1)
-}
 
 fn fits_a_finger(button: BoundingBox) -> Bool { min(button.width, button.height) >= 24.0 }
 

@@ -1,6 +1,7 @@
 // Follows a game on the page, to see that the bolts get what's shown as coming to them.
 import test_tabs { BrowserTab, css, wait }
-import ./looking { hue_at, look }
+import ./canvas { hue_at, look }
+import ./read_page { read_coming }
 
 // For each vat, the names of the units that are shown as coming, and of those that have left the
 // front of that row.
@@ -76,18 +77,4 @@ fn check_cloth(tab: BrowserTab, row: F32, bolt: [Text]) {
   if east > -6.2 {
     expect hue_at(tab, min(east - 0.1, -1.2), row + 0.14) is "white" | "gray"
   }
-}
-
-// Each label is like "Coming : 2 red, 1 water".
-pub fn read_coming(tab: BrowserTab) -> List<List<Text>> {
-  tab.texts(css(".coming")).map(label => {
-    batches = label.strip_prefix("Coming : ") else panic("{label} isn't a preview")
-    var units = List<Text>()
-    for batch in batches.split_text(", ") {
-      (count, some(name)) = batch.cut(' ') else continue
-      units.grow_by(count.to_int() else panic("{batch} isn't a batch"), name)
-    }
-
-    units
-  })
 }

@@ -1,29 +1,7 @@
-// What the page's tests use to open the works, and to look at places in it.
+// Looks at places in the works, and points at them. These need a page that has a GPU.
 import shading { vec2 }
-import test_tabs { BrowserTab, css, open_blank_tab, wait }
-import ./scene/lens { Lens }
-
-// Drawing is slow in a test, so nothing is drawn except by `look`.
-pub fn open_page(width: Int = 1000, height: Int = 660) -> BrowserTab {
-  tab = open_blank_tab()
-  tab.add_gpu()
-  tab.resize(width, height)
-  tab.set_frame_rate(8)
-  tab.visit("/")
-  tab.set_gpu_drawing(false)
-  wait(250ms)
-  tab
-}
-
-pub fn choose(tab: BrowserTab, title: Str) {
-  tab.click("Puzzles")
-  tab.click(css(".docket", showing: title))
-  wait(250ms)
-}
-
-pub fn click_all(tab: BrowserTab, labels: [Str]) {
-  for label in labels { tab.click(label) }
-}
+import test_tabs { BrowserTab, css, wait }
+import ../scene/lens { Lens }
 
 // Draws a couple of frames, and checks them.
 pub fn look(tab: BrowserTab, check: fn()) {
