@@ -1,7 +1,7 @@
 import random
-import test_tabs { BrowserTab, css, in_row, open_blank_tab, open_tab, role, wait }
+import test_tabs { BrowserTab, css, in_row, open_blank_tab, role, wait }
 import ./test_helpers/canvas { drag_through, hue_at, look, pixel_at, point_at, tap }
-import ./test_helpers/open_page { open_page }
+import ./test_helpers/open_page { open_gpu_page, open_plain_page }
 import ./test_helpers/play_page { choose, click_all }
 import ./test_helpers/watcher { Watcher }
 
@@ -9,7 +9,7 @@ with test_tabs
 
 test "the page opens on the foreman at work, until the player takes over" {
   set_time_limit(8m)
-  tab = open_page()
+  tab = open_gpu_page()
   look(tab, () => {
     tanks = [2, 3, 4, 5, 6, 7].map(row => hue_at(tab, 12.2, F32(row)))
     expect tanks == ["red", "orange", "yellow", "green", "blue", "violet"]
@@ -41,7 +41,7 @@ test "the page opens on the foreman at work, until the player takes over" {
 test "a puzzle is previewed, pumped and scored, lying down or standing up" {
   set_time_limit(8m)
   (width, height) = each((1000, 660), (640, 1100))
-  tab = open_page(width, height)
+  tab = open_gpu_page(width, height)
   choose(tab, "Always Full")
   click_all(tab, ["Add blue", "Add blue", "Flush"])
   expect tab.is_disabled("Add blue") and tab.is_visible("This plan fills every order.")
@@ -79,7 +79,7 @@ test "a puzzle is previewed, pumped and scored, lying down or standing up" {
 
 test "a valve sends a batch elsewhere, and a plan that would spoil an order says so" {
   set_time_limit(8m)
-  tab = open_page()
+  tab = open_gpu_page()
   choose(tab, "Yesterday's Leavings")
   tab.click("Flush")
   expect tab.is_visible("This plan would spoil order 1.")
@@ -102,7 +102,7 @@ test "a valve sends a batch elsewhere, and a plan that would spoil an order says
 
 test "the pump won't push clashing colors together, and a warning shows where" {
   set_time_limit(8m)
-  tab = open_page()
+  tab = open_gpu_page()
   choose(tab, "Keep Them Apart")
   tab.click("Add water")
   tap(tab, 4, 4)
@@ -115,7 +115,7 @@ test "the pump won't push clashing colors together, and a warning shows where" {
 
 test "pipe is laid by dragging or by the keys, bridges what it crosses, and can be lifted" {
   set_time_limit(8m)
-  tab = open_page()
+  tab = open_gpu_page()
   choose(tab, "Over the Top")
   click_all(tab, ["Add water", "Pump"])
   wait(1s)
@@ -148,7 +148,7 @@ test "pipe is laid by dragging or by the keys, bridges what it crosses, and can 
 
 test "the bolts get what's shown, though the plan and the pipes change while the pump runs" {
   set_time_limit(8m)
-  tab = open_page()
+  tab = open_gpu_page()
   choose(tab, "A Valve of Your Own")
   click_all(tab, ["Add yellow", "Flush"])
   var watcher = Watcher(tab)
@@ -197,7 +197,7 @@ test "the bolts get what's shown, though the plan and the pipes change while the
 test "the bolts get what's shown, while the player meddles at random" {
   set_time_limit(8m)
   var rng = random.new(each(1, 2))
-  tab = open_page()
+  tab = open_gpu_page()
   choose(tab, "A Valve of Your Own")
   click_all(tab, ["Show a solution", "Fast"])
   var watcher = Watcher(tab)
@@ -233,8 +233,7 @@ fn mend_and_pump(tab: BrowserTab, edit watcher: Watcher) {
 
 test "stars are kept after a reload, and a solution that's been shown earns none" {
   set_time_limit(4m)
-  tab = open_tab("/")
-  tab.set_frame_rate(4)
+  tab = open_plain_page()
   choose(tab, "Always Full")
   click_all(tab, ["Add water", "Add blue", "Add blue", "Flush", "Pump"])
   wait(15s)
@@ -250,8 +249,7 @@ test "stars are kept after a reload, and a solution that's been shown earns none
 
 test "a solution that's copied by hand after starting over earns no stars" {
   set_time_limit(4m)
-  tab = open_tab("/")
-  tab.set_frame_rate(4)
+  tab = open_plain_page()
   choose(tab, "Always Full")
   click_all(tab, ["Show a solution", "Start over", "Add blue", "Add blue", "Flush", "Fast", "Pump"])
   wait(6s)
@@ -260,8 +258,7 @@ test "a solution that's copied by hand after starting over earns no stars" {
 
 test "no detour makes the page forget a solution, which costs only its own puzzle's stars" {
   set_time_limit(4m)
-  tab = open_tab("/")
-  tab.set_frame_rate(4)
+  tab = open_plain_page()
   shown = each("Always Full", "The Siding")
   choose(tab, shown)
   click_all(tab, ["Show a solution", each("Undo", "Start over")])
@@ -280,9 +277,8 @@ test "no detour makes the page forget a solution, which costs only its own puzzl
 
 test "a puzzle keeps its best stars, whichever tab earned them" {
   set_time_limit(4m)
-  (first, second) = (open_tab("/"), open_tab("/"))
+  (first, second) = (open_plain_page(), open_plain_page())
   for tab in [first, second] {
-    tab.set_frame_rate(4)
     choose(tab, "Always Full")
     tab.click("Fast")
   }
@@ -306,8 +302,7 @@ test "a puzzle keeps its best stars, whichever tab earned them" {
 
 test "a tab that hasn't heard of a better result doesn't save over it" {
   set_time_limit(4m)
-  tab = open_tab("/")
-  tab.set_frame_rate(4)
+  tab = open_plain_page()
   choose(tab, "Always Full")
   tab.store(:local, "ledger", `{"stars":{"Always Full":3}}`, is_heard: false)
   click_all(tab, ["Add water", "Add blue", "Add blue", "Flush", "Fast", "Pump"])
@@ -332,8 +327,7 @@ test "going back, starting over or asking for a solution stops the pump" {
     ("Start over", []),
     ("Show a solution", ["×2", "×12"]),
   )
-  tab = open_tab("/")
-  tab.set_frame_rate(4)
+  tab = open_plain_page()
   choose(tab, "Always Full")
   click_all(tab, ["Add blue", "Add blue", "Flush", "Pump"])
   wait(2s)
@@ -347,8 +341,7 @@ test "going back, starting over or asking for a solution stops the pump" {
 
 test "undo sends the foreman away, and never reaches back into another game" {
   set_time_limit(4m)
-  tab = open_tab("/")
-  tab.set_frame_rate(4)
+  tab = open_plain_page()
   click_all(tab, ["Add red", "Foreman"])
   wait(2s)
   expect tab.is_checked("Foreman") and tab.is_visible("Pause")
@@ -363,8 +356,7 @@ test "undo sends the foreman away, and never reaches back into another game" {
 
 test "a plan can be typed, and put in another order" {
   set_time_limit(4m)
-  tab = open_tab("/")
-  tab.set_frame_rate(4)
+  tab = open_plain_page()
   choose(tab, "A Plug of Water")
   for key in ["r", "r", "g", "g", "g", "backspace"] { tab.press(key) }
   expect tab.is_visible("Shorten 2 red") and tab.is_visible("Shorten 2 green")
@@ -384,7 +376,7 @@ test "a plan can be typed, and put in another order" {
 
 test "the wrench is put away when another puzzle is opened" {
   set_time_limit(4m)
-  tab = open_tab("/")
+  tab = open_plain_page()
   tab.click("Lift pipe")
   expect tab.attribute("Lift pipe", "aria-pressed") == "true"
   choose(tab, "Salvage")
@@ -393,8 +385,7 @@ test "the wrench is put away when another puzzle is opened" {
 
 test "the pump keeps going with the sound on" {
   set_time_limit(4m)
-  tab = open_tab("/")
-  tab.set_frame_rate(4)
+  tab = open_plain_page()
   choose(tab, "Always Full")
   click_all(tab, ["Sound", "Show a solution", "Pump"])
   wait(12s)
@@ -404,15 +395,14 @@ test "the pump keeps going with the sound on" {
 
 test "the help names the colors that clash" {
   set_time_limit(4m)
-  tab = open_tab("/")
+  tab = open_plain_page()
   tab.click("How to play")
   expect tab.texts(css(".clashes li")) == ["red and green", "orange and blue", "yellow and violet"]
 }
 
 test "one odd job leads to another" {
   set_time_limit(4m)
-  tab = open_tab("/")
-  tab.set_frame_rate(4)
+  tab = open_plain_page()
   click_all(tab, ["Puzzles", "Take an odd job", "Show a solution", "Fast", "Pump"])
   title = tab.texts(css("h1"))
   wait(20s)
@@ -422,7 +412,7 @@ test "one odd job leads to another" {
 
 test "the desk fits a phone, even when it has a warning to give" {
   set_time_limit(4m)
-  tab = open_tab("/")
+  tab = open_plain_page()
   tab.resize(390, 800)
   choose(tab, "The Missing Length")
   remark = tab.bounding_box(css(".verdict p", text: "The open pipe reaches no vat."))
@@ -445,8 +435,7 @@ fn type_solution(tab: BrowserTab) {
 
 test "on a phone, the stars leave room for the count of strokes" {
   set_time_limit(4m)
-  tab = open_tab("/")
-  tab.set_frame_rate(4)
+  tab = open_plain_page()
   tab.resize(360, 700)
   choose(tab, "The Missing Length")
   type_solution(tab)
@@ -457,8 +446,7 @@ test "on a phone, the stars leave room for the count of strokes" {
 
 test "the verdict stays on a phone's screen at every stage of a game" {
   set_time_limit(4m)
-  tab = open_tab("/")
-  tab.set_frame_rate(4)
+  tab = open_plain_page()
   tab.resize(360, 700)
   choose(tab, "The Missing Length")
   tab.click("Fast")
@@ -474,7 +462,7 @@ test "the verdict stays on a phone's screen at every stage of a game" {
 
 test "on a phone, an order's number is clear of its first square" {
   set_time_limit(8m)
-  tab = open_page(360, 700)
+  tab = open_gpu_page(360, 700)
   choose(tab, "Always Full")
   caption = tab.bounding_box(css(".order"))
   expect caption.y + caption.height <= tab.bounding_box(css("canvas")).y + pixel_at(tab, -5.95, 4).1
@@ -482,7 +470,7 @@ test "on a phone, an order's number is clear of its first square" {
 
 test "at any size, every caption lies between the canvas's edge and its row of tokens" {
   set_time_limit(8m)
-  tab = open_page()
+  tab = open_gpu_page()
   choose(tab, "The Guild's Commission")
   for (width, height) in [(320, 640), (360, 700), (430, 900), (740, 360), (500, 700), (1400, 900)] {
     tab.resize(width, height)
@@ -500,7 +488,7 @@ test "at any size, every caption lies between the canvas's edge and its row of t
 
 test "a stroke is drawn as it happens, and a lost GPU loses nothing else" {
   set_time_limit(8m)
-  tab = open_page()
+  tab = open_gpu_page()
   choose(tab, "Always Full")
   tab.click("Add blue")
   tab.lose_gpu(missing_for: 1s)
@@ -516,12 +504,11 @@ test "a stroke is drawn as it happens, and a lost GPU loses nothing else" {
 
 test "a browser with no GPU is told so" {
   set_time_limit(4m)
-  expect open_tab("/").is_visible("This page needs WebGPU to draw the works.")
+  expect open_plain_page().is_visible("This page needs WebGPU to draw the works.")
 }
 
 test "clicking about at random never breaks the page" {
   set_time_limit(8m)
-  tab = open_tab("/")
-  tab.set_frame_rate(4)
+  tab = open_plain_page()
   tab.run_random_steps(120)
 }

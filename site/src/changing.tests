@@ -2,7 +2,7 @@
 import random
 import test_tabs { css, wait }
 import ./test_helpers/canvas { tap }
-import ./test_helpers/open_page { open_page, open_plain_page }
+import ./test_helpers/open_page { open_gpu_page, open_plain_page }
 import ./test_helpers/play_page { choose, click_all, plan_always_full, press_all, pump_to_the_end }
 import ./test_helpers/read_page { flagged_on, game_on, has_three_stars, mark_on, plan_on, steps_on }
 
@@ -45,7 +45,7 @@ test "a flush clears the pipes as they'll be at the mark, and undo and redo brin
 
 test "a puzzle is solved by tapping a valve inside its batches" {
   set_time_limit(8m)
-  tab = open_page()
+  tab = open_gpu_page()
   choose(tab, "Yesterday's Leavings")
   press_all(tab, "g g y f")
   expect steps_on(tab) == "2 green, 1 yellow, 16 water"
@@ -69,7 +69,7 @@ test "a puzzle is solved by tapping a valve inside its batches" {
 
 test "an addition that would stall is refused, and a full circle makes a batch whole again" {
   set_time_limit(8m)
-  tab = open_page()
+  tab = open_gpu_page()
   choose(tab, "Keep Them Apart")
   press_all(tab, "w w w . .")
   tap(tab, 4, 4)

@@ -1,8 +1,8 @@
 // Tests of finding where a plan goes wrong.
-import test_tabs { BrowserTab, css, open_blank_tab, wait }
+import test_tabs { BrowserTab, css, wait }
 import ./test_helpers/boxes { is_in_strip }
 import ./test_helpers/canvas { tap }
-import ./test_helpers/open_page { open_page, open_plain_page }
+import ./test_helpers/open_page { open_gpu_page, open_plain_page }
 import ./test_helpers/play_page { choose, click_all, press_all }
 import ./test_helpers/read_page { flagged_on, mark_on, steps_on }
 import ./test_helpers/watcher { check_bolt }
@@ -11,7 +11,7 @@ with test_tabs
 
 test "the verdict names the order that would be spoiled soonest, and shows where" {
   set_time_limit(8m)
-  tab = open_page()
+  tab = open_gpu_page()
   choose(tab, "Two Customers")
   tap(tab, 3, 4)
   press_all(tab, "w w w w w w w")
@@ -25,13 +25,7 @@ test "the verdict names the order that would be spoiled soonest, and shows where
 
 test "on a phone, a step that's one short is found and mended, and the mark isn't saved" {
   set_time_limit(8m)
-  tab = open_blank_tab()
-  tab.add_touch_screen()
-  tab.add_gpu()
-  tab.resize(390, 800)
-  tab.set_frame_rate(8)
-  tab.visit("/")
-  tab.set_gpu_drawing(false)
+  tab = open_gpu_page(390, 800, has_touch: true)
   choose(tab, "The Guild's Commission")
   tab.tap("Show a solution")
   solution = steps_on(tab)

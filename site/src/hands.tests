@@ -1,14 +1,14 @@
 // Tests of the drags that lay and lift pipe.
 import test_tabs { BrowserTab, css }
 import ./test_helpers/canvas { drag_through, pixel_at, point_at }
-import ./test_helpers/open_page { open_page }
+import ./test_helpers/open_page { open_gpu_page }
 import ./test_helpers/play_page { choose }
 
 with test_tabs
 
 test "a quick drag of the wrench lifts the pieces that the pointer skipped" {
   set_time_limit(8m)
-  tab = open_page()
+  tab = open_gpu_page()
   choose(tab, "A Valve of Your Own")
   drag_through(tab, [(5, 5), (5, 7), (0, 7)])
   tab.click("Lift pipe")
@@ -18,7 +18,7 @@ test "a quick drag of the wrench lifts the pieces that the pointer skipped" {
 
 test "a drag lays or lifts the same pipe, however far apart the pointer's reports are" {
   set_time_limit(8m)
-  tab = open_page()
+  tab = open_gpu_page()
   choose(tab, "The Missing Length")
   capped_end = (F32(8), F32(2))
   line = List.filled_by(5, i => (F32(8), F32(3 + i)))
@@ -37,7 +37,7 @@ test "a drag lays or lifts the same pipe, however far apart the pointer's report
 
 test "a resting finger doesn't draw pipe from where another one taps" {
   set_time_limit(8m)
-  tab = open_page()
+  tab = open_gpu_page()
   choose(tab, "The Missing Length")
   (resting, tapped) = (pixel_at(tab, 8, 6), pixel_at(tab, 8, 2))
   tab.finger_down(css("canvas"), resting.0, resting.1, finger: 1)
@@ -110,7 +110,7 @@ fn brush_against(tab: BrowserTab, tool: Tool) {
 
 test "a drag follows whatever began it, and nothing else can steer or end it" {
   set_time_limit(8m)
-  tab = open_page()
+  tab = open_gpu_page()
   choose(tab, "The Missing Length")
   for tool in [Tool.mouse, :keys, :finger(1)] {
     for other in [Tool.mouse, :keys, :finger(2)] {
@@ -127,7 +127,7 @@ test "a drag follows whatever began it, and nothing else can steer or end it" {
 
 test "a puzzle with no spare pipe says so, and one whose pipe is used up names the wrench" {
   set_time_limit(8m)
-  tab = open_page()
+  tab = open_gpu_page()
   choose(tab, "Always Full")
   drag_through(tab, [(3, 4), (3, 6)])
   expect tab.has_text(css(".toast"), "This puzzle has no pipe to lay.")

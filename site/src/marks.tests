@@ -2,7 +2,7 @@
 import test_tabs { css, wait }
 import ./test_helpers/boxes { is_in_strip }
 import ./test_helpers/canvas { hue_at, look, point_at, tap }
-import ./test_helpers/open_page { open_page, open_plain_page }
+import ./test_helpers/open_page { open_gpu_page, open_plain_page }
 import ./test_helpers/play_page { choose, click_all, plan_always_full, press_all, pump_to_the_end }
 import ./test_helpers/read_page { has_three_stars, mark_on, plan_on }
 import ./test_helpers/watcher { check_bolt }
@@ -36,7 +36,7 @@ test "the mark goes by one unit, with a plug going with its color, and stops at 
 
 test "clicking a step shows the works as they'll be after it, and earns nothing" {
   set_time_limit(8m)
-  tab = open_page()
+  tab = open_gpu_page()
   plan_always_full(tab)
   tab.click("Mark after 2 blue")
   expect mark_on(tab) == "After 2 of 14 strokes" and tab.texts(css(".tap .number")) == ["0"]
@@ -74,7 +74,7 @@ test "clicking a step shows the works as they'll be after it, and earns nothing"
 
 test "Pump to here stops at the mark, with the cloth that was shown there" {
   set_time_limit(8m)
-  tab = open_page()
+  tab = open_gpu_page()
   plan_always_full(tab)
   click_all(tab, ["Mark after 2 blue", "Later", "Later", "Later"])
   expect mark_on(tab) == "After 5 of 14 strokes"
@@ -153,7 +153,7 @@ test "a step that's moved stays in view, though that clears the mark" {
 
 test "the valves are shown as they'll be at the mark, with no beads beside the pipes" {
   set_time_limit(8m)
-  tab = open_page()
+  tab = open_gpu_page()
   choose(tab, "Yesterday's Leavings")
   tap(tab, 4, 4)
   press_all(tab, "g g y w")
@@ -245,7 +245,7 @@ test "the foreman has no mark while he works, and calling him clears it" {
 
 test "pipework, reordering, starting over, a solution and choosing a game all clear the mark" {
   set_time_limit(8m)
-  tab = open_page()
+  tab = open_gpu_page()
   choose(tab, "A Valve of Your Own")
   for way in ["lay", "wrench", "lift", "reorder", "Start over", "Show a solution", "choose"] {
     click_all(tab, ["Show a solution", "Earlier"])

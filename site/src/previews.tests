@@ -3,7 +3,7 @@ import test_tabs { BrowserTab, css, wait }
 import ./rules/liquid { Liquid }
 import ./scene/forecast { beads_for }
 import ./test_helpers/canvas { hue_at, look, tap }
-import ./test_helpers/open_page { open_page }
+import ./test_helpers/open_page { open_gpu_page }
 import ./test_helpers/play_page { choose, press_all }
 import ./test_helpers/read_page { read_coming }
 
@@ -41,7 +41,7 @@ fn check_rows(tab: BrowserTab) -> (Int, Int) {
 test "a long pattern's first beads can be told apart, and the rest are counted" {
   set_time_limit(8m)
   (width, height) = each((1280, 800), (390, 844))
-  tab = open_page(width, height)
+  tab = open_gpu_page(width, height)
   press_all(tab, "r o y g b v d d d d d")
   wait(1s)
   (beads, units) = check_rows(tab)
@@ -51,7 +51,7 @@ test "a long pattern's first beads can be told apart, and the rest are counted" 
 test "48 beads all show, with no count, and one more unit brings the count" {
   set_time_limit(8m)
   (width, height) = each((1280, 800), (390, 844))
-  tab = open_page(width, height)
+  tab = open_gpu_page(width, height)
 
   // After a water, the first red needs no plug.
   press_all(tab, "w p")
@@ -65,7 +65,7 @@ test "48 beads all show, with no count, and one more unit brings the count" {
 test "each vat's row and count follow the mark and the pump, and the count is on the canvas" {
   set_time_limit(8m)
   (width, height) = each((1000, 660), (320, 640))
-  tab = open_page(width, height)
+  tab = open_gpu_page(width, height)
   choose(tab, "Two Customers")
   press_all(tab, "w w w w w w w d d d")
   tap(tab, 3, 4)

@@ -1,7 +1,7 @@
 // Tests of repeating the plan.
-import test_tabs { BrowserTab, css, open_blank_tab, wait }
+import test_tabs { BrowserTab, css, wait }
 import ./test_helpers/canvas { tap }
-import ./test_helpers/open_page { open_page, open_plain_page }
+import ./test_helpers/open_page { open_gpu_page, open_phone, open_plain_page }
 import ./test_helpers/play_page { choose, click_all, press_all, pump_to_the_end, visit_job }
 import ./test_helpers/read_page { game_on, has_three_stars, mark_on, plan_on, steps_on }
 
@@ -95,7 +95,7 @@ test "a copy goes in inside a batch, though later steps would then stall" {
 
 test "a turn is copied though the valve already points that way, and an order may be spoiled" {
   set_time_limit(8m)
-  tab = open_page()
+  tab = open_gpu_page()
   choose(tab, "Two Customers")
   tab.click("Add water")
   tap(tab, 3, 4)
@@ -107,7 +107,7 @@ test "a turn is copied though the valve already points that way, and an order ma
 
 test "a turn is copied though the valve has just been turned, and a reload keeps both" {
   set_time_limit(8m)
-  tab = open_page()
+  tab = open_gpu_page()
   choose(tab, "Two Customers")
   tap(tab, 3, 4)
   click_all(tab, ["Add water", "Add water"])
@@ -123,7 +123,7 @@ test "a turn is copied though the valve has just been turned, and a reload keeps
 
 test "a copy that would bring clashing colors together is refused" {
   set_time_limit(8m)
-  tab = open_page()
+  tab = open_gpu_page()
   choose(tab, "Keep Them Apart")
   tab.click("Add water")
   tap(tab, 4, 4)
@@ -193,7 +193,7 @@ const too_long = "Repeat can't make a plan of more than 2,000 units and turns."
 
 test "a copy that would take the plan past 2,000 is refused, and a reload loses nothing" {
   set_time_limit(8m)
-  tab = open_page()
+  tab = open_gpu_page()
   choose(tab, "Two Customers")
   for _ in 0..2 {
     tap(tab, 3, 4)
@@ -231,11 +231,7 @@ test "the limit counts the steps after the mark, and is for Repeat alone" {
 
 test "on a phone, three taps make eight rounds of a pattern in the open works" {
   set_time_limit(4m)
-  tab = open_blank_tab()
-  tab.add_touch_screen()
-  tab.resize(320, 640)
-  tab.set_frame_rate(4)
-  tab.visit("/")
+  tab = open_phone(320, 640)
   expect tab.is_disabled("Repeat")
   for button in ["Add red", "Add red", "Add yellow", "Repeat", "Repeat", "Repeat"] {
     tab.tap(button)

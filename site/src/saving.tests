@@ -1,7 +1,7 @@
 // Tests that games outlast a reload.
 import random
 import test_tabs { BrowserTab, css, wait }
-import ./test_helpers/open_page { open_page, open_plain_page }
+import ./test_helpers/open_page { open_gpu_page, open_plain_page }
 import ./test_helpers/play_page { choose, click_all, lay_three_pieces, pump_to_the_end, visit_job }
 import ./test_helpers/read_page { game_on, has_three_stars, jobs_listed, plan_on }
 import ./test_helpers/watcher { Watcher }
@@ -22,7 +22,7 @@ test "the page opens on the game that was last open, with its plan" {
 
 test "a game that was pumping comes back stopped, and then delivers what it had shown" {
   set_time_limit(8m)
-  tab = open_page()
+  tab = open_gpu_page()
   choose(tab, "Always Full")
   click_all(tab, ["Add blue", "Add blue", "Flush"])
   var watcher = Watcher(tab)
