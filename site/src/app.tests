@@ -3,6 +3,7 @@ import test_tabs { BrowserTab, css, in_row, open_blank_tab, role, wait }
 import ./test_helpers/canvas { drag_through, hue_at, look, pixel_at, point_at, tap }
 import ./test_helpers/open_page { open_gpu_page, open_plain_page }
 import ./test_helpers/play_page { choose, click_all }
+import ./test_helpers/read_page { plan_on, step_count }
 import ./test_helpers/watcher { Watcher }
 
 with test_tabs
@@ -28,13 +29,13 @@ test "the page opens on the foreman at work, until the player takes over" {
 
   click_all(tab, ["Add red", "Add red", "Add red", "Shorten 3 red"])
   tap(tab, 12, 6)
-  expect not tab.is_checked("Foreman") and tab.texts(css(".plan li")) == ["×2", "×1"]
+  expect not tab.is_checked("Foreman") and plan_on(tab) == "2 red, 1 blue"
   tab.click("Undo")
-  expect tab.texts(css(".plan li")) == ["×2"]
+  expect plan_on(tab) == "2 red"
   tab.click("Redo")
   tab.click("Pump")
   wait(4s)
-  expect tab.is_disabled("Pump") and tab.count(css(".plan li")) == 0
+  expect tab.is_disabled("Pump") and step_count(tab) == 0
   look(tab, () => { expect hue_at(tab, 10.05, 4.2) == "blue" })
 }
 
@@ -91,7 +92,7 @@ test "a valve sends a batch elsewhere, and a plan that would spoil an order says
   tab.click("Undo")
   tap(tab, 4, 4)
   click_all(tab, ["Add green", "Add green", "Add yellow", "Add water"])
-  expect tab.texts(css(".plan li")) == ["A", "×2", "×1", "×1"]
+  expect plan_on(tab) == "A, 2 green, 1 yellow, 1 water"
   expect tab.texts(css(".coming")) == ["Coming : nothing", "Coming : 4 water"]
   look(tab, () => {
     // The valve bends south, and beads show that violet will be in the south branch.
@@ -107,7 +108,7 @@ test "the pump won't push clashing colors together, and a warning shows where" {
   tab.click("Add water")
   tap(tab, 4, 4)
   tab.click("Add water")
-  expect tab.texts(css(".plan li")) == ["×1", "A"]
+  expect plan_on(tab) == "1 water, A"
   expect tab.has_text(css(".verdict"), "Clashing colors would meet.")
   expect tab.has_text(css(".toast"), "Clashing colors would meet.")
   look(tab, () => { expect hue_at(tab, 4.11, 3.5) == "dark" })
@@ -322,21 +323,18 @@ test "stars that an earlier visit saved are read back" {
 
 test "going back, starting over or asking for a solution stops the pump" {
   set_time_limit(4m)
-  (button, plan) = each<(Str, List<Text>)>(
-    ("Undo", ["×2", "×12"]),
-    ("Start over", []),
-    ("Show a solution", ["×2", "×12"]),
-  )
+  (button, plan) =
+    each(("Undo", "2 blue, 12 water"), ("Start over", ""), ("Show a solution", "2 blue, 12 water"))
   tab = open_plain_page()
   choose(tab, "Always Full")
   click_all(tab, ["Add blue", "Add blue", "Flush", "Pump"])
   wait(2s)
-  expect tab.is_visible("Pause") and tab.count(css(".plan li")) == 1
+  expect tab.is_visible("Pause") and step_count(tab) == 1
 
   tab.click(button)
   expect not tab.is_visible("Pause")
   wait(3s)
-  expect tab.texts(css(".plan li")) == plan and tab.is_visible("Pump")
+  expect plan_on(tab) == plan and tab.is_visible("Pump")
 }
 
 test "undo sends the foreman away, and never reaches back into another game" {
@@ -347,7 +345,7 @@ test "undo sends the foreman away, and never reaches back into another game" {
   expect tab.is_checked("Foreman") and tab.is_visible("Pause")
   tab.click("Undo")
   wait(2s)
-  expect not tab.is_checked("Foreman") and tab.texts(css(".plan li")) == ["×1"]
+  expect not tab.is_checked("Foreman") and plan_on(tab) == "1 red"
 
   expect tab.is_enabled("Undo") and tab.is_enabled("Redo")
   choose(tab, "Always Full")

@@ -4,7 +4,7 @@ import test_tabs { css, wait }
 import ./test_helpers/canvas { tap }
 import ./test_helpers/open_page { open_gpu_page, open_plain_page }
 import ./test_helpers/play_page { choose, click_all, plan_always_full, press_all, pump_to_the_end }
-import ./test_helpers/read_page { flagged_on, game_on, has_three_stars, mark_on, plan_on, steps_on }
+import ./test_helpers/read_page { flagged_on, game_on, has_three_stars, mark_on, plan_on }
 
 with test_tabs
 
@@ -15,7 +15,7 @@ test "an addition is accepted though later steps would stall, and the mark stops
   tab.click("Later")
   expect mark_on(tab) == "After 0 of 14 strokes" and tab.texts(css(".tap .number")) == ["2"]
   tab.click("Add blue")
-  expect steps_on(tab) == "3 blue, 12 water" and mark_on(tab) == "After 1 of 2 strokes"
+  expect plan_on(tab) == "3 blue, 12 water" and mark_on(tab) == "After 1 of 2 strokes"
   expect tab.is_visible("There's no more blue.")
 
   tab.click("Show me")
@@ -27,7 +27,7 @@ test "an addition is accepted though later steps would stall, and the mark stops
   }
 
   tab.press("backspace")
-  expect steps_on(tab) == "2 blue, 12 water" and mark_on(tab) == "After 1 of 14 strokes"
+  expect plan_on(tab) == "2 blue, 12 water" and mark_on(tab) == "After 1 of 14 strokes"
 }
 
 test "a flush clears the pipes as they'll be at the mark, and undo and redo bring their marks" {
@@ -36,11 +36,11 @@ test "a flush clears the pipes as they'll be at the mark, and undo and redo brin
   choose(tab, "A Plug of Water")
   press_all(tab, "g r r")
   click_all(tab, ["Mark after 1 green", "Flush"])
-  expect steps_on(tab) == "1 green, 13 water, 2 red" and mark_on(tab) == "After 14 of 16 strokes"
+  expect plan_on(tab) == "1 green, 13 water, 2 red" and mark_on(tab) == "After 14 of 16 strokes"
   tab.click("Undo")
-  expect steps_on(tab) == "1 green, 2 red" and mark_on(tab) == "After 1 of 4 strokes"
+  expect plan_on(tab) == "1 green, 2 red" and mark_on(tab) == "After 1 of 4 strokes"
   tab.click("Redo")
-  expect steps_on(tab) == "1 green, 13 water, 2 red" and mark_on(tab) == "After 14 of 16 strokes"
+  expect plan_on(tab) == "1 green, 13 water, 2 red" and mark_on(tab) == "After 14 of 16 strokes"
 }
 
 test "a puzzle is solved by tapping a valve inside its batches" {
@@ -48,7 +48,7 @@ test "a puzzle is solved by tapping a valve inside its batches" {
   tab = open_gpu_page()
   choose(tab, "Yesterday's Leavings")
   press_all(tab, "g g y f")
-  expect steps_on(tab) == "2 green, 1 yellow, 16 water"
+  expect plan_on(tab) == "2 green, 1 yellow, 16 water"
   expect tab.is_visible("This plan would spoil order 1.") and flagged_on(tab) == ["×16"]
   tab.click("Show me")
   expect mark_on(tab) == "After 6 of 19 strokes"
@@ -58,7 +58,7 @@ test "a puzzle is solved by tapping a valve inside its batches" {
     tap(tab, 4, 4)
   }
 
-  expect steps_on(tab)
+  expect plan_on(tab)
     == "1 green, A, 1 green, 1 yellow, 1 water, A, 2 water, A, 2 water, A, 11 water"
   expect mark_on(tab) == "After 8 of 19 strokes" and tab.is_visible("This plan fills every order.")
   expect flagged_on(tab).is_empty() and tab.count("Show me") == 0
@@ -73,7 +73,7 @@ test "an addition that would stall is refused, and a full circle makes a batch w
   choose(tab, "Keep Them Apart")
   press_all(tab, "w w w . .")
   tap(tab, 4, 4)
-  expect steps_on(tab) == "1 water, A, 2 water" and flagged_on(tab) == ["×2"]
+  expect plan_on(tab) == "1 water, A, 2 water" and flagged_on(tab) == ["×2"]
   expect tab.has_text(css(".verdict"), "Clashing colors would meet.")
 
   before = game_on(tab)
@@ -81,7 +81,7 @@ test "an addition that would stall is refused, and a full circle makes a batch w
   expect game_on(tab) == before and tab.has_text(css(".toast"), "Clashing colors would meet.")
   expect tab.name_of(css(".mark")) == "The mark, after turn of valve A"
   tap(tab, 4, 4)
-  expect steps_on(tab) == "3 water" and mark_on(tab) == "After 1 of 3 strokes"
+  expect plan_on(tab) == "3 water" and mark_on(tab) == "After 1 of 3 strokes"
   tab.click("Undo")
   expect game_on(tab) == before
 }
@@ -101,9 +101,9 @@ test "the mark keeps its place as steps are shortened, and goes with the last of
   }
 
   press_all(tab, "backspace backspace")
-  expect steps_on(tab) == "1 blue" and mark_on(tab) == "After 0 of 1 stroke"
+  expect plan_on(tab) == "1 blue" and mark_on(tab) == "After 0 of 1 stroke"
   tab.click("Shorten 1 blue")
-  expect steps_on(tab) == "" and mark_on(tab) == ""
+  expect plan_on(tab) == "" and mark_on(tab) == ""
 }
 
 test "what's added while the pump runs to the mark is pumped, and what's after it isn't" {
@@ -115,16 +115,16 @@ test "what's added while the pump runs to the mark is pumped, and what's after i
   tab.click("Add blue")
   expect tab.is_visible("Pause")
   wait(6s)
-  expect steps_on(tab) == "2 water" and tab.texts(css(".tap .number")) == ["1"]
+  expect plan_on(tab) == "2 water" and tab.texts(css(".tap .number")) == ["1"]
 }
 
 test "adding at a mark in the foreman's plan takes over from him, and loses none of it" {
   set_time_limit(4m)
   tab = open_plain_page()
   tab.click("Pause")
-  plan = steps_on(tab)
+  plan = plan_on(tab)
   press_all(tab, ". w")
-  expect steps_on(tab) == "1 water, {plan}" and not tab.is_checked("Foreman")
+  expect plan_on(tab) == "1 water, {plan}" and not tab.is_checked("Foreman")
 }
 
 test "after any play, Pump to here leaves what was shown at the mark, and a reload keeps it" {

@@ -3,7 +3,7 @@ import random
 import test_tabs { BrowserTab, css, wait }
 import ./test_helpers/open_page { open_plain_page }
 import ./test_helpers/play_page { choose, click_all }
-import ./test_helpers/read_page { game_on }
+import ./test_helpers/read_page { game_on, plan_on, step_count }
 
 with test_tabs
 
@@ -62,7 +62,7 @@ test "starting over can be undone" {
   choose(tab, "Always Full")
   click_all(tab, ["Add blue", "Add blue", "Flush", "Start over"])
   tab.press("ctrl+z")
-  expect tab.texts(css(".plan li")) == ["×2", "×12"]
+  expect plan_on(tab) == "2 blue, 12 water"
 }
 
 test "a puzzle is still as it was left when it's chosen again" {
@@ -72,7 +72,7 @@ test "a puzzle is still as it was left when it's chosen again" {
   tab.click("Add blue")
   choose(tab, each("Always Full", "The Siding"))
   choose(tab, "Always Full")
-  expect tab.texts(css(".plan li")) == ["×1"]
+  expect plan_on(tab) == "1 blue"
 }
 
 // Lays a piece of pipe, pumps a unit, and plans another.
@@ -111,7 +111,7 @@ test "no button loses a game, since either Undo or the order book leads back to 
 
   // The game has kept its own history too.
   tab.click("Undo")
-  expect game_on(tab)[0] == game[0] and tab.count(css(".plan li")) == 0
+  expect game_on(tab)[0] == game[0] and step_count(tab) == 0
 }
 
 test "a puzzle that's left during its last stroke gets its stars when the player comes back" {
@@ -119,7 +119,7 @@ test "a puzzle that's left during its last stroke gets its stars when the player
   tab = open_plain_page()
   choose(tab, "A Plug of Water")
   for key in ["g", "r", "r", "g", "g", "f", "p"] { tab.press(key) }
-  while tab.count(css(".plan li")) > 0 { wait(250ms) }
+  while step_count(tab) > 0 { wait(250ms) }
   choose(tab, "Always Full")
   click_all(tab, ["Add blue", "Add blue", "Flush", "Pump"])
   wait(15s)

@@ -4,7 +4,7 @@ import ./test_helpers/boxes { is_in_strip }
 import ./test_helpers/canvas { hue_at, look, point_at, tap }
 import ./test_helpers/open_page { open_gpu_page, open_plain_page }
 import ./test_helpers/play_page { choose, click_all, plan_always_full, press_all, pump_to_the_end }
-import ./test_helpers/read_page { has_three_stars, mark_on, plan_on }
+import ./test_helpers/read_page { has_three_stars, mark_on, plan_on, step_count }
 import ./test_helpers/watcher { check_bolt }
 
 with test_tabs
@@ -69,7 +69,7 @@ test "clicking a step shows the works as they'll be after it, and earns nothing"
   tab.click("Clear mark")
   check_bolt(tab, 4, "")
   tab.click("Undo")
-  expect plan_on(tab) == ["×2"] and mark_on(tab) == ""
+  expect plan_on(tab) == "2 blue" and mark_on(tab) == ""
 }
 
 test "Pump to here stops at the mark, with the cloth that was shown there" {
@@ -85,7 +85,7 @@ test "Pump to here stops at the mark, with the cloth that was shown there" {
   tab.click("Pump to here")
   wait(6s)
   check_bolt(tab, 4, "red red orange yellow yellow")
-  expect plan_on(tab) == ["×9"] and tab.texts(css(".coming")) == coming
+  expect plan_on(tab) == "9 water" and tab.texts(css(".coming")) == coming
   expect mark_on(tab) == "" and tab.count(css(".mark")) == 0
   pump_to_the_end(tab)
   expect has_three_stars(tab)
@@ -105,9 +105,9 @@ test "a step can still be dragged, which puts no mark after it" {
 
   tab.pointer_up()
   wait(1s)
-  expect plan_on(tab) == ["×12", "×2"] and mark_on(tab) == ""
+  expect plan_on(tab) == "12 water, 2 blue" and mark_on(tab) == ""
   tab.click("Undo")
-  expect plan_on(tab) == ["×2", "×12"] and mark_on(tab) == "After 0 of 14 strokes"
+  expect plan_on(tab) == "2 blue, 12 water" and mark_on(tab) == "After 0 of 14 strokes"
 }
 
 test "the strip keeps the mark in view, and goes back to the plan's end without it" {
@@ -183,9 +183,9 @@ test "moving the mark isn't saved, and is no step to undo" {
   press_all(tab, ". . , escape . p")
   wait(1s)
   expect tab.stored(:local, "game/Always Full") == saved
-  expect tab.is_enabled("Redo") and mark_on(tab) == "" and plan_on(tab) == ["×2", "×12"]
+  expect tab.is_enabled("Redo") and mark_on(tab) == "" and plan_on(tab) == "2 blue, 12 water"
   tab.click("Undo")
-  expect plan_on(tab) == ["×2"]
+  expect plan_on(tab) == "2 blue"
 }
 
 test "Pause keeps the mark, and moving or clearing the mark pauses the pump" {
@@ -220,9 +220,9 @@ test "undoing a run to the mark brings the mark back" {
   plan_always_full(tab)
   press_all(tab, ". . . . p")
   wait(4s)
-  expect plan_on(tab) == ["×11"] and mark_on(tab) == ""
+  expect plan_on(tab) == "11 water" and mark_on(tab) == ""
   tab.click("Undo")
-  expect plan_on(tab) == ["×2", "×12"] and mark_on(tab) == "After 3 of 14 strokes"
+  expect plan_on(tab) == "2 blue, 12 water" and mark_on(tab) == "After 3 of 14 strokes"
 }
 
 test "the foreman has no mark while he works, and calling him clears it" {
@@ -236,7 +236,7 @@ test "the foreman has no mark while he works, and calling him clears it" {
   expect mark_on(tab) != "" and tab.is_checked("Foreman")
   tab.click("Pump to here")
   wait(3s)
-  expect tab.is_visible("Pump") and not tab.is_checked("Foreman") and plan_on(tab).size > 3
+  expect tab.is_visible("Pump") and not tab.is_checked("Foreman") and step_count(tab) > 3
 
   click_all(tab, ["Later", "Foreman"])
   wait(3s)
@@ -279,7 +279,7 @@ test "showing the solution again only clears the mark, which is no step to undo"
   tab = open_plain_page()
   choose(tab, "Always Full")
   click_all(tab, ["Show a solution", "Later", "Show a solution", "Undo"])
-  expect plan_on(tab).is_empty()
+  expect step_count(tab) == 0
 }
 
 test "the help explains the mark, and closing it by Escape leaves the mark" {

@@ -19,7 +19,7 @@ test "if the browser won't save, play goes on, and the page says so once" {
   expect tab.count(css(".toast")) == 1 and tab.has_text(css(".toast"), words.cannot_save)
   wait(20s)
   for title in ["The Siding", "Always Full"] { choose(tab, title) }
-  expect plan_on(tab) == ["×2"]
+  expect plan_on(tab) == "2 blue"
   tab.click("Flush")
   pump_to_the_end(tab)
   expect has_three_stars(tab) and tab.count(css(".toast")) == 0
@@ -54,16 +54,16 @@ fn open_with_water(units: Int) -> BrowserTab {
 test "a plan that's too long to be read back can be played, and the last save is kept" {
   set_time_limit(8m)
   tab = open_with_water(100_000)
-  expect plan_on(tab) == ["×100000"] and tab.count(css(".toast")) == 0
+  expect plan_on(tab) == "100000 water" and tab.count(css(".toast")) == 0
   tab.click("Add water")
-  expect plan_on(tab) == ["×100001"] and tab.has_text(css(".toast"), words.cannot_save)
+  expect plan_on(tab) == "100001 water" and tab.has_text(css(".toast"), words.cannot_save)
   tab.reload()
-  expect plan_on(tab) == ["×100000"]
+  expect plan_on(tab) == "100000 water"
 
   // Saving begins again once the plan is short enough.
   for key in ["w", "backspace", "backspace"] { tab.press(key) }
   tab.reload()
-  expect plan_on(tab) == ["×99999"]
+  expect plan_on(tab) == "99999 water"
 }
 
 // Earns three stars, and leaves work in an odd job and two puzzles, with a solution shown in one.

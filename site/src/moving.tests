@@ -3,7 +3,7 @@ import random
 import test_tabs { BrowserTab, css, wait }
 import ./test_helpers/open_page { open_plain_page }
 import ./test_helpers/play_page { choose, press_all }
-import ./test_helpers/read_page { steps_on }
+import ./test_helpers/read_page { plan_on }
 
 with test_tabs
 
@@ -19,17 +19,17 @@ test "a step that's held while the pump runs lands where it was put, or goes bac
   press_all(tab, "left left")
   wait(3s)
   tab.press(key)
-  expect steps_on(tab).ends_with(ending)
+  expect plan_on(tab).ends_with(ending)
 
   // The pump carries on.
   wait(20s)
-  expect steps_on(tab) == ""
+  expect plan_on(tab) == ""
 }
 
 // The plan's dyes, each where it first comes.
 fn dyes_on(tab: BrowserTab) -> List<Text> {
   var dyes = List<Text>()
-  for step in steps_on(tab).split_text(", ") {
+  for step in plan_on(tab).split_text(", ") {
     (_, some(name)) = step.cut(' ') else continue
     if name != "water" and not dyes.has(name) { dyes.push(name) }
   }
@@ -75,9 +75,9 @@ test "a step that's dragged or tapped into place isn't lost to the pump or the f
   tab = open_plain_page()
   press_all(tab, "r o y g b v")
   tab.click(each("Pump", "Foreman"))
-  while steps_on(tab).starts_with("1 red") { wait(250ms) }
+  while plan_on(tab).starts_with("1 red") { wait(250ms) }
   later =
-    steps_on(tab).strip_prefix("1 orange, 1 yellow, 1 green, ") else panic("only the red has gone")
+    plan_on(tab).strip_prefix("1 orange, 1 yellow, 1 green, ") else panic("only the red has gone")
   handle = css(".plan li:nth-child(3) > button:first-child")
   is_dragged = each(true, false)
   if is_dragged {
@@ -90,7 +90,7 @@ test "a step that's dragged or tapped into place isn't lost to the pump or the f
 
   wait(3s)
   if is_dragged { tab.pointer_up() } else { tab.tap(css(".plan li:first-child .step")) }
-  expect steps_on(tab) == "1 green, 1 orange, 1 yellow, {later}"
+  expect plan_on(tab) == "1 green, 1 orange, 1 yellow, {later}"
 }
 
 test "the pump doesn't wait for a step whose plan went while it was being dragged" {
@@ -104,8 +104,8 @@ test "the pump doesn't wait for a step whose plan went while it was being dragge
   tab.press_in("Start over", "enter")
   tab.pointer_up()
   press_all(tab, "w b w w")
-  expect steps_on(tab) == "1 water, 1 blue, 2 water"
+  expect plan_on(tab) == "1 water, 1 blue, 2 water"
   tab.press("p")
   wait(5s)
-  expect steps_on(tab) == ""
+  expect plan_on(tab) == ""
 }

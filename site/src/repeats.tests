@@ -3,14 +3,14 @@ import test_tabs { BrowserTab, css, wait }
 import ./test_helpers/canvas { tap }
 import ./test_helpers/open_page { open_gpu_page, open_phone, open_plain_page }
 import ./test_helpers/play_page { choose, click_all, press_all, pump_to_the_end, visit_job }
-import ./test_helpers/read_page { game_on, has_three_stars, mark_on, plan_on, steps_on }
+import ./test_helpers/read_page { game_on, has_three_stars, mark_on, plan_on, step_count }
 
 with test_tabs
 
 // Which way the arrow of each turn in the plan points.
 fn arrows_on(tab: BrowserTab) -> List<Text> {
   var ways = List<Text>()
-  for number in 1..=plan_on(tab).size {
+  for number in 1..=step_count(tab) {
     arrow = css(".plan li:nth-child({number}) .valve-name + svg")
     if tab.count(arrow) == 0 { continue }
     style = tab.attribute(arrow, "style") else ""
@@ -29,11 +29,11 @@ test "each press doubles the plan, and is one step to undo" {
   tab.press("d")
   expect tab.is_disabled("Repeat") and tab.is_disabled("Undo")
   press_all(tab, "w w w d d")
-  expect steps_on(tab) == "12 water" and tab.texts(css(".tally b")) == ["12 strokes"]
+  expect plan_on(tab) == "12 water" and tab.texts(css(".tally b")) == ["12 strokes"]
   tab.click("Undo")
-  expect steps_on(tab) == "6 water"
+  expect plan_on(tab) == "6 water"
   tab.click("Redo")
-  expect steps_on(tab) == "12 water"
+  expect plan_on(tab) == "12 water"
 }
 
 test "holding the key down makes only one copy" {
@@ -44,7 +44,7 @@ test "holding the key down makes only one copy" {
   tab.key_down("d")
   for _ in 0..3 { tab.key_repeat("d") }
   tab.key_up("d")
-  expect steps_on(tab) == "2 water"
+  expect plan_on(tab) == "2 water"
 }
 
 test "a copy that there's no dye for is refused, and is no step to undo" {
@@ -52,11 +52,11 @@ test "a copy that there's no dye for is refused, and is no step to undo" {
   tab = open_plain_page()
   choose(tab, "Always Full")
   click_all(tab, ["Add blue", "Repeat"])
-  expect steps_on(tab) == "2 blue" and tab.count(css(".toast")) == 0
+  expect plan_on(tab) == "2 blue" and tab.count(css(".toast")) == 0
   tab.click("Repeat")
-  expect steps_on(tab) == "2 blue" and tab.has_text(css(".toast"), "There's no more blue.")
+  expect plan_on(tab) == "2 blue" and tab.has_text(css(".toast"), "There's no more blue.")
   tab.click("Undo")
-  expect steps_on(tab) == "1 blue"
+  expect plan_on(tab) == "1 blue"
 }
 
 test "only what's before the mark is copied, and the mark then stands after the copy" {
@@ -65,13 +65,13 @@ test "only what's before the mark is copied, and the mark then stands after the 
   choose(tab, "Always Full")
   click_all(tab, ["Add blue", "Flush", "Later"])
   tab.press("d")
-  expect steps_on(tab) == "1 blue, 12 water" and tab.is_disabled("Repeat")
+  expect plan_on(tab) == "1 blue, 12 water" and tab.is_disabled("Repeat")
   click_all(tab, ["Mark after 1 blue", "Repeat"])
-  expect steps_on(tab) == "2 blue, 12 water" and mark_on(tab) == "After 2 of 14 strokes"
+  expect plan_on(tab) == "2 blue, 12 water" and mark_on(tab) == "After 2 of 14 strokes"
   expect tab.is_visible("This plan fills every order.")
 
   tab.click("Undo")
-  expect steps_on(tab) == "1 blue, 12 water" and mark_on(tab) == "After 1 of 13 strokes"
+  expect plan_on(tab) == "1 blue, 12 water" and mark_on(tab) == "After 1 of 13 strokes"
   click_all(tab, ["Redo", "Clear mark", "Fast"])
   pump_to_the_end(tab)
   expect has_three_stars(tab)
@@ -83,14 +83,14 @@ test "a copy goes in inside a batch, though later steps would then stall" {
   choose(tab, "Always Full")
   press_all(tab, "w b b f")
   click_all(tab, ["Later", "Later", "Later", "Repeat"])
-  expect steps_on(tab) == "1 water, 1 blue, 1 water, 2 blue, 12 water"
+  expect plan_on(tab) == "1 water, 1 blue, 1 water, 2 blue, 12 water"
   expect mark_on(tab) == "After 4 of 4 strokes" and tab.count(css(".toast")) == 0
   expect tab.has_text(css(".verdict"), "There's no more blue.")
 
   // With no mark, the pump wouldn't even get to a copy.
-  before = steps_on(tab)
+  before = plan_on(tab)
   click_all(tab, ["Clear mark", "Repeat"])
-  expect steps_on(tab) == before and tab.has_text(css(".toast"), "There's no more blue.")
+  expect plan_on(tab) == before and tab.has_text(css(".toast"), "There's no more blue.")
 }
 
 test "a turn is copied though the valve already points that way, and an order may be spoiled" {
@@ -100,7 +100,7 @@ test "a turn is copied though the valve already points that way, and an order ma
   tab.click("Add water")
   tap(tab, 3, 4)
   click_all(tab, ["Add water", "Add water", "Repeat"])
-  expect steps_on(tab) == "1 water, A, 3 water, A, 2 water" and arrows_on(tab) == ["down", "down"]
+  expect plan_on(tab) == "1 water, A, 3 water, A, 2 water" and arrows_on(tab) == ["down", "down"]
   expect tab.texts(css(".tally b")) == ["6 strokes"]
   expect tab.is_visible("This plan would spoil order 2.")
 }
@@ -114,7 +114,7 @@ test "a turn is copied though the valve has just been turned, and a reload keeps
   tap(tab, 3, 4)
   tab.click("Repeat")
   for _ in 0..2 {
-    expect steps_on(tab) == "A, 2 water, A, A, 2 water, A"
+    expect plan_on(tab) == "A, 2 water, A, A, 2 water, A"
     expect arrows_on(tab) == ["down", "up", "down", "up"]
     tab.reload()
     tab.set_gpu_drawing(false)
@@ -128,7 +128,7 @@ test "a copy that would bring clashing colors together is refused" {
   tab.click("Add water")
   tap(tab, 4, 4)
   tab.click("Repeat")
-  expect steps_on(tab) == "1 water, A"
+  expect plan_on(tab) == "1 water, A"
   expect tab.has_text(css(".toast"), "Clashing colors would meet.")
 }
 
@@ -137,13 +137,13 @@ test "while the pump runs, what's still to be done is copied, and the pump carri
   tab = open_plain_page()
   choose(tab, "Always Full")
   press_all(tab, "b w w w w p")
-  while steps_on(tab) != "3 water" { wait(250ms) }
+  while plan_on(tab) != "3 water" { wait(250ms) }
   tab.click("Repeat")
-  expect steps_on(tab) == "6 water" and tab.is_visible("Pause")
+  expect plan_on(tab) == "6 water" and tab.is_visible("Pause")
   wait(8s)
-  expect steps_on(tab) == "" and tab.texts(css(".tally b")) == ["8 strokes"]
+  expect plan_on(tab) == "" and tab.texts(css(".tally b")) == ["8 strokes"]
   tab.click("Undo")
-  expect steps_on(tab) == "3 water" and tab.texts(css(".tally b")) == ["5 strokes"]
+  expect plan_on(tab) == "3 water" and tab.texts(css(".tally b")) == ["5 strokes"]
 }
 
 test "a pump that's running to the mark goes on to the end of the copy" {
@@ -151,11 +151,11 @@ test "a pump that's running to the mark goes on to the end of the copy" {
   tab = open_plain_page()
   choose(tab, "Always Full")
   press_all(tab, "w w w w b , , p")
-  while steps_on(tab) != "3 water, 1 blue" { wait(250ms) }
+  while plan_on(tab) != "3 water, 1 blue" { wait(250ms) }
   tab.press("d")
-  expect steps_on(tab) == "6 water, 1 blue" and tab.is_visible("Pause")
+  expect plan_on(tab) == "6 water, 1 blue" and tab.is_visible("Pause")
   wait(8s)
-  expect steps_on(tab) == "1 blue" and tab.texts(css(".tally b")) == ["8 strokes"]
+  expect plan_on(tab) == "1 blue" and tab.texts(css(".tally b")) == ["8 strokes"]
 }
 
 test "the foreman isn't disturbed at his work, and his plan is repeated when he's paused" {
@@ -171,11 +171,11 @@ test "the foreman isn't disturbed at his work, and his plan is repeated when he'
   press_all(tab, "p . d escape")
   expect tab.is_checked("Foreman") and game_on(tab) == game
 
-  plan = steps_on(tab)
+  plan = plan_on(tab)
   tab.click("Repeat")
-  expect steps_on(tab) == "{plan}, {plan}" and not tab.is_checked("Foreman")
+  expect plan_on(tab) == "{plan}, {plan}" and not tab.is_checked("Foreman")
   tab.click("Undo")
-  expect steps_on(tab) == plan and tab.is_disabled("Undo")
+  expect plan_on(tab) == plan and tab.is_disabled("Undo")
 }
 
 test "a foreman who's paused stays if his plan can't be repeated" {
@@ -201,13 +201,13 @@ test "a copy that would take the plan past 2,000 is refused, and a reload loses 
   }
 
   for _ in 0..8 { tab.press("d") }
-  expect tab.count(css(".plan li")) == 1024 and tab.count(css(".toast")) == 0
+  expect step_count(tab) == 1024 and tab.count(css(".toast")) == 0
   saved = tab.stored(:local, "game/Two Customers")
   tab.press("d")
-  expect tab.count(css(".plan li")) == 1024 and tab.stored(:local, "game/Two Customers") == saved
+  expect step_count(tab) == 1024 and tab.stored(:local, "game/Two Customers") == saved
   expect tab.count(css(".toast")) == 1 and tab.has_text(css(".toast"), too_long)
   tab.reload()
-  expect tab.count(css(".plan li")) == 1024 and tab.count(css(".toast")) == 0
+  expect step_count(tab) == 1024 and tab.count(css(".toast")) == 0
 }
 
 test "the limit counts the steps after the mark, and is for Repeat alone" {
@@ -216,7 +216,7 @@ test "the limit counts the steps after the mark, and is for Repeat alone" {
   choose(tab, "Always Full")
   for _ in 0..125 { tab.press("w") }
   press_all(tab, "d d d d")
-  expect steps_on(tab) == "2000 water"
+  expect plan_on(tab) == "2000 water"
   tab.press("backspace")
   click_all(tab, ["Later", "Later", "Repeat"])
   expect tab.name_of(css(".mark")) == "The mark, after 2 of 2000 water"
@@ -226,7 +226,7 @@ test "the limit counts the steps after the mark, and is for Repeat alone" {
   expect tab.name_of(css(".mark")) == "The mark, after 2 of 2000 water"
   expect tab.has_text(css(".toast"), too_long)
   tab.click("Add water")
-  expect steps_on(tab) == "2001 water"
+  expect plan_on(tab) == "2001 water"
 }
 
 test "on a phone, three taps make eight rounds of a pattern in the open works" {
@@ -237,7 +237,7 @@ test "on a phone, three taps make eight rounds of a pattern in the open works" {
     tab.tap(button)
   }
 
-  expect steps_on(tab) == List.filled(8, "2 red, 1 yellow").join(", ")
+  expect plan_on(tab) == List.filled(8, "2 red, 1 yellow").join(", ")
 }
 
 test "at any size, Repeat fits beside Flush and seven liquids, with or without their counts" {

@@ -3,7 +3,7 @@ import random
 import test_tabs { BrowserTab, css, wait }
 import ./test_helpers/open_page { open_gpu_page, open_plain_page }
 import ./test_helpers/play_page { choose, click_all, lay_three_pieces, pump_to_the_end, visit_job }
-import ./test_helpers/read_page { game_on, has_three_stars, jobs_listed, plan_on }
+import ./test_helpers/read_page { game_on, has_three_stars, jobs_listed, plan_on, step_count }
 import ./test_helpers/watcher { Watcher }
 
 with test_tabs
@@ -33,7 +33,7 @@ test "a game that was pumping comes back stopped, and then delivers what it had 
   tab.reload()
   tab.set_gpu_drawing(false)
   watcher.watch(2s)
-  expect watcher.bolts[0].size == 5 and tab.is_visible("Pump") and plan_on(tab) == ["×9"]
+  expect watcher.bolts[0].size == 5 and tab.is_visible("Pump") and plan_on(tab) == "9 water"
   watcher.check_bolts([4])
   expect tab.texts(css(".tally b")) == ["14 strokes"]
 
@@ -119,11 +119,11 @@ test "the ten odd jobs that were last played are kept, and only looking at one d
   expect tab.texts(css("h1")) == ["Odd Job 13"]
   expect jobs_listed(tab) == [1, 4, 5, 6, 7, 8, 9, 10, 11, 12]
   click_all(tab, ["Puzzles", "Back to Odd Job 1"])
-  expect plan_on(tab) == ["×2"]
+  expect plan_on(tab) == "2 water"
   choose(tab, "Always Full")
   expect jobs_listed(tab) == [1, 4, 5, 6, 7, 8, 9, 10, 11, 12]
   visit_job(tab, 2)
-  expect plan_on(tab).is_empty()
+  expect step_count(tab) == 0
 }
 
 test "an older job from this visit is saved again when the player goes back to it" {
@@ -136,7 +136,7 @@ test "an older job from this visit is saved again when the player goes back to i
 
   click_all(tab, ["Puzzles", "Back to Odd Job 1000"])
   tab.reload()
-  expect tab.texts(css("h1")) == ["Odd Job 1000"] and plan_on(tab) == ["×2"]
+  expect tab.texts(css("h1")) == ["Odd Job 1000"] and plan_on(tab) == "2 water"
 }
 
 // Takes this many different odd jobs, adds two water in each, and returns their titles.
@@ -159,11 +159,11 @@ test "going back to the eleventh job keeps it, and the ten that were played sinc
   titles = play_jobs(tab, 11)
   click_all(tab, ["Puzzles", "Back to {titles[0]}"])
   tab.reload()
-  expect tab.texts(css("h1")) == [titles[0]] and plan_on(tab) == ["×2"]
+  expect tab.texts(css("h1")) == [titles[0]] and plan_on(tab) == "2 water"
   expect jobs_listed(tab).size == 10
   for title in titles[1..] {
     click_all(tab, ["Puzzles", "Back to {title}"])
-    expect plan_on(tab) == ["×2"]
+    expect plan_on(tab) == "2 water"
   }
 }
 
@@ -203,7 +203,7 @@ test "in any mix of playing and looking, only playing drops a job, and never one
     }
 
     for job in played[played.size - 10..] { expect (job, after.has("game/{job}")) == (job, true) }
-    expect plan_on(tab).is_empty() or after.has("game/{title}")
+    expect step_count(tab) == 0 or after.has("game/{title}")
   }
 
   // The jobs that were only looked at don't pile up.
@@ -218,7 +218,7 @@ test "a job counts as played even if that change can't be saved" {
   key = "game/{titles[0]}"
   tab.store(:local, key, saved_games(tab)[key].replace(`"count":2`, `"count":100000`))
   click_all(tab, ["Puzzles", "Back to {titles[0]}", "Add water"])
-  expect plan_on(tab) == ["×100001"]
+  expect plan_on(tab) == "100001 water"
   _ = play_jobs(tab, 1)
   expect saved_games(tab).has(key) and not saved_games(tab).has("game/{titles[1]}")
 }

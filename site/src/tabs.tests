@@ -18,7 +18,7 @@ test "two tabs keep each other's games, and damage to one game costs no other" {
   tab = open_plain_page()
   expect tab.texts(css("h1, .spare")) == ["The Missing Length", "16 spare"]
   choose(tab, "Always Full")
-  expect plan_on(tab) == ["×2"]
+  expect plan_on(tab) == "2 blue"
 
   tab.store(:local, "game/Always Full", `{"shift":`)
   tab.reload()
@@ -50,8 +50,8 @@ test "the later change to a game is kept, and leaving or reloading the other tab
     for title in ["The Siding", "Always Full"] { choose(first, title) }
   }
 
-  expect plan_on(first) == ["×3"] and first.is_disabled("Undo")
-  expect plan_on(open_plain_page()) == ["×3"]
+  expect plan_on(first) == "3 water" and first.is_disabled("Undo")
+  expect plan_on(open_plain_page()) == "3 water"
 }
 
 test "pumping is a change too, even in a tab that's behind" {

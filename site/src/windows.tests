@@ -5,7 +5,7 @@ import ./puzzles/book
 import ./test_helpers/boxes { are_clear, is_in_strip, is_within }
 import ./test_helpers/open_page { open_phone, open_plain_page }
 import ./test_helpers/play_page { choose, click_all, press_all, pump_to_the_end, visit_job }
-import ./test_helpers/read_page { has_three_stars, steps_on }
+import ./test_helpers/read_page { has_three_stars, plan_on, step_count }
 
 with test_tabs
 
@@ -22,7 +22,7 @@ test "in a small window, a puzzle is planned and pumped by touch alone" {
   touch(tab, "Puzzles")
   tab.tap(css(".docket", showing: "Always Full"))
   for label in ["Add blue", "Add blue", "Flush"] { touch(tab, label) }
-  expect is_in_strip(tab, css(".plan li:first-child")) and steps_on(tab) == "2 blue, 12 water"
+  expect is_in_strip(tab, css(".plan li:first-child")) and plan_on(tab) == "2 blue, 12 water"
   touch(tab, "Pump")
   while tab.is_visible("Pause") { wait(1s) }
   expect has_three_stars(tab)
@@ -38,7 +38,7 @@ test "in a small window, a tap on each of the seven liquids adds that liquid" {
     touch(tab, "Add {liquid}")
   }
 
-  expect steps_on(tab) == liquids.map(liquid => "1 {liquid}").join(", ")
+  expect plan_on(tab) == liquids.map(liquid => "1 {liquid}").join(", ")
 }
 
 // ## Every size
@@ -58,7 +58,7 @@ fn flaws(tab: BrowserTab) -> List<Text> {
   if not tab.bounding_boxes(css(buttons)).all(fits_a_finger) { found.push("a small button") }
   if tab.overflows_horizontally(css(buttons)) { found.push("a button that's cut off") }
   if tab.bounding_box(css(".stage")).height < 120.0 { found.push("no room for the works") }
-  if tab.count(css(".plan li")) == 0 { return found }
+  if step_count(tab) == 0 { return found }
 
   // The strip scrolls sideways.
   for step in tab.bounding_boxes(css(".plan li")) {

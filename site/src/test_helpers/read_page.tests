@@ -1,17 +1,21 @@
 // Reads back what the page says.
 import test_tabs { BrowserTab, css }
 
-pub fn plan_on(tab: BrowserTab) -> List<Text> { tab.texts(css(".plan li")) }
+// The plan, as in "1 green, A, 2 water". A step's liquid is only a picture, so that's read from
+// what a screen reader is told, which has to agree with the count or the letter that shows.
+pub fn plan_on(tab: BrowserTab) -> Text {
+  var steps = List<Text>()
+  for index, shown in tab.texts(css(".plan li")) {
+    label = tab.name_of(css(".plan li:nth-child({index + 1}) .step"))
+    step = label.replace("Mark after ", "").replace("turn of valve ", "")
+    expect shown == (if step.cut(' ') is (count, some(_)) { "×{count}" } else { copy step })
+    steps.push(step)
+  }
 
-// The plan, as in "1 green, A, 2 water".
-pub fn steps_on(tab: BrowserTab) -> Text {
-  List.filled_by(plan_on(tab).size, i => step_name(tab, i + 1)).join(", ")
+  steps.join(", ")
 }
 
-fn step_name(tab: BrowserTab, number: Int) -> Text {
-  label = tab.name_of(css(".plan li:nth-child({number}) .step"))
-  label.replace("Mark after ", "").replace("turn of valve ", "")
-}
+pub fn step_count(tab: BrowserTab) -> Int { tab.count(css(".plan li")) }
 
 pub fn flagged_on(tab: BrowserTab) -> List<Text> { tab.texts(css(".plan li:has(.flag)")) }
 
