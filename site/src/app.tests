@@ -1,5 +1,6 @@
+// Tests of the game as a whole, and of what it draws. Each feature has more in page_tests/.
 import random
-import test_tabs { BrowserTab, css, in_row, open_blank_tab, role, wait }
+import test_tabs { BrowserTab, css, role, wait }
 import ./test_helpers/canvas { drag_through, hue_at, look, pixel_at, point_at, tap }
 import ./test_helpers/open_page { open_gpu_page, open_plain_page }
 import ./test_helpers/play_page { choose, click_all }
@@ -230,126 +231,6 @@ test "the bolts get what's shown, while the player meddles at random" {
 fn mend_and_pump(tab: BrowserTab, edit watcher: Watcher) {
   watcher.allow(() => drag_through(tab, [(5, 7), (0, 7)]))
   if tab.is_visible("Pump") and tab.is_enabled("Pump") { tab.click("Pump") }
-}
-
-test "stars are kept after a reload, and a solution that's been shown earns none" {
-  set_time_limit(4m)
-  tab = open_plain_page()
-  choose(tab, "Always Full")
-  click_all(tab, ["Add water", "Add blue", "Add blue", "Flush", "Pump"])
-  wait(15s)
-  choose(tab, "The Siding")
-  click_all(tab, ["Show a solution", "Fast", "Pump"])
-  wait(15s)
-  expect tab.is_visible("Every order is filled.")
-
-  tab.reload()
-  tab.click("Puzzles")
-  expect tab.count(role(:img, "2 stars")) == 1 and tab.count(role(:img, "0 stars")) == 11
-}
-
-test "a solution that's copied by hand after starting over earns no stars" {
-  set_time_limit(4m)
-  tab = open_plain_page()
-  choose(tab, "Always Full")
-  click_all(tab, ["Show a solution", "Start over", "Add blue", "Add blue", "Flush", "Fast", "Pump"])
-  wait(6s)
-  expect tab.is_visible("Every order is filled.") and tab.stored(:local, "ledger") is none
-}
-
-test "no detour makes the page forget a solution, which costs only its own puzzle's stars" {
-  set_time_limit(4m)
-  tab = open_plain_page()
-  shown = each("Always Full", "The Siding")
-  choose(tab, shown)
-  click_all(tab, ["Show a solution", each("Undo", "Start over")])
-  click_all(
-    tab,
-    each<List<Str>>([], ["Puzzles", "Take an odd job"], ["Puzzles", "Visit the open works"]),
-  )
-  choose(tab, "Always Full")
-  click_all(tab, ["Add blue", "Add blue", "Flush", "Fast", "Pump"])
-  wait(6s)
-  is_forfeit = shown == "Always Full"
-  expect tab.is_visible("Every order is filled.")
-  expect (tab.stored(:local, "ledger") is none) == is_forfeit
-  expect tab.is_visible("No stars after a solution.") == is_forfeit
-}
-
-test "a puzzle keeps its best stars, whichever tab earned them" {
-  set_time_limit(4m)
-  (first, second) = (open_plain_page(), open_plain_page())
-  for tab in [first, second] {
-    choose(tab, "Always Full")
-    tab.click("Fast")
-  }
-
-  // Par is 14 strokes, and each unit of water ahead of the blue adds one.
-  for (tab, wasted, earned, best) in [
-    (first, 4, "1 star", "1 star"),
-    (second, 0, "3 stars", "3 stars"),
-    (first, 3, "2 stars", "3 stars"),
-  ] {
-    tab.click("Start over")
-    for _ in 0..wasted { tab.click("Add water") }
-    click_all(tab, ["Add blue", "Add blue", "Flush", "Pump"])
-    wait(6s)
-    expect tab.name_of(css(".verdict .rating")) == earned
-    tab.click("Puzzles")
-    expect tab.name_of(in_row("1. Always Full", css(".rating"))) == best
-    tab.click("Close")
-  }
-}
-
-test "a tab that hasn't heard of a better result doesn't save over it" {
-  set_time_limit(4m)
-  tab = open_plain_page()
-  choose(tab, "Always Full")
-  tab.store(:local, "ledger", `{"stars":{"Always Full":3}}`, is_heard: false)
-  click_all(tab, ["Add water", "Add blue", "Add blue", "Flush", "Fast", "Pump"])
-  wait(6s)
-  expect tab.name_of(css(".verdict .rating")) == "2 stars"
-  expect tab.stored(:local, "ledger") == `{"stars":{"Always Full":3}}`
-}
-
-test "stars that an earlier visit saved are read back" {
-  set_time_limit(4m)
-  tab = open_blank_tab()
-  tab.store(:local, "ledger", `{"stars":{"The Siding":2}}`)
-  tab.visit("/")
-  tab.click("Puzzles")
-  expect tab.name_of(in_row("9. The Siding", css(".rating"))) == "2 stars"
-}
-
-test "going back, starting over or asking for a solution stops the pump" {
-  set_time_limit(4m)
-  (button, plan) =
-    each(("Undo", "2 blue, 12 water"), ("Start over", ""), ("Show a solution", "2 blue, 12 water"))
-  tab = open_plain_page()
-  choose(tab, "Always Full")
-  click_all(tab, ["Add blue", "Add blue", "Flush", "Pump"])
-  wait(2s)
-  expect tab.is_visible("Pause") and step_count(tab) == 1
-
-  tab.click(button)
-  expect not tab.is_visible("Pause")
-  wait(3s)
-  expect plan_on(tab) == plan and tab.is_visible("Pump")
-}
-
-test "undo sends the foreman away, and never reaches back into another game" {
-  set_time_limit(4m)
-  tab = open_plain_page()
-  click_all(tab, ["Add red", "Foreman"])
-  wait(2s)
-  expect tab.is_checked("Foreman") and tab.is_visible("Pause")
-  tab.click("Undo")
-  wait(2s)
-  expect not tab.is_checked("Foreman") and plan_on(tab) == "1 red"
-
-  expect tab.is_enabled("Undo") and tab.is_enabled("Redo")
-  choose(tab, "Always Full")
-  expect tab.is_disabled("Undo") and tab.is_disabled("Redo")
 }
 
 test "a plan can be typed, and put in another order" {

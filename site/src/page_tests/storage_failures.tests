@@ -1,9 +1,9 @@
 // Tests of a browser that won't save, and of damage to what it has saved.
 import test_tabs { BrowserTab, css, in_row, open_blank_tab, role, wait }
-import ./page/words
-import ./test_helpers/open_page { open_plain_page }
-import ./test_helpers/play_page { choose, click_all, lay_three_pieces, pump_to_the_end, visit_job }
-import ./test_helpers/read_page { game_on, has_three_stars, plan_on }
+import ../page/words
+import ../test_helpers/open_page { open_plain_page }
+import ../test_helpers/play_page { choose, click_all, lay_three_pieces, pump_to_the_end, visit_job }
+import ../test_helpers/read_page { game_on, has_three_stars, plan_on }
 
 with test_tabs
 

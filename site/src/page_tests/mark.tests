@@ -1,11 +1,11 @@
 // Tests of the mark: moving it, looking at the works there, and pumping to it.
 import test_tabs { css, wait }
-import ./test_helpers/boxes { is_in_strip }
-import ./test_helpers/canvas { hue_at, look, point_at, tap }
-import ./test_helpers/open_page { open_gpu_page, open_plain_page }
-import ./test_helpers/play_page { choose, click_all, plan_always_full, press_all, pump_to_the_end }
-import ./test_helpers/read_page { has_three_stars, mark_on, plan_on, step_count }
-import ./test_helpers/watcher { check_bolt }
+import ../test_helpers/boxes { is_in_strip }
+import ../test_helpers/canvas { hue_at, look, point_at, tap }
+import ../test_helpers/open_page { open_gpu_page, open_plain_page }
+import ../test_helpers/play_page { choose, click_all, plan_always_full, press_all, pump_to_the_end }
+import ../test_helpers/read_page { has_three_stars, mark_on, plan_on, step_count }
+import ../test_helpers/watcher { check_bolt }
 
 with test_tabs
 

@@ -1,9 +1,9 @@
 // Tests that what the player has done in a game can be undone, and isn't lost.
 import random
 import test_tabs { BrowserTab, css, wait }
-import ./test_helpers/open_page { open_plain_page }
-import ./test_helpers/play_page { choose, click_all }
-import ./test_helpers/read_page { game_on, plan_on, step_count }
+import ../test_helpers/open_page { open_plain_page }
+import ../test_helpers/play_page { choose, click_all }
+import ../test_helpers/read_page { game_on, plan_on, step_count }
 
 with test_tabs
 
@@ -137,4 +137,35 @@ test "the foreman goes back to work when the open works are visited again, or st
   expect tab.is_checked("Foreman") and tab.is_visible("Pause") and tab.is_disabled("Undo")
   click_all(tab, ["Add red", "Start over"])
   expect tab.is_checked("Foreman") and tab.is_visible("Pause")
+}
+
+test "going back, starting over or asking for a solution stops the pump" {
+  set_time_limit(4m)
+  (button, plan) =
+    each(("Undo", "2 blue, 12 water"), ("Start over", ""), ("Show a solution", "2 blue, 12 water"))
+  tab = open_plain_page()
+  choose(tab, "Always Full")
+  click_all(tab, ["Add blue", "Add blue", "Flush", "Pump"])
+  wait(2s)
+  expect tab.is_visible("Pause") and step_count(tab) == 1
+
+  tab.click(button)
+  expect not tab.is_visible("Pause")
+  wait(3s)
+  expect plan_on(tab) == plan and tab.is_visible("Pump")
+}
+
+test "undo sends the foreman away, and never reaches back into another game" {
+  set_time_limit(4m)
+  tab = open_plain_page()
+  click_all(tab, ["Add red", "Foreman"])
+  wait(2s)
+  expect tab.is_checked("Foreman") and tab.is_visible("Pause")
+  tab.click("Undo")
+  wait(2s)
+  expect not tab.is_checked("Foreman") and plan_on(tab) == "1 red"
+
+  expect tab.is_enabled("Undo") and tab.is_enabled("Redo")
+  choose(tab, "Always Full")
+  expect tab.is_disabled("Undo") and tab.is_disabled("Redo")
 }

@@ -1,10 +1,10 @@
 // Tests of changing the plan at the mark.
 import random
 import test_tabs { css, wait }
-import ./test_helpers/canvas { tap }
-import ./test_helpers/open_page { open_gpu_page, open_plain_page }
-import ./test_helpers/play_page { choose, click_all, plan_always_full, press_all, pump_to_the_end }
-import ./test_helpers/read_page { flagged_on, game_on, has_three_stars, mark_on, plan_on }
+import ../test_helpers/canvas { tap }
+import ../test_helpers/open_page { open_gpu_page, open_plain_page }
+import ../test_helpers/play_page { choose, click_all, plan_always_full, press_all, pump_to_the_end }
+import ../test_helpers/read_page { flagged_on, game_on, has_three_stars, mark_on, plan_on }
 
 with test_tabs
 

@@ -1,9 +1,9 @@
 // Tests that a game whose solution was shown earns no stars, across reloads and tabs.
 import random
 import test_tabs { BrowserTab, css, wait }
-import ./test_helpers/open_page { open_plain_page }
-import ./test_helpers/play_page { choose, click_all, pump_to_the_end }
-import ./test_helpers/read_page { has_three_stars }
+import ../test_helpers/open_page { open_plain_page }
+import ../test_helpers/play_page { choose, click_all, pump_to_the_end }
+import ../test_helpers/read_page { has_three_stars }
 
 with test_tabs
 

@@ -1,11 +1,11 @@
 // Tests of the Coming rows of long plans.
 import test_tabs { BrowserTab, css, wait }
-import ./rules/liquid { Liquid }
-import ./scene/forecast { beads_for }
-import ./test_helpers/canvas { hue_at, look, tap }
-import ./test_helpers/open_page { open_gpu_page }
-import ./test_helpers/play_page { choose, press_all }
-import ./test_helpers/read_page { read_coming }
+import ../rules/liquid { Liquid }
+import ../scene/forecast { beads_for }
+import ../test_helpers/canvas { hue_at, look, tap }
+import ../test_helpers/open_page { open_gpu_page }
+import ../test_helpers/play_page { choose, press_all }
+import ../test_helpers/read_page { read_coming }
 
 with test_tabs
 

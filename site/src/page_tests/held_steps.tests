@@ -1,9 +1,9 @@
 // Tests of moving a step while the plan would otherwise be changing.
 import random
 import test_tabs { BrowserTab, css, wait }
-import ./test_helpers/open_page { open_plain_page }
-import ./test_helpers/play_page { choose, press_all }
-import ./test_helpers/read_page { plan_on }
+import ../test_helpers/open_page { open_plain_page }
+import ../test_helpers/play_page { choose, press_all }
+import ../test_helpers/read_page { plan_on }
 
 with test_tabs
 

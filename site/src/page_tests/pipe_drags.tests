@@ -1,8 +1,8 @@
 // Tests of the drags that lay and lift pipe.
 import test_tabs { BrowserTab, css }
-import ./test_helpers/canvas { drag_through, pixel_at, point_at }
-import ./test_helpers/open_page { open_gpu_page }
-import ./test_helpers/play_page { choose }
+import ../test_helpers/canvas { drag_through, pixel_at, point_at }
+import ../test_helpers/open_page { open_gpu_page }
+import ../test_helpers/play_page { choose }
 
 with test_tabs
 

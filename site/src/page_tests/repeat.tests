@@ -1,9 +1,9 @@
 // Tests of repeating the plan.
 import test_tabs { BrowserTab, css, wait }
-import ./test_helpers/canvas { tap }
-import ./test_helpers/open_page { open_gpu_page, open_phone, open_plain_page }
-import ./test_helpers/play_page { choose, click_all, press_all, pump_to_the_end, visit_job }
-import ./test_helpers/read_page { game_on, has_three_stars, mark_on, plan_on, step_count }
+import ../test_helpers/canvas { tap }
+import ../test_helpers/open_page { open_gpu_page, open_phone, open_plain_page }
+import ../test_helpers/play_page { choose, click_all, press_all, pump_to_the_end, visit_job }
+import ../test_helpers/read_page { game_on, has_three_stars, mark_on, plan_on, step_count }
 
 with test_tabs
 

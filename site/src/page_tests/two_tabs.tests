@@ -1,8 +1,8 @@
 // Tests of two tabs that share what's saved.
 import test_tabs { css, wait }
-import ./test_helpers/open_page { open_plain_page }
-import ./test_helpers/play_page { choose, click_all, lay_three_pieces }
-import ./test_helpers/read_page { game_on, plan_on }
+import ../test_helpers/open_page { open_plain_page }
+import ../test_helpers/play_page { choose, click_all, lay_three_pieces }
+import ../test_helpers/read_page { game_on, plan_on }
 
 with test_tabs
 

@@ -1,11 +1,11 @@
 // Tests that the page can be used in any window of at least 320 by 400.
 import random
 import test_tabs { BoundingBox, BrowserTab, css, wait }
-import ./puzzles/book
-import ./test_helpers/boxes { are_clear, is_in_strip, is_within }
-import ./test_helpers/open_page { open_phone, open_plain_page }
-import ./test_helpers/play_page { choose, click_all, press_all, pump_to_the_end, visit_job }
-import ./test_helpers/read_page { has_three_stars, plan_on, step_count }
+import ../puzzles/book
+import ../test_helpers/boxes { are_clear, is_in_strip, is_within }
+import ../test_helpers/open_page { open_phone, open_plain_page }
+import ../test_helpers/play_page { choose, click_all, press_all, pump_to_the_end, visit_job }
+import ../test_helpers/read_page { has_three_stars, plan_on, step_count }
 
 with test_tabs
 

@@ -1,11 +1,11 @@
 // Tests of finding where a plan goes wrong.
 import test_tabs { BrowserTab, css, wait }
-import ./test_helpers/boxes { is_in_strip }
-import ./test_helpers/canvas { tap }
-import ./test_helpers/open_page { open_gpu_page, open_plain_page }
-import ./test_helpers/play_page { choose, click_all, press_all }
-import ./test_helpers/read_page { flagged_on, mark_on, plan_on, step_count }
-import ./test_helpers/watcher { check_bolt }
+import ../test_helpers/boxes { is_in_strip }
+import ../test_helpers/canvas { tap }
+import ../test_helpers/open_page { open_gpu_page, open_plain_page }
+import ../test_helpers/play_page { choose, click_all, press_all }
+import ../test_helpers/read_page { flagged_on, mark_on, plan_on, step_count }
+import ../test_helpers/watcher { check_bolt }
 
 with test_tabs
 
