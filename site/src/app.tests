@@ -3,7 +3,7 @@ import random
 import test_tabs { BrowserTab, css, role, wait }
 import ./test_helpers/canvas { drag_through, hue_at, look, pixel_at, point_at, tap }
 import ./test_helpers/open_page { open_gpu_page, open_plain_page }
-import ./test_helpers/play_page { choose, click_all }
+import ./test_helpers/play_page { choose, click_all, pump_to_the_end }
 import ./test_helpers/read_page { plan_on, step_count }
 import ./test_helpers/watcher { Watcher }
 
@@ -100,6 +100,15 @@ test "a valve sends a batch elsewhere, and a plan that would spoil an order says
     expect hue_at(tab, 4.03, 4.38) == "water" and hue_at(tab, 3.75, 3.8) is "yellow" | "orange"
     expect hue_at(tab, 3.61, 5) == "violet" and hue_at(tab, 3.61, 3) == "dark"
   })
+}
+
+test "a tap on a tank adds its liquid, unless it's empty" {
+  set_time_limit(8m)
+  tab = open_gpu_page()
+  choose(tab, "Always Full")
+  (water, red, blue) = (F32(1), F32(2), F32(6))
+  for row in [blue, water, red] { tap(tab, 12, row) }
+  expect plan_on(tab) == "1 blue, 1 water" and tab.has_text(css(".toast"), "There's no more red.")
 }
 
 test "the pump won't push clashing colors together, and a warning shows where" {
@@ -277,6 +286,16 @@ test "the help names the colors that clash" {
   tab = open_plain_page()
   tab.click("How to play")
   expect tab.texts(css(".clashes li")) == ["red and green", "orange and blue", "yellow and violet"]
+}
+
+test "the last puzzle leads to an odd job" {
+  set_time_limit(4m)
+  tab = open_plain_page()
+  choose(tab, "The Guild's Commission")
+  click_all(tab, ["Show a solution", "Fast"])
+  pump_to_the_end(tab)
+  tab.click("Next")
+  expect tab.has_text(css("h1"), "Odd Job")
 }
 
 test "one odd job leads to another" {

@@ -2,7 +2,7 @@
 import random
 import test_tabs { BrowserTab, css, wait }
 import ../test_helpers/open_page { open_plain_page }
-import ../test_helpers/play_page { choose, press_all }
+import ../test_helpers/play_page { choose, click_all, press_all }
 import ../test_helpers/read_page { plan_on }
 
 with test_tabs
@@ -108,4 +108,19 @@ test "the pump doesn't wait for a step whose plan went while it was being dragge
   tab.press("p")
   wait(5s)
   expect plan_on(tab) == ""
+}
+
+test "a step that's moved during Pump to here clears the mark, and the pump stays stopped" {
+  set_time_limit(4m)
+  tab = open_plain_page()
+  choose(tab, "Always Full")
+  press_all(tab, "w w w b b w w w w")
+  click_all(tab, ["Mark after 2 blue", "Pump to here"])
+  tab.press_in("Move 4 water", "space")
+  tab.press("left")
+  wait(3s)
+  tab.press("space")
+  wait(3s)
+  expect plan_on(tab) == "2 water, 4 water, 2 blue" and tab.count(css(".mark")) == 0
+  expect tab.is_visible("Pump") and tab.texts(css(".tally b")) == ["9 strokes"]
 }

@@ -158,3 +158,14 @@ test "damage to the list of odd jobs loses none of them" {
   visit_job(tab, 11)
   expect jobs_listed(tab) == [1, 2, 3, 4, 5, 6, 7, 8, 9, 10]
 }
+
+test "a job that was started over is listed for as long as that can be undone" {
+  set_time_limit(4m)
+  tab = open_plain_page()
+  click_all(tab, ["Puzzles", "Take an odd job", "Add water", "Start over"])
+  titles = tab.texts(css("h1"))
+  choose(tab, "Always Full")
+  expect jobs_listed(tab).map(number => "Odd Job {number}") == titles
+  tab.reload()
+  expect jobs_listed(tab).is_empty()
+}

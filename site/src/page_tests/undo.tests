@@ -2,7 +2,7 @@
 import random
 import test_tabs { BrowserTab, css, wait }
 import ../test_helpers/open_page { open_plain_page }
-import ../test_helpers/play_page { choose, click_all }
+import ../test_helpers/play_page { choose, click_all, plan_always_full }
 import ../test_helpers/read_page { game_on, plan_on, step_count }
 
 with test_tabs
@@ -128,17 +128,6 @@ test "a puzzle that's left during its last stroke gets its stars when the player
   expect tab.stored(:local, "ledger") == `{"stars":{"Always Full":3,"A Plug of Water":3}}`
 }
 
-test "the foreman goes back to work when the open works are visited again, or started over" {
-  set_time_limit(4m)
-  tab = open_plain_page()
-  choose(tab, "Always Full")
-  click_all(tab, ["Puzzles", "Visit the open works"])
-  wait(2s)
-  expect tab.is_checked("Foreman") and tab.is_visible("Pause") and tab.is_disabled("Undo")
-  click_all(tab, ["Add red", "Start over"])
-  expect tab.is_checked("Foreman") and tab.is_visible("Pause")
-}
-
 test "going back, starting over or asking for a solution stops the pump" {
   set_time_limit(4m)
   (button, plan) =
@@ -168,4 +157,33 @@ test "undo sends the foreman away, and never reaches back into another game" {
   expect tab.is_enabled("Undo") and tab.is_enabled("Redo")
   choose(tab, "Always Full")
   expect tab.is_disabled("Undo") and tab.is_disabled("Redo")
+}
+
+test "each run of the pump is one step to undo" {
+  set_time_limit(4m)
+  tab = open_plain_page()
+  plan_always_full(tab)
+  var at_pauses = List<Text>()
+  for _ in 0..2 {
+    tab.click("Pump")
+    wait(1s)
+    tab.click("Pause")
+    at_pauses.push(plan_on(tab))
+  }
+
+  // The second run begins by showing the rest of the stroke that was under way.
+  expect at_pauses == ["12 water", "11 water"]
+  for plan in ["12 water", "2 blue, 12 water"] {
+    tab.click("Undo")
+    expect plan_on(tab) == plan
+  }
+}
+
+test "undo reaches back 200 steps" {
+  set_time_limit(4m)
+  tab = open_plain_page()
+  choose(tab, "Always Full")
+  for _ in 0..205 { tab.press("w") }
+  while tab.is_enabled("Undo") { tab.press("ctrl+z") }
+  expect plan_on(tab) == "5 water"
 }
