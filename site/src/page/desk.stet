@@ -139,7 +139,7 @@ view ForemanSwitch() {
       type="checkbox"
       role="switch"
       checked={session.foreman is not none}
-      on.change={if checked { session.call_foreman() } else { session.dismiss_foreman() }}
+      on.change={if checked { session.call_foreman(:player) } else { session.dismiss_foreman(:switched_off) }}
     />
     "Foreman"
   </label>

@@ -40,7 +40,8 @@ var solutions_seen = Set<Place>()
 // A held step's place is a count of the steps before it, so the plan has to stand still under it.
 pub var is_step_held = false
 
-// A run of the pump is one step of the history, from the first beat that changes anything.
+// A run that the player starts is one step of the history. This holds until the first beat that
+// changes anything, which records that step.
 var is_new_run = false
 
 // The works make a stroke all at once, and it's then shown while `progress` goes from 0.0 to 1.0.
@@ -134,7 +135,7 @@ fn catch_up() {
   halt()
   @attempt = Attempt { marked: Marked(saved.shift), is_forfeit: saved.is_forfeit }
   @history.clear()
-  if saved.has_foreman { find_foreman_at_work() }
+  if saved.has_foreman { call_foreman(:game) }
   @kept = @saved_form
 }
 
@@ -178,7 +179,7 @@ pub fn go_to(place: Place) {
 fn enter(place: Place, take game: Game) {
   halt()
   (@place, @puzzle, @attempt, @history) = (place, game.puzzle, game.attempt, game.history)
-  if game.has_foreman { find_foreman_at_work() }
+  if game.has_foreman { call_foreman(:game) }
   @kept = @saved_form
   catch_up()
   saves.set_last_open(place)
@@ -191,7 +192,7 @@ pub fn start_over() {
   halt()
   beginning = Attempt { marked: Marked(@puzzle.start) }
   revise((edit attempt) => attempt = copy beginning)
-  if @place == :open_works { find_foreman_at_work() }
+  if @place == :open_works { call_foreman(:game) }
 }
 
 // The numbers of the odd jobs that the player has begun, and left with orders to fill.
@@ -278,17 +279,15 @@ fn rework<E>(make: fn(edit Shift) fails E) fails E {
   revise((edit attempt) => attempt.marked.rework(make))
 }
 
-// Takes over from the foreman and adds to the plan, or says why that can't be done. A player who
-// has marked his plan wants to keep it.
+// Takes over from the foreman and adds to the plan, or says why that can't be done.
 pub fn add(addition: Addition) {
-  if @foreman is not none and @mark is none { dismiss_foreman() }
-  @foreman = none
+  dismiss_foreman(if @mark is none { :added_at_end } else { :added_at_mark })
   _ = try_adding(addition)
 }
 
 // A foreman who's paused leaves his plan to be repeated, and he stays if that's refused.
 pub fn repeat() {
-  if @can_repeat and try_adding(:repeat) { @foreman = none }
+  if @can_repeat and try_adding(:repeat) { dismiss_foreman(:repeated) }
 }
 
 fn try_adding(addition: Addition) -> Bool {
@@ -308,7 +307,7 @@ fn try_adding(addition: Addition) -> Bool {
 pub fn set_step_held(is_held: Bool) { @is_step_held = is_held }
 
 pub fn reorder(move: Move<Int>) {
-  @foreman = none
+  dismiss_foreman(:reordered)
   rework((edit shift) => move.apply(edit shift.plan.steps, step => step.id))
 }
 
@@ -321,7 +320,7 @@ pub fn take_back() { remove_before(@mark else @shift.plan.length()) }
 
 fn remove_before(position: Int) {
   if position == 0 { return }
-  @foreman = none
+  dismiss_foreman(:shortened)
   revise((edit attempt) => attempt.marked.remove(position - 1))
 }
 
@@ -337,23 +336,38 @@ pub fn redo() {
   @history.redo(edit @attempt)
 }
 
-// The foreman takes his plan with him, so that what the player asks for comes next.
-pub fn dismiss_foreman() {
-  @foreman = none
-  @is_running = false
-  rework((edit shift) => shift.plan.steps.clear())
+// ## The foreman
+
+// Every way in which he comes to leave. He takes his plan with him if what the player asks for
+// should come next, and leaves it if the player is working on that plan.
+pub table Leaving | takes_plan: Bool {
+  switched_off    | true
+  added_at_end    | true
+  added_at_mark   | false
+  repeated        | false
+  reordered       | false
+  shortened       | false
+  pumped_to_mark  | false
+  game_replaced   | false
 }
 
-pub fn call_foreman() {
+// His plan is all that's in the strip, including any steps that the player had put there.
+pub fn dismiss_foreman(leaving: Leaving) {
+  claim @foreman is none
+
+  if @foreman is none { return }
+  @foreman = none
+  if leaving.takes_plan {
+    @is_running = false
+    rework((edit shift) => shift.plan.steps.clear())
+  }
+}
+
+// The player's switch calls him, and a game that opens or starts over finds him at work.
+pub fn call_foreman(starter: Starter) {
   clear_mark()
   @foreman = Foreman(Random.below(seeds))
-  start()
-}
-
-// The player didn't start this run, so it's no step to undo.
-fn find_foreman_at_work() {
-  call_foreman()
-  @is_new_run = false
+  start(starter)
 }
 
 // ## Laying pipe
@@ -375,16 +389,18 @@ pub fn lift(cell: Cell, is_quiet: Bool = false) {
 
 // ## Pumping
 
-// Pumping to the mark takes over from a foreman who was paused.
-fn start() {
-  if @mark is not none { @foreman = none }
-  (@is_running, @is_new_run) = (true, true)
+// Who started a run of the pump. One that the player didn't start is no step to undo.
+pub type Starter = player | game
+
+fn start(starter: Starter) {
+  if @mark is not none { dismiss_foreman(:pumped_to_mark) }
+  (@is_running, @is_new_run) = (true, starter == :player)
   run_pump()
 }
 
 // A stroke that's under way is still shown to its end.
 pub fn toggle_pump() {
-  if @is_running { @is_running = false } else if @has_work { start() }
+  if @is_running { @is_running = false } else if @has_work { start(:player) }
 }
 
 // The stroke that's under way isn't shown to its end, so that the mark can be.
@@ -395,8 +411,8 @@ pub fn set_fast(is_fast: Bool) { @is_fast = is_fast }
 fn halt() {
   claim not @is_running and @foreman is none
 
-  (@is_running, @foreman) = (false, none)
-  (@stroke, @progress) = (none, 1.0)
+  dismiss_foreman(:game_replaced)
+  (@is_running, @stroke, @progress) = (false, none, 1.0)
 }
 
 action run_pump() {
