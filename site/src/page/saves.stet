@@ -54,7 +54,7 @@ pub fn take_news(place: Place, puzzle: Puzzle) -> SavedGame? {
 }
 
 // A game that a reload would take for damage mustn't replace the last one that was saved.
-pub fn save(place: Place, puzzle: Puzzle, game: SavedGame) {
+pub fn store_game(place: Place, puzzle: Puzzle, game: SavedGame) {
   if not saved_game.fits(game, puzzle) { return warn_once() }
   text = saved_game.write(game)
   if not write(key_of(place), text) { return }

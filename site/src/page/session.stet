@@ -88,7 +88,7 @@ task keep_score {
   restart on @place, @stars
 
   // Saving may find that another tab has shown the solution.
-  save_changes()
+  save_if_changed()
   if @place is :docket(_) and @stars > 0 { ledger.record(@puzzle.title, @stars) }
 }
 
@@ -107,23 +107,24 @@ var kept = @saved_form
 task keep_game {
   restart on @saved_form
 
-  save_changes()
+  save_if_changed()
 }
 
-fn save_changes() {
-  if @saved_form != @kept { save_play() }
+fn save_if_changed() {
+  if @saved_form != @kept { save_as_played() }
 }
 
 // Only playing a job may push another out.
-fn save_play() {
-  save()
+fn save_as_played() {
+  save_without_counting()
   saves.count_as_played(@place)
 }
 
-fn save() {
+// This doesn't count as playing the game, so it drops no odd job.
+fn save_without_counting() {
   if saves.was_solution_shown(@place) { @solutions_seen.add(@place) }
   @kept = @saved_form
-  saves.save(@place, @puzzle, @kept)
+  saves.store_game(@place, @puzzle, @kept)
 
   // A pump may be running in a tab that the player has left.
   if not @is_running { saves.set_last_open(@place) }
@@ -185,7 +186,7 @@ fn enter(place: Place, take game: Game) {
   saves.set_last_open(place)
 
   // The shelf may still have an odd job that's too old to be saved.
-  if not saves.has(place) and @shift != @puzzle.start { save() }
+  if not saves.has(place) and @shift != @puzzle.start { save_without_counting() }
 }
 
 pub fn start_over() {
@@ -230,7 +231,7 @@ pub fn show_solution() {
   saves.count_showing(@place)
 
   // This may be no change here, when another tab has saved a game that isn't forfeit.
-  save_play()
+  save_as_played()
 }
 
 // ## Moving the mark
