@@ -5,6 +5,7 @@ import widgets/toasts
 import ../puzzles/place { Place }
 import ../puzzles/puzzle { Puzzle }
 import ../puzzles/saved_game { SavedGame }
+import ../rules/shift { Shift }
 import ./words
 
 const game_prefix = "game/"
@@ -106,10 +107,10 @@ fn saved_jobs() -> List<Int> {
   })
 }
 
-// For each saved job that this tab hasn't had yet, whether it's unfinished.
-pub fn news_of_jobs() -> List<(Int, Bool)> {
+// The number and the shift of each saved job that this tab hasn't had yet.
+pub fn news_of_jobs() -> List<(Int, Shift)> {
   saved_jobs().filter_map(number => {
-    some((number, try saved_game.is_unfinished_job(try news_of(:odd_job(number)))))
+    some((number, try saved_game.peek(try news_of(:odd_job(number)))))
   })
 }
 

@@ -201,12 +201,15 @@ pub fn unfinished_jobs() -> List<Int> {
   var is_unfinished = Map<Int, Bool>()
   for place, game in @shelf {
     :odd_job(number) = place else continue
-    left = game.attempt.marked.shift
-    is_begun = game.history.can_undo() or left != game.puzzle.start
-    is_unfinished[number] = is_begun and not left.works.are_orders_filled()
+    is_unfinished[number] =
+      odd_jobs.is_unfinished(game.attempt.marked.shift, can_undo: game.history.can_undo())
   }
 
-  for (number, is_so) in saves.news_of_jobs() { is_unfinished[number] = is_so }
+  // A save that this tab hasn't had yet is newer than the shelf, and comes with no history.
+  for (number, shift) in saves.news_of_jobs() {
+    is_unfinished[number] = odd_jobs.is_unfinished(shift, can_undo: false)
+  }
+
   is_unfinished.keys()
     .filter(number => is_unfinished[number] and @place != :odd_job(number))
     .sorted()

@@ -29,6 +29,15 @@ pub fn puzzle(number: Int) -> Puzzle {
   }
 }
 
+// Whether a job has been begun, and still has orders to fill. One that's back at its start counts
+// as begun while there's a step to undo. This is told without the job's puzzle, since making ten of
+// those would hold up the order book.
+pub fn is_unfinished(shift: Shift, can_undo: Bool) -> Bool {
+  has_own_pipe = shift.works.network.pipes.any((_, pipe) => not pipe.is_fixed)
+  is_begun = can_undo or has_own_pipe or shift.plan.has_had_steps()
+  is_begun and not shift.works.are_orders_filled()
+}
+
 // Lays a winding main from the pump, and a branch from somewhere on it to each vat.
 fn plumb(edit rng: Rng, rows: [Int]) -> Works? {
   pump = spot(10, rng.between(1, 7))

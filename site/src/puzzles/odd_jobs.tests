@@ -1,4 +1,5 @@
 import crc
+import ../rules/controls { Deed, act }
 import ../rules/liquid
 import ./book
 
@@ -17,6 +18,19 @@ test "any odd job can be solved at par, from the tanks that it gives" (number: u
   done = solution.preview().works
   expect solution.works == job.start.works
   expect done.are_orders_filled() and job.par() == done.strokes.size
+}
+
+test "with nothing to undo, a job is begun just when it differs from its start" (
+  deeds: List<Deed>,
+) {
+  job = puzzle(3)
+  var shift = copy job.start
+  expect is_unfinished(shift, can_undo: true) and not is_unfinished(shift, can_undo: false)
+  for deed in deeds {
+    act(edit shift, job.yard, deed) catch _ { continue }
+    expect is_unfinished(shift, can_undo: false)
+      == (shift != job.start and not shift.works.are_orders_filled())
+  }
 }
 
 test "a number always gives the same job" {

@@ -39,13 +39,8 @@ pub fn read(text: Str, puzzle: Puzzle) -> SavedGame? {
   if fits(game, puzzle) { game } else { none }
 }
 
-// Whether an odd job has been begun and has orders to fill, if its text can be read. That's told
-// without its puzzle, since making ten of those would hold up the order book.
-pub fn is_unfinished_job(text: Str) -> Bool? {
-  shift = (try json.try_decode<SavedGame>(text)).shift
-  is_begun = shift.plan != Plan {} or shift.works.network.pipes.any((_, pipe) => not pipe.is_fixed)
-  is_begun and not shift.works.are_orders_filled()
-}
+// The shift in a save, which hasn't been tested against its puzzle, and so mustn't be played.
+pub fn peek(text: Str) -> Shift? { (try json.try_decode<SavedGame>(text)).shift }
 
 // All that there is of a dye, in its tank, in the pipes and on the cloth, unless it never runs out.
 spec fn total(works: Works, dye: Liquid) -> Int? {

@@ -71,6 +71,9 @@ pub fn Plan.shorten(edit self, index: Size) {
   if @steps[index].count > 1 { @steps[index].count -= 1 } else { _ = @steps.remove(index) }
 }
 
+// This stays true when the steps have been pumped or taken out, since each of them used up an id.
+pub fn Plan.has_had_steps(self) -> Bool { @next_id != 0 or not @steps.is_empty() }
+
 // How many units and turns come before a step.
 pub fn Plan.start_of(self, index: Size) -> Int {
   require index <= @steps.size
