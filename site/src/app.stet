@@ -5,7 +5,7 @@ import widgets/tooltips
 import ./page/commands
 import ./page/desk { Desk }
 import ./page/masthead { Masthead }
-import ./page/session
+import ./page/session/pump
 import ./page/stage { Stage }
 import ./puzzles/docket { Docket }
 import ./puzzles/odd_jobs
@@ -14,8 +14,8 @@ import ./puzzles/saved_game
 import ./rules/works { Works }
 
 // Whatever steps through the history stops the pump first.
-claim before undo.History.undo { session.halt called }
-claim before undo.History.redo { session.halt called }
+claim before undo.History.undo { pump.halt called }
+claim before undo.History.redo { pump.halt called }
 
 // New works have blank cloth and full tanks. So they're only made to start a game, or to ship the
 // foreman's full rolls.

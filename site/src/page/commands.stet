@@ -2,7 +2,9 @@
 import widgets/shortcuts { Command }
 import ../rules/liquid { Liquid }
 import ./hand
-import ./session
+import ./session/marking
+import ./session/moves
+import ./session/pump
 
 pub type Deed =
   | add(Liquid)
@@ -44,19 +46,19 @@ var listener = shortcuts.Listener()
 
 pub fn press(key: KeyEvent) {
   deed = @listener.press(key, @commands) else return
-  if session.is_step_held and changes_plan(deed) { return }
+  if pump.is_step_held and changes_plan(deed) { return }
   match deed {
-    :add(liquid) => session.add(:liquid(liquid))
-    :flush => session.add(:flush)
+    :add(liquid) => moves.add(:liquid(liquid))
+    :flush => moves.add(:flush)
     // A key that's held would double the plan many times a second.
-    :repeat => if not key.repeat { session.repeat() }
-    :take_back => session.take_back()
-    :earlier => session.mark_earlier()
-    :later => session.mark_later()
-    :clear_mark => session.clear_mark()
-    :pump => session.toggle_pump()
+    :repeat => if not key.repeat { moves.repeat() }
+    :take_back => moves.take_back()
+    :earlier => marking.move_earlier()
+    :later => marking.move_later()
+    :clear_mark => marking.clear()
+    :pump => pump.toggle()
     :wrench => hand.toggle_wrench()
-    :undo => session.undo()
-    :redo => session.redo()
+    :undo => moves.undo()
+    :redo => moves.redo()
   }
 }

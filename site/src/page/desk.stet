@@ -2,7 +2,13 @@
 import icons { Icon }
 import ../rules/liquid { Liquid }
 import ./hand
-import ./session
+import ./session/foreman
+import ./session/game
+import ./session/marking
+import ./session/moves
+import ./session/pump
+import ./session/score
+import ./session/shelf
 import ./strip { Strip }
 import ./swatch { Swatch }
 import ./verdict { Verdict }
@@ -13,26 +19,26 @@ pub view Desk() {
     <Verdict/>
     <div class="taps" role="group" aria-label="Add to the plan">
       for liquid in Liquid.all {
-        if session.shift.works.stock(liquid) != 0 { <Tap liquid={liquid}/> }
+        if game.shift.works.stock(liquid) != 0 { <Tap liquid={liquid}/> }
       }
       <button
         data-tip="Add enough water to empty the open pipe"
         data-tip-keys="F"
-        on.click={session.add(:flush)}
+        on.click={moves.add(:flush)}
       >
         "Flush"
       </button>
       <button
         data-tip={
-          if session.mark is none {
+          if game.mark is none {
             "Add a copy of the plan"
           } else {
             "Add a copy of what's before the mark"
           }
         }
         data-tip-keys="D"
-        disabled={not session.can_repeat}
-        on.click={session.repeat()}
+        disabled={not moves.can_repeat}
+        on.click={moves.repeat()}
       >
         "Repeat"
       </button>
@@ -47,24 +53,24 @@ view MarkButtons() {
     <MarkButton
       label="Earlier"
       keys=","
-      disabled={not session.can_mark}
-      on.click={session.mark_earlier()}
+      disabled={not marking.can_mark}
+      on.click={marking.move_earlier()}
     >
       <Icon name={icons.chevron_left}/>
     </MarkButton>
     <MarkButton
       label="Later"
       keys="."
-      disabled={not session.can_mark}
-      on.click={session.mark_later()}
+      disabled={not marking.can_mark}
+      on.click={marking.move_later()}
     >
       <Icon name={icons.chevron_right}/>
     </MarkButton>
     <MarkButton
       label="Clear mark"
       keys="escape"
-      disabled={session.mark is none}
-      on.click={session.clear_mark()}
+      disabled={game.mark is none}
+      on.click={marking.clear()}
     >
       <Icon name={icons.x}/>
     </MarkButton>
@@ -78,7 +84,7 @@ view MarkButton(label: Str, keys: Str, children: view(), ...button) {
 }
 
 view Tap(liquid: Liquid) {
-  left = session.ahead.left_in_tank(liquid)
+  left = game.ahead.left_in_tank(liquid)
 
   <button
     class="tap"
@@ -86,7 +92,7 @@ view Tap(liquid: Liquid) {
     data-tip="Add {liquid.name}"
     data-tip-keys={liquid.name[..1].upper_ascii()}
     disabled={left == 0}
-    on.click={session.add(:liquid(liquid))}
+    on.click={moves.add(:liquid(liquid))}
   >
     <Swatch liquid={liquid}/>
     if left is some(units) { <span class="number">{units}</span> }
@@ -95,19 +101,19 @@ view Tap(liquid: Liquid) {
 
 view PumpSwitch() {
   <div class="row switch">
-    if session.place == :open_works { <ForemanSwitch/> }
-    if session.puzzle.yard.stock != 0 { <Wrench/> }
+    if game.place == :open_works { <ForemanSwitch/> }
+    if game.puzzle.yard.stock != 0 { <Wrench/> }
     <button
       class="ghost icon"
       aria-label="Fast"
       data-tip="Pump faster"
-      aria-pressed={session.is_fast}
-      on.click={session.set_fast(not session.is_fast)}
+      aria-pressed={pump.is_fast}
+      on.click={pump.set_fast(not pump.is_fast)}
     >
       <Icon name={icons.fast_forward}/>
     </button>
-    if session.is_solved {
-      <button class="primary" on.click={session.go_on()}>
+    if score.is_solved {
+      <button class="primary" on.click={shelf.go_on()}>
         "Next"<Icon name={icons.arrow_right}/>
       </button>
     } else {
@@ -119,13 +125,13 @@ view PumpSwitch() {
 view PumpButton() {
   <button
     class="primary"
-    class.to-mark={not session.is_running and session.mark is not none}
-    disabled={not session.is_running and not session.has_work}
-    on.click={session.toggle_pump()}
+    class.to-mark={not pump.is_running and game.mark is not none}
+    disabled={not pump.is_running and not pump.has_work}
+    on.click={pump.toggle()}
   >
-    if session.is_running {
+    if pump.is_running {
       <Icon name={icons.pause}/>"Pause"
-    } else if session.mark is not none {
+    } else if game.mark is not none {
       <Icon name={icons.step_forward}/>"Pump to here"
     } else {
       <Icon name={icons.play}/>"Pump"
@@ -138,8 +144,8 @@ view ForemanSwitch() {
     <input
       type="checkbox"
       role="switch"
-      checked={session.foreman is not none}
-      on.change={if checked { session.call_foreman(:player) } else { session.dismiss_foreman(:switched_off) }}
+      checked={foreman.on_duty is not none}
+      on.change={if checked { foreman.call(:player) } else { foreman.dismiss(:switched_off) }}
     />
     "Foreman"
   </label>
@@ -154,9 +160,9 @@ view Wrench() {
     on.click={hand.toggle_wrench()}
   >
     <Icon name={icons.wrench}/>
-    if session.puzzle.yard.spare(hand.sketch.works.network) is some(spare) {
+    if game.puzzle.yard.spare(hand.sketch.works.network) is some(spare) {
       // A phone needs this room for the stars.
-      <span class="spare number" class.wide-only={session.is_solved}>"{spare} spare"</span>
+      <span class="spare number" class.wide-only={score.is_solved}>"{spare} spare"</span>
     }
   </button>
 }

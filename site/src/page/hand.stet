@@ -3,7 +3,9 @@ import ../rules/grid { Cell, Spot }
 import ../rules/laying
 import ../rules/liquid { Liquid }
 import ../scene/vessels
-import ./session
+import ./session/game
+import ./session/marking
+import ./session/moves
 
 // A press is a tap until it leaves its cell.
 type Grip = open | tapping | drawing | lifting
@@ -16,16 +18,16 @@ pub var cursor: Cell? = none
 pub var trail: List<Cell> = []
 pub var has_wrench = false
 
-pub live sketch = laying.sketch(session.shift.works, session.puzzle.yard, @trail)
+pub live sketch = laying.sketch(game.shift.works, game.puzzle.yard, @trail)
 
 // A puzzle with no pipe to lay has no button for the wrench, so it mustn't be left in hand.
 pub fn toggle_wrench() {
-  @has_wrench = not @has_wrench and session.puzzle.yard.stock != 0
-  if @has_wrench { session.clear_mark() }
+  @has_wrench = not @has_wrench and game.puzzle.yard.stock != 0
+  if @has_wrench { marking.clear() }
 }
 
 task put_wrench_away {
-  restart on session.place
+  restart on game.place
 
   @has_wrench = false
 }
@@ -39,7 +41,7 @@ pub fn press(input: Input, cell: Cell, lifts: Bool = false) {
   (@holder, @cursor) = (input, cell)
   if (lifts or @has_wrench) and cell.is_on_grid() {
     @grip = :lifting
-    session.lift(cell)
+    moves.lift(cell)
   } else {
     (@grip, @trail) = (:tapping, [cell])
   }
@@ -53,7 +55,7 @@ pub fn move_to(input: Input, cell: Cell) {
     :lifting => sweep(from else panic("a press puts the cursor down"), cell)
     :tapping | :drawing => if @trail[0].is_on_grid() {
       @grip = :drawing
-      session.clear_mark()
+      marking.clear()
       laying.extend(edit @trail, cell.nearest_on_grid())
     }
   }
@@ -64,14 +66,14 @@ fn sweep(from: Cell, to: Cell) {
   var here = from
   while here != to {
     here = here.toward(to)
-    session.lift(here, is_quiet: true)
+    moves.lift(here, is_quiet: true)
   }
 }
 
 pub fn release(input: Input) {
   if is_held_by_another(input) { return }
   if @grip == :tapping { tap(@trail[0]) }
-  if @grip == :drawing { session.lay(@sketch) }
+  if @grip == :drawing { moves.lay(@sketch) }
   let_go()
 }
 
@@ -87,8 +89,8 @@ pub fn withdraw() {
 }
 
 fn tap(cell: Cell) {
-  if session.shift.works.network.valves().has(Spot { cell }) { session.add(:turn(Spot { cell })) }
-  if tank_at(cell) is some(liquid) { session.add(:liquid(liquid)) }
+  if game.shift.works.network.valves().has(Spot { cell }) { moves.add(:turn(Spot { cell })) }
+  if tank_at(cell) is some(liquid) { moves.add(:liquid(liquid)) }
 }
 
 fn tank_at(cell: Cell) -> Liquid? {
@@ -96,15 +98,15 @@ fn tank_at(cell: Cell) -> Liquid? {
 }
 
 pub live can_tap = @cursor is some(cell)
-  and (tank_at(cell) is not none or session.shift.works.network.valves().has(Spot { cell }))
+  and (tank_at(cell) is not none or game.shift.works.network.valves().has(Spot { cell }))
 
 // An arrow key moves the cursor by one cell, and draws while Shift is held.
 pub fn nudge(east: Int, south: Int, draws: Bool) {
-  from = (@cursor else session.shift.works.network.pump.cell).nearest_on_grid()
+  from = (@cursor else game.shift.works.network.pump.cell).nearest_on_grid()
   if draws and @grip == :open { press(:keys, from) }
   move_to(:keys, grid.cell(from.x + east, from.y + south).nearest_on_grid())
 }
 
 pub fn tap_cursor() { tap(@cursor else return) }
 
-pub fn lift_cursor() { session.lift(@cursor else return) }
+pub fn lift_cursor() { moves.lift(@cursor else return) }

@@ -5,7 +5,8 @@ import ../rules/vat { Vat }
 import ../scene/forecast { count_start, left_out, row_offset, row_start }
 import ../scene/lens { Lens }
 import ../scene/paint { center_of }
-import ./session
+import ./session/game
+import ./session/marking
 import ./words
 
 // A caption ends here. Its text stops shrinking in a small window, so it grows away from its row.
@@ -13,12 +14,12 @@ const caption_x = row_start - 0.04
 
 pub view Labels(lens: Lens) {
   <div class="labels" class.upright={lens.is_upright} style.font-size="{lens.scale}px">
-    for valve in session.shift.works.network.valves() key valve {
+    for valve in game.shift.works.network.valves() key valve {
       <Label lens={lens} at={center_of(valve.cell) + vec2(-0.45, 0.45)} class="valve-name">
-        {words.valve_name(session.shift.works.network, valve)}
+        {words.valve_name(game.shift.works.network, valve)}
       </Label>
     }
-    for index, vat in session.shift.works.vats key index {
+    for index, vat in game.shift.works.vats key index {
       <BenchLabels lens={lens} vat={vat} index={index}/>
     }
   </div>
@@ -27,7 +28,7 @@ pub view Labels(lens: Lens) {
 // The canvas shows the order and the preview as rows of tokens, and these spell them out as well.
 view BenchLabels(lens: Lens, vat: Vat, index: Size) {
   row = F32(vat.spot.cell.y)
-  coming = shift.coming(session.shown_works, session.future.works, index)
+  coming = shift.coming(marking.shown_works, game.future.works, index)
 
   <Label lens={lens} at={vec2(caption_x, row - row_offset)} class="caption order">
     if vat.order is some(order) {

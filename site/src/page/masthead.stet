@@ -3,7 +3,8 @@ import icons { Icon }
 import ./chimes
 import ./help { Help }
 import ./order_book { OrderBook }
-import ./session
+import ./session/game
+import ./session/moves
 
 pub view Masthead() {
   var is_choosing = false
@@ -11,26 +12,26 @@ pub view Masthead() {
 
   <header class="masthead">
     <hgroup>
-      <h1>{session.puzzle.title}</h1>
-      <p>{session.puzzle.brief}</p>
+      <h1>{game.puzzle.title}</h1>
+      <p>{game.puzzle.brief}</p>
     </hgroup>
     <div class="row tools">
-      <Tool label="Undo" disabled={not session.history.can_undo()} on.click={session.undo()}>
+      <Tool label="Undo" disabled={not game.history.can_undo()} on.click={moves.undo()}>
         <Icon name={icons.undo_2}/>
       </Tool>
       <Tool
         label="Redo"
         class="wide-only"
-        disabled={not session.history.can_redo()}
-        on.click={session.redo()}
+        disabled={not game.history.can_redo()}
+        on.click={moves.redo()}
       >
         <Icon name={icons.redo_2}/>
       </Tool>
-      <Tool label="Start over" on.click={session.start_over()}>
+      <Tool label="Start over" on.click={moves.start_over()}>
         <Icon name={icons.rotate_ccw}/>
       </Tool>
-      if session.puzzle.solution is not none {
-        <Tool label="Show a solution" on.click={session.show_solution()}>
+      if game.puzzle.solution is not none {
+        <Tool label="Show a solution" on.click={moves.show_solution()}>
           <Icon name={icons.lightbulb}/>
         </Tool>
       }
@@ -40,7 +41,7 @@ pub view Masthead() {
       <Tool label="How to play" on.click={@shows_help = true}>
         <Icon name={icons.circle_help}/>
       </Tool>
-      <button class.primary={session.place == :open_works} on.click={@is_choosing = true}>
+      <button class.primary={game.place == :open_works} on.click={@is_choosing = true}>
         "Puzzles"
       </button>
     </div>

@@ -6,14 +6,15 @@ import ../puzzles/docket { Docket }
 import ../puzzles/place { Place }
 import ../rules/chart
 import ./ledger
-import ./session
+import ./session/game
+import ./session/shelf
 import ./swatch { Rating }
 
 pub view OrderBook(on.close) {
-  var unfinished_jobs = session.unfinished_jobs()
+  var unfinished_jobs = shelf.unfinished_jobs()
 
   fn choose(place: Place) {
-    session.go_to(place)
+    shelf.go_to(place)
     on.close()
   }
 
@@ -29,7 +30,7 @@ pub view OrderBook(on.close) {
         <li>
           <button
             class="plain docket"
-            aria-current={session.place == :docket(index)}
+            aria-current={game.place == :docket(index)}
             on.click={choose(:docket(index))}
           >
             <Sample docket={docket}/>
@@ -41,7 +42,7 @@ pub view OrderBook(on.close) {
     </ol>
     <footer class="row">
       <button on.click={choose(:open_works)}>"Visit the open works"</button>
-      <button on.click={choose(session.any_odd_job())}>"Take an odd job"</button>
+      <button on.click={choose(shelf.any_odd_job())}>"Take an odd job"</button>
       for number in @unfinished_jobs {
         <button on.click={choose(:odd_job(number))}>"Back to Odd Job {number}"</button>
       }

@@ -12,7 +12,10 @@ import ../scene/scene { Scene }
 import ../scene/tokens { Token }
 import ./hand
 import ./labels { Labels }
-import ./session
+import ./session/game
+import ./session/marking
+import ./session/pump
+import ./session/score
 
 var screen: HTMLCanvasElement? = none
 var has_gpu: Bool? = none
@@ -21,26 +24,24 @@ var has_gpu: Bool? = none
 pub var lens = Lens(1280, 600)
 
 // While a plan is being made with no mark, the valves stand as they will at its end.
-live drawn_works = if session.is_looking_ahead {
-  session.shown_works
-} else if session.is_idle {
-  controls.with_valves_of(hand.sketch.works, session.future.works)
+live drawn_works = if marking.is_looking_ahead {
+  marking.shown_works
+} else if pump.is_idle {
+  controls.with_valves_of(hand.sketch.works, game.future.works)
 } else {
   hand.sketch.works
 }
 
-live scene = Scene.of(@drawn_works, session.puzzle.yard.clutter, session.stroke, list_tokens())
+live scene = Scene.of(@drawn_works, game.puzzle.yard.clutter, pump.stroke, list_tokens())
 
 fn list_tokens() -> List<Token> {
-  var tokens = forecast.on_benches(session.shown_works, session.future.works)
-  if session.is_idle {
-    if not session.is_looking_ahead {
-      tokens.append(forecast.beside_pipes(session.shift.works, session.future.works))
+  var tokens = forecast.on_benches(marking.shown_works, game.future.works)
+  if pump.is_idle {
+    if not marking.is_looking_ahead {
+      tokens.append(forecast.beside_pipes(game.shift.works, game.future.works))
     }
 
-    if session.stall is some(stall) and hand.sketch.reach < 2 {
-      tokens.push(forecast.warning(stall))
-    }
+    if game.stall is some(stall) and hand.sketch.reach < 2 { tokens.push(forecast.warning(stall)) }
   }
 
   for cell in hand.trail[hand.sketch.reach..] {
@@ -73,11 +74,11 @@ task draw {
   var solved_at: F32? = none
   loop {
     time = F32(await Window.next_frame() / 1000.0)
-    solved_at = if session.is_solved { solved_at else time } else { none }
+    solved_at = if score.is_solved { solved_at else time } else { none }
     graphics.resize_to_display(canvas)
     fitted = Lens(F32(canvas.client_width), F32(canvas.client_height))
     if fitted != @lens { @lens = fitted }
-    @scene.draw(canvas, time, F32(surge(session.progress)), solved_at.map(then => time - then))
+    @scene.draw(canvas, time, F32(surge(pump.progress)), solved_at.map(then => time - then))
   }
 }
 
@@ -135,11 +136,11 @@ pub view Stage() {
 // A frame round the works, which says that they aren't shown as they are now.
 view LookAhead() {
   <div class="look-ahead" aria-live="polite">
-    if session.is_looking_ahead {
-      strokes = session.future.works.strokes.size.with_noun("stroke", "strokes")
+    if marking.is_looking_ahead {
+      strokes = game.future.works.strokes.size.with_noun("stroke", "strokes")
       <p>
         <b>"Looking ahead"</b>
-        <span>"After {session.ahead.strokes.size.with_commas()} of {strokes}"</span>
+        <span>"After {game.ahead.strokes.size.with_commas()} of {strokes}"</span>
       </p>
     }
   </div>

@@ -4,7 +4,10 @@ import extra/sortable { Column, Move }
 import ../rules/grid { Spot }
 import ../rules/plan { Plan, Step }
 import ../scene/paint { center_of }
-import ./session
+import ./session/game
+import ./session/marking
+import ./session/moves
+import ./session/pump
 import ./stage
 import ./swatch { Swatch }
 import ./words
@@ -13,15 +16,15 @@ import ./words
 // `passed` is how many of that step's units are before it.
 data Perch { id: Int, passed: Int }
 
-live perch = session.mark.map(mark => perch_in(session.shift.plan, mark))
+live perch = game.mark.map(mark => perch_in(game.shift.plan, mark))
 
 fn perch_in(plan: Plan, mark: Int) -> Perch {
   index = if mark == 0 { 0 } else { plan.step_at(mark - 1) }
   Perch { id: plan.steps[index].id, passed: mark - plan.start_of(index) }
 }
 
-live flagged_id = session.fault.map(fault => {
-  plan = session.shift.plan
+live flagged_id = game.fault.map(fault => {
+  plan = game.shift.plan
   plan.steps[plan.step_at(fault.position)].id
 })
 
@@ -29,12 +32,12 @@ live flagged_id = session.fault.map(fault => {
 var is_cleared_by_move = false
 
 fn reorder(move: Move<Int>) {
-  @is_cleared_by_move = session.mark is not none
-  session.reorder(move)
+  @is_cleared_by_move = game.mark is not none
+  moves.reorder(move)
 }
 
 live board = sortable.board(
-  [session.shift.plan.steps],
+  [game.shift.plan.steps],
   step => step.id,
   step => describe(step),
   flow: :across,
@@ -45,12 +48,12 @@ pub view Strip() {
   task report_hold {
     restart on @board.planned is none
 
-    session.set_step_held(@board.planned is not none)
+    pump.set_step_held(@board.planned is not none)
   }
 
   task keep_mark_in_view {
-    run while session.mark is not none
-    restart on session.mark, session.shift.plan, session.is_idle
+    run while game.mark is not none
+    restart on game.mark, game.shift.plan, pump.is_idle
 
     await next_draw()
     loop {
@@ -61,13 +64,13 @@ pub view Strip() {
 
   // With no mark, the strip goes back to where the plan grows or is being pumped.
   task scroll_back {
-    run while session.mark is none
+    run while game.mark is none
 
     if not replace(edit @is_cleared_by_move, false) { Window.scroll("plan", 0, 0) }
   }
 
-  <div id="plan" class="plan" class.is-idle={session.is_idle}>
-    if session.shift.plan.steps.is_empty() {
+  <div id="plan" class="plan" class.is-idle={pump.is_idle}>
+    if game.shift.plan.steps.is_empty() {
       <p class="muted">"The plan is empty. Choose what to pump, or tap a valve."</p>
     } else {
       <Steps/>
@@ -81,7 +84,7 @@ view Steps() {
       <button
         class="plain step"
         aria-label="Mark after {describe(step)}"
-        on.click={session.mark_after(step.id)}
+        on.click={marking.put_after(step.id)}
       >
         match step.action {
           :pump(liquid) => {
@@ -98,7 +101,7 @@ view Steps() {
       <button
         class="ghost icon small"
         aria-label="Shorten {describe(step)}"
-        on.click={session.shorten(step.id)}
+        on.click={moves.shorten(step.id)}
       >
         <Icon name={icons.minus}/>
       </button>
@@ -128,13 +131,13 @@ view Mark(step: Step, passed: Int) {
 view Turn(valve: Spot, exit: Spot) {
   way = stage.lens.turn(center_of(exit.cell) - center_of(valve.cell))
 
-  <span class="valve-name">{words.valve_name(session.shift.works.network, valve)}</span>
+  <span class="valve-name">{words.valve_name(game.shift.works.network, valve)}</span>
   <Icon name={icons.arrow_right} style.rotate="{way.y.atan2(way.x)}rad"/>
 }
 
 fn describe(step: Step) -> Text {
   match step.action {
     :pump(liquid) => "{step.count} {liquid.name}"
-    :turn(valve, _) => "turn of valve {words.valve_name(session.shift.works.network, valve)}"
+    :turn(valve, _) => "turn of valve {words.valve_name(game.shift.works.network, valve)}"
   }
 }
