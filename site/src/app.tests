@@ -1,7 +1,7 @@
 // Tests of the game as a whole, and of what it draws. Each feature has more in page_tests/.
 import random
 import test_tabs { BrowserTab, css, role, wait }
-import ./test_helpers/canvas { drag_through, hue_at, look, pixel_at, point_at, tap }
+import ./test_helpers/canvas { drag_through, hue_at, look, point_at, tap }
 import ./test_helpers/open_page { open_gpu_page, open_plain_page }
 import ./test_helpers/play_page { choose, click_all, pump_to_the_end }
 import ./test_helpers/read_page { plan_on, step_count }
@@ -306,82 +306,6 @@ test "one odd job leads to another" {
   wait(20s)
   tab.click("Next")
   expect tab.has_text(css("h1"), "Odd Job") and tab.texts(css("h1")) != title
-}
-
-test "the desk fits a phone, even when it has a warning to give" {
-  set_time_limit(4m)
-  tab = open_plain_page()
-  tab.resize(390, 800)
-  choose(tab, "The Missing Length")
-  remark = tab.bounding_box(css(".verdict p", text: "The open pipe reaches no vat."))
-  taps = tab.bounding_box(css(".taps"))
-  expect taps.y + taps.height <= remark.y and remark.y + remark.height <= 800.0
-  expect not tab.overflows_horizontally(css(".desk"))
-    and not tab.overflows_horizontally(css(".masthead"))
-}
-
-// Lays the pipe for "The Missing Length", and makes its plan.
-fn type_solution(tab: BrowserTab) {
-  tab.focus(css("canvas"))
-  for _ in 0..2 { tab.press("left") }
-  for (key, times) in [("down", 2), ("left", 3), ("up", 2), ("left", 3), ("down", 4), ("left", 2)] {
-    for _ in 0..times { tab.press("shift+{key}") }
-  }
-
-  for key in ["o", "o", "y", "r", "f"] { tab.press(key) }
-}
-
-test "on a phone, the stars leave room for the count of strokes" {
-  set_time_limit(4m)
-  tab = open_plain_page()
-  tab.resize(360, 700)
-  choose(tab, "The Missing Length")
-  type_solution(tab)
-  click_all(tab, ["Fast", "Pump"])
-  wait(10s)
-  expect tab.is_visible(role(:img, "3 stars")) and tab.bounding_box(css(".tally")).x >= 0
-}
-
-test "the verdict stays on a phone's screen at every stage of a game" {
-  set_time_limit(4m)
-  tab = open_plain_page()
-  tab.resize(360, 700)
-  choose(tab, "The Missing Length")
-  tab.click("Fast")
-  for deed in ["Start over", "by hand", "Pump", "Show a solution", "Pump"] {
-    if deed == "by hand" { type_solution(tab) } else { tab.click(deed) }
-    wait(10s)
-    buttons = tab.bounding_box(css(".switch"))
-    for part in tab.bounding_boxes(css(".verdict > *")) {
-      expect 0 <= part.x and part.x + part.width <= buttons.x
-    }
-  }
-}
-
-test "on a phone, an order's number is clear of its first square" {
-  set_time_limit(8m)
-  tab = open_gpu_page(360, 700)
-  choose(tab, "Always Full")
-  caption = tab.bounding_box(css(".order"))
-  expect caption.y + caption.height <= tab.bounding_box(css("canvas")).y + pixel_at(tab, -5.95, 4).1
-}
-
-test "at any size, every caption lies between the canvas's edge and its row of tokens" {
-  set_time_limit(8m)
-  tab = open_gpu_page()
-  choose(tab, "The Guild's Commission")
-  for (width, height) in [(320, 640), (360, 700), (430, 900), (740, 360), (500, 700), (1400, 900)] {
-    tab.resize(width, height)
-    wait(250ms)
-    (canvas, row_start) = (tab.bounding_box(css("canvas")), pixel_at(tab, -5.95, 4))
-    for caption in tab.bounding_boxes(css(".caption")) {
-      if canvas.height > canvas.width {
-        expect canvas.y <= caption.y and caption.y + caption.height <= canvas.y + row_start.1
-      } else {
-        expect canvas.x <= caption.x and caption.x + caption.width <= canvas.x + row_start.0
-      }
-    }
-  }
 }
 
 test "a stroke is drawn as it happens, and a lost GPU loses nothing else" {

@@ -2,6 +2,7 @@
 import test_tabs { BrowserTab, css, wait }
 import ../rules/liquid { Liquid }
 import ../scene/forecast { beads_for }
+import ../test_helpers/boxes { is_within }
 import ../test_helpers/canvas { hue_at, look, tap }
 import ../test_helpers/open_page { open_gpu_page }
 import ../test_helpers/play_page { choose, press_all }
@@ -72,10 +73,7 @@ test "each vat's row and count follow the mark and the pump, and the count is on
   for _ in 0..50 { tab.press("w") }
   expect tab.texts(css(".more")) == ["+40 more", "+34 more"]
   canvas = tab.bounding_box(css("canvas"))
-  for count in tab.bounding_boxes(css(".more")) {
-    expect canvas.x <= count.x and count.x + count.width <= canvas.x + canvas.width
-    expect canvas.y <= count.y and count.y + count.height <= canvas.y + canvas.height
-  }
+  expect tab.bounding_boxes(css(".more")).all(count => is_within(count, canvas))
 
   for (keys, counts) in [
     (". . . .", "+37 more, +34 more"),

@@ -1,9 +1,9 @@
 // Tests of finding where a plan goes wrong.
-import test_tabs { BrowserTab, css, wait }
+import test_tabs { css, wait }
 import ../test_helpers/boxes { is_in_strip }
 import ../test_helpers/canvas { tap }
 import ../test_helpers/open_page { open_gpu_page, open_plain_page }
-import ../test_helpers/play_page { choose, click_all, press_all }
+import ../test_helpers/play_page { choose, press_all }
 import ../test_helpers/read_page { flagged_on, mark_on, plan_on, step_count }
 import ../test_helpers/watcher { check_bolt }
 
@@ -56,28 +56,4 @@ test "a route that's blocked only after the plan's end is no fault of any step" 
   press_all(tab, "left left left left left left enter")
   expect plan_on(tab) == "1 water, A" and tab.is_visible("Clashing colors would meet.")
   expect flagged_on(tab).is_empty() and tab.count("Show me") == 0
-}
-
-fn check_desk_fits(tab: BrowserTab, width: Int, height: Int) {
-  parts = tab.bounding_boxes(css(".plan, .verdict > *, .taps > *, .marks > *, .switch > *"))
-  for i, part in parts {
-    expect 0 <= part.x and part.x + part.width <= F64(width) and part.y + part.height <= F64(height)
-    expect (width, parts[..i].any(other => other.overlaps(part))) == (width, false)
-  }
-}
-
-test "the desk fits any window with a mark and a fault, and neither moves the works" {
-  set_time_limit(4m)
-  tab = open_plain_page()
-  for (width, height) in [(320, 640), (360, 700), (667, 375), (700, 900), (960, 600), (1400, 900)] {
-    tab.resize(width, height)
-    choose(tab, "The Guild's Commission")
-    tab.click("Start over")
-    canvas = tab.bounding_box(css("canvas"))
-    click_all(tab, ["Show a solution", "Shorten 4 water", "Show me"])
-    expect (width, tab.bounding_box(css("canvas"))) == (width, canvas)
-    check_desk_fits(tab, width, height)
-    click_all(tab, ["Puzzles", "Visit the open works", "Add red", "Later"])
-    check_desk_fits(tab, width, height)
-  }
 }

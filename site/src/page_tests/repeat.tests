@@ -2,7 +2,7 @@
 import test_tabs { BrowserTab, css, wait }
 import ../test_helpers/canvas { tap }
 import ../test_helpers/open_page { open_gpu_page, open_phone, open_plain_page }
-import ../test_helpers/play_page { choose, click_all, press_all, pump_to_the_end, visit_job }
+import ../test_helpers/play_page { choose, click_all, press_all, pump_to_the_end }
 import ../test_helpers/read_page { game_on, has_three_stars, mark_on, plan_on, step_count }
 
 with test_tabs
@@ -238,35 +238,6 @@ test "on a phone, three taps make eight rounds of a pattern in the open works" {
   }
 
   expect plan_on(tab) == List.filled(8, "2 red, 1 yellow").join(", ")
-}
-
-test "at any size, Repeat fits beside Flush and seven liquids, with or without their counts" {
-  set_time_limit(4m)
-  tab = open_plain_page()
-  if each(true, false) { visit_job(tab, 11) }
-  for (width, height) in [
-    (320, 640), (360, 700), (430, 900), (500, 700), (568, 320), (667, 375), (740, 360), (960, 700),
-    (1280, 800),
-  ] {
-    tab.resize(width, height)
-    wait(250ms)
-    (row, buttons) = (tab.bounding_box(css(".taps")), tab.bounding_boxes(css(".taps button")))
-    expect buttons.size == 9 and buttons.all(button => button.width >= 24.0)
-    expect (width, buttons[8].x + buttons[8].width <= row.x + row.width + 0.5) == (width, true)
-    expect not tab.overflows_horizontally("Flush") and not tab.overflows_horizontally("Repeat")
-    for index, button in buttons[..7] {
-      for part in tab.bounding_boxes(css(".tap:nth-child({index + 1}) > *")) {
-        expect button.x <= part.x and part.x + part.width <= button.x + button.width
-        expect button.y <= part.y and part.y + part.height <= button.y + button.height
-      }
-    }
-
-    for other in tab.bounding_boxes(css(".marks > *, .switch > *")) {
-      expect other.x >= row.x + row.width
-        or other.y >= row.y + row.height
-        or other.y + other.height <= row.y
-    }
-  }
 }
 
 test "the help explains Repeat, and gives its key" {

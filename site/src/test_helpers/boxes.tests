@@ -1,20 +1,27 @@
-// Compares the boxes that the parts of the page take up.
+// Compares the boxes that the parts of the page take up. `slack` is how many pixels may be put down
+// to rounding.
 import test_tabs { BoundingBox, BrowserTab, css }
 
-pub fn is_within(inner: BoundingBox, outer: BoundingBox) -> Bool {
-  outer.x <= inner.x + 0.5
-    and inner.x + inner.width <= outer.x + outer.width + 0.5
-    and outer.y <= inner.y + 0.5
-    and inner.y + inner.height <= outer.y + outer.height + 0.5
+pub fn is_within(inner: BoundingBox, outer: BoundingBox, slack: F64 = 0.0) -> Bool {
+  outer.x <= inner.x + slack
+    and inner.x + inner.width <= outer.x + outer.width + slack
+    and outer.y <= inner.y + slack
+    and inner.y + inner.height <= outer.y + outer.height + slack
 }
 
 // Boxes that only touch are clear of each other.
-pub fn are_clear(boxes: [BoundingBox]) -> Bool {
-  inner = boxes.map(box => BoundingBox { ..box, width: box.width - 0.5, height: box.height - 0.5 })
-  inner.all(box => inner.count(other => box.overlaps(other)) == 1)
+pub fn are_clear(boxes: [BoundingBox], slack: F64 = 0.0) -> Bool {
+  inner =
+    boxes.map(box => BoundingBox { ..box, width: box.width - slack, height: box.height - slack })
+  every i, box in inner { not inner[..i].any(other => other.overlaps(box)) }
 }
 
+pub fn is_left_of(box: BoundingBox, other: BoundingBox) -> Bool { box.x + box.width <= other.x }
+
+pub fn is_above(box: BoundingBox, other: BoundingBox) -> Bool { box.y + box.height <= other.y }
+
+// Whether the strip is scrolled to show all of something's width.
 pub fn is_in_strip(tab: BrowserTab, target: Str) -> Bool {
-  (strip, box) = (tab.bounding_box(css(".plan")), tab.bounding_box(target))
-  strip.x <= box.x and box.x + box.width <= strip.x + strip.width
+  strip = tab.bounding_box(css(".plan"))
+  is_within(BoundingBox { ..tab.bounding_box(target), y: strip.y, height: strip.height }, strip)
 }
