@@ -2,7 +2,18 @@
 
 @palette { color: #e2ae4c; gray: warm }
 
-:root { --font-heading: "Iowan Old Style", Palatino, Georgia, serif; --radius: 10px; --mark: #7fd8ff; }
+/* This sheet has three sections: how each part looks, how the parts shrink in a small window, and
+   the layouts, which say where they go. */
+
+/* ## The parts */
+
+:root {
+  --font-heading: "Iowan Old Style", Palatino, Georgia, serif;
+  --radius: 10px;
+  --mark: #7fd8ff;
+  --small-control: 2.1rem; /* The side of a button where room is short, which still fits a finger. */
+}
+
 html, body { height: 100%; overflow: hidden; }
 
 main {
@@ -31,7 +42,7 @@ main {
 .masthead h1 { margin: 0; font-size: 1.4rem; color: #f4dca0; }
 .masthead p { margin: 0; font-size: 0.9rem; line-height: 1.35; }
 .tools { --gap: 0.25rem; flex-wrap: nowrap; }
-.foreman { flex: none; align-content: center; min-height: 2.1rem; margin-inline: 0.5rem; }
+.foreman { flex: none; align-content: center; min-height: var(--small-control); margin-inline: 0.5rem; }
 
 .stage { position: relative; overflow: hidden; border-block: 1px solid #4a3820; }
 .stage canvas { position: absolute; inset: 0; width: 100%; height: 100%; touch-action: none; }
@@ -53,13 +64,7 @@ main {
 .labels.upright .more { translate: -50% 0; writing-mode: vertical-rl; }
 .labels .valve-name { box-shadow: 0 1px 3px #000; }
 
-.desk {
-  display: grid;
-  grid-template: "plan plan verdict" "taps marks switch" / minmax(0, 1fr) auto 24rem;
-  align-items: center;
-  gap: 0.5rem 1rem;
-  padding: 0.6rem 1.25rem 0.75rem;
-}
+.desk { display: grid; align-items: center; gap: 0.5rem 1rem; padding: 0.6rem 1.25rem 0.75rem; }
 
 .plan {
   grid-area: plan;
@@ -81,7 +86,9 @@ main {
 .plan ul { display: flex; flex-wrap: nowrap; gap: 0.35rem; margin: 0 auto 0 0; padding: 0; }
 .plan li { position: relative; display: flex; align-items: center; gap: 0.3rem; padding: 0.1rem 0.2rem; border-radius: 2rem; background: #2e251f; }
 .plan li button { width: 1.6rem; min-width: 0; height: 1.8rem; min-height: 0; padding: 0; }
-.plan li > button:first-child { width: 1.5rem; margin: 0 -0.3rem 0 0; padding: 0.35rem 0.3rem 0.35rem 0.6rem; background-origin: content-box; background-clip: content-box; opacity: 0.5; }
+
+/* The dots by which a step is moved, which extra/sortable draws. */
+.plan .sortable-handle { width: 1.5rem; margin: 0 -0.3rem 0 0; padding: 0.35rem 0.3rem 0.35rem 0.6rem; background-origin: content-box; background-clip: content-box; opacity: 0.5; }
 
 /* All of a step is its button, apart from the handle and the minus, which lie on top. */
 .plan li > button, .step > * { position: relative; z-index: 1; }
@@ -104,13 +111,21 @@ main {
 
 .taps { grid-area: taps; display: flex; gap: 0.4rem; container-type: inline-size; }
 .taps button { min-width: fit-content; touch-action: manipulation; }
-.marks { grid-area: marks; display: flex; justify-content: end; }
-.marks button { gap: 0.15rem; padding-inline: 0.5rem; touch-action: manipulation; }
-.taps button, .marks button, .switch button { height: 2.75rem; }
 .taps .tap { flex-shrink: 1; min-width: 0; }
 .tap { gap: 0.4rem; padding-inline: 0.6rem; font-size: 1.1rem; }
+
+.marks { grid-area: marks; display: flex; justify-content: end; }
+.marks button { gap: 0.15rem; padding-inline: 0.5rem; touch-action: manipulation; }
+
+/* A desk with no room for the words on the mark's buttons says `--if-icons-only: ;`. Anywhere else
+   that's unset, and so these two have no effect. */
+.marks span { display: var(--if-icons-only) none; }
+.marks button { width: var(--if-icons-only) var(--small-control); }
+
 .switch { grid-area: switch; flex-wrap: nowrap; justify-content: end; }
 .switch .primary { flex: none; min-width: 7rem; font-size: 1.05rem; }
+
+.taps button, .marks button, .switch button { height: 2.75rem; min-height: 0; }
 
 .toasts { --toasts-inset: auto 1rem 8.5rem auto; }
 
@@ -129,27 +144,26 @@ dialog header { display: flex; align-items: center; justify-content: space-betwe
 .clashes { display: flex; flex-wrap: wrap; gap: 0.4rem 1.2rem; padding: 0; list-style: none; }
 .clashes li { display: flex; align-items: center; gap: 0.35rem; margin: 0; }
 
-/* Here the mark's buttons have no room for their words, or beside the taps. */
-@media (60rem <= width < 80rem), (height < 30rem) {
-  .desk { grid-template-areas: "plan marks verdict" "taps taps switch"; }
-  .marks span { display: none; }
-  .marks button { width: 2.1rem; min-width: 0; }
-}
+/* ## Smaller parts
 
+   A window may be narrow, or short, or both, when the short sizes win. */
+
+/* Narrow */
 @media (width < 60rem) {
   .masthead { flex-wrap: wrap; gap: 0.1rem 0.5rem; padding: 0.4rem 0.75rem; }
   .masthead hgroup { display: contents; }
-  .masthead h1 { flex: 1; font-size: 1.05rem; line-height: 1.1; }
-  .masthead p { order: 1; width: 100%; font-size: 0.8rem; }
+  .masthead h1 { font-size: 1.05rem; line-height: 1.1; }
+  .masthead p { font-size: 0.8rem; }
   .tools { --gap: 0; }
   .tools .icon { width: 2rem; min-width: 0; }
+  .look-ahead p { font-size: 0.7rem; line-height: 1.2; }
 
-  .desk { grid-template: "plan plan" "taps taps" "verdict marks" "verdict switch" / minmax(0, 1fr) auto; gap: 0.35rem; padding: 0.4rem 0.6rem; }
+  .desk { gap: 0.35rem; padding: 0.4rem 0.6rem; }
   .plan p { font-size: 0.85rem; }
   .taps { gap: min(0.25rem, 0.6vw); }
   .taps button { flex: 1; gap: 0.1rem; padding-inline: 0.2rem; font-size: 0.9rem; }
-  .marks button { height: 2.2rem; min-height: 0; padding-inline: 0.3rem; font-size: 0.75rem; }
-  .verdict { flex-wrap: wrap; align-content: center; justify-content: start; gap: 0.15rem 0.5rem; height: 5.3rem; }
+  .marks button { height: 2.2rem; padding-inline: 0.3rem; font-size: 0.75rem; }
+  .verdict { justify-content: start; gap: 0.15rem 0.5rem; }
   .verdict button { height: 1.7rem; min-height: 0; padding-inline: 0.5rem; font-size: 0.75rem; }
   .verdict p { font-size: 0.7rem; text-align: start; }
   .verdict p:first-child { flex: 100%; }
@@ -160,13 +174,43 @@ dialog header { display: flex; align-items: center; justify-content: space-betwe
   .switch .primary { min-width: 5.2rem; }
   .switch .to-mark { width: 5.2rem; font-size: 0.85rem; line-height: 1; white-space: normal; }
   .toasts { --toasts-inset: auto 0.5rem 13rem auto; }
-  .look-ahead p { font-size: 0.7rem; line-height: 1.2; }
+
+  /* Unless it's tall, the works need the height that the desk can spare. */
+  @media (height < 45rem) {
+    .desk { row-gap: 0.2rem; padding-block: 0.2rem; }
+    .taps button { height: 2.25rem; }
+  }
+
+  /* Upright works leave only a corner free, beside the tanks, and small ones that lie down only an edge. */
+  @media (width < 40rem) {
+    .look-ahead p { font-size: 0.66rem; }
+    .labels.upright ~ .look-ahead p { flex-direction: column; width: 5.4rem; padding-inline: 0.4em 0; }
+    .labels:not(.upright) ~ .look-ahead p { padding-block: 0; }
+  }
+
+  /* On a narrow phone, the pump's switch has to leave room for the verdict. */
+  @media (width < 25rem) {
+    .switch button { min-width: 2.25rem; }
+    .switch .icon { width: 2.25rem; }
+    .foreman, .spare { font-size: 0.8rem; }
+  }
+
+  /* On the narrowest, the tally takes one line. */
+  @media (width < 23rem) {
+    .verdict .tally b { display: inline; margin-inline-end: 0.3em; font-size: 0.7rem; }
+  }
 }
 
-/* On a short phone, the works need the height that the desk can spare. */
-@media (width < 60rem) and (height < 45rem) {
-  .desk { row-gap: 0.2rem; padding-block: 0.2rem; }
-  .taps button { height: 2.25rem; min-height: 0; }
+/* Short */
+@media (height < 30rem) {
+  .masthead { padding-block: 0.1rem; }
+  .masthead p { font-size: 0.7rem; line-height: 1.1; }
+  .desk { --if-icons-only: ; row-gap: 0.15rem; padding-block: 0.2rem; }
+  .tools button, .plan, .taps button, .marks button, .switch button { height: var(--small-control); }
+  .tools button, .plan, .plan ul { min-height: 0; }
+
+  /* A mouse's scrollbar needs some height under the steps. */
+  @media (pointer: fine) { .plan { height: 2.6rem; } }
 }
 
 /* Where many liquids share a narrow row, the words are smaller, and counts go under their swatches. */
@@ -176,57 +220,97 @@ dialog header { display: flex; align-items: center; justify-content: space-betwe
   .taps:has(.tap:nth-child(5)):not(:has(.number)) .tap { font-size: 0.9rem; }
 }
 
-/* Upright works leave only a corner free, beside the tanks, and small ones that lie down only an edge. */
-@media (width < 40rem) {
-  .look-ahead p { font-size: 0.66rem; }
-  .labels.upright ~ .look-ahead p { flex-direction: column; width: 5.4rem; padding-inline: 0.4em 0; }
-  .labels:not(.upright) ~ .look-ahead p { padding-block: 0; }
-}
+/* ## The layouts
 
-/* On a narrow phone, the pump's switch has to leave room for the verdict. */
-@media (width < 25rem) {
-  .switch button { min-width: 2.25rem; }
-  .switch .icon { width: 2.25rem; }
-  .foreman, .spare { font-size: 0.8rem; }
-}
+   Every window gets just one of these four, and the desk's grid is set nowhere else.
 
-/* On the narrowest, the tally takes one line, and a switch with the foreman's in it a whole row. */
-@media (width < 23rem) {
-  .verdict .tally b { display: inline; margin-inline-end: 0.3em; font-size: 0.7rem; }
+                         width, in rem
+   height, in rem   under 35   35 to 40   40 to 60   60 to 80   80 and up
+   30 and up        stacked    stacked    stacked    medium     wide
+   25 to 30         stacked    stacked    sideways   sideways   sideways
+   under 25         stacked    sideways   sideways   sideways   sideways
+*/
 
-  .desk:has(.foreman) {
-    grid-template-areas: "plan plan" "taps taps" "verdict marks" "switch switch";
-    .verdict { flex-wrap: nowrap; height: 2.2rem; }
-    .marks span { display: none; }
-    .marks button { width: 2.1rem; min-width: 0; }
+/* Wide */
+@media (height >= 30rem) and (width >= 80rem) {
+  .desk {
+    grid-template:
+      "plan plan  verdict"
+      "taps marks switch" / minmax(0, 1fr) auto 24rem;
   }
 }
 
-/* A short window has no height to spare, though a mouse's scrollbar needs some under the steps. */
-@media (height < 30rem) {
-  .masthead { padding-block: 0.1rem; }
-  .masthead h1 { flex-basis: 5rem; }
-  .masthead p { font-size: 0.7rem; line-height: 1.1; }
-  .desk { row-gap: 0.15rem; padding-block: 0.2rem; }
-  .tools button, .plan, .taps button, .marks button, .switch button { height: 2.1rem; min-height: 0; }
-  .plan ul { min-height: 0; }
-
-  @media (pointer: fine) { .plan { height: 2.6rem; } }
+/* Medium, where the mark's buttons have no room beside the taps. */
+@media (height >= 30rem) and (60rem <= width < 80rem) {
+  .desk {
+    --if-icons-only: ;
+    grid-template:
+      "plan marks verdict"
+      "taps taps  switch" / minmax(0, 1fr) auto 24rem;
+  }
 }
 
-/* If it's wide enough, as a phone is on its side, the masthead takes one row and the desk two. */
-@media (height < 30rem) and (width >= 40rem), (height < 25rem) and (width >= 35rem) {
-  .masthead p { order: 0; flex: 3; width: auto; }
+/* Stacked, as on an upright phone. The brief goes under the title and the tools. */
+@media (height >= 30rem) and (width < 60rem),
+       (25rem <= height < 30rem) and (width < 40rem),
+       (height < 25rem) and (width < 35rem) {
+  .masthead h1 { flex: 1; }
+  .masthead p { order: 1; width: 100%; }
+  .verdict { flex-wrap: wrap; align-content: center; height: 5.3rem; }
+
+  .desk {
+    grid-template:
+      "plan    plan"
+      "taps    taps"
+      "verdict marks"
+      "verdict switch" / minmax(0, 1fr) auto;
+  }
+
+  /* In a short one, the tools go to a row of their own before the title is squeezed. */
+  @media (height < 30rem) { .masthead h1 { flex-basis: 5rem; } }
+
+  /* In the narrowest, a switch with the foreman's in it takes a whole row. */
+  @media (width < 23rem) {
+    .desk:has(.foreman) .verdict { flex-wrap: nowrap; height: 2.2rem; }
+
+    .desk:has(.foreman) {
+      --if-icons-only: ;
+      grid-template-areas:
+        "plan    plan"
+        "taps    taps"
+        "verdict marks"
+        "switch  switch";
+    }
+  }
+}
+
+/* Sideways, as on a phone that's on its side. The masthead takes one row, and the desk two. */
+@media (25rem <= height < 30rem) and (width >= 40rem),
+       (height < 25rem) and (width >= 35rem) {
   .masthead h1 { flex: none; }
-  .desk { grid-template: "plan marks verdict" "taps taps switch" / minmax(0, 1fr) auto 19rem; column-gap: 0.5rem; }
-  .verdict { flex-wrap: nowrap; height: 2.1rem; }
+  .masthead p { flex: 3; }
+  .verdict { height: var(--small-control); }
+  .desk { column-gap: 0.5rem; }
+
+  @media (width >= 45rem) {
+    .desk {
+      grid-template:
+        "plan marks verdict"
+        "taps taps  switch" / minmax(0, 1fr) auto 19rem;
+    }
+  }
 
   /* In a small one, the strip and the taps take the room that the verdict and the switch don't need. */
   @media (width < 45rem) {
-    .desk { grid-template: "plan marks marks verdict" "taps taps switch switch" / minmax(0, 1fr) 4.3rem 1.5rem 14.5rem; }
     .taps { gap: 0.12rem; }
-    .switch .ghost { min-width: 2.1rem; }
-    .switch .icon { width: 2.1rem; }
+    .switch .ghost { min-width: var(--small-control); }
+    .switch .icon { width: var(--small-control); }
     .foreman { margin-inline: 0.2rem; font-size: 0.8rem; }
+
+    .desk {
+      grid-template:
+        "plan marks marks  verdict"
+        "taps taps  switch switch" / minmax(0, 1fr) 4.3rem 1.5rem 14.5rem;
+    }
   }
 }

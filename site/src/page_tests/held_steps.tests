@@ -78,7 +78,7 @@ test "a step that's dragged or tapped into place isn't lost to the pump or the f
   while plan_on(tab).starts_with("1 red") { wait(250ms) }
   later =
     plan_on(tab).strip_prefix("1 orange, 1 yellow, 1 green, ") else panic("only the red has gone")
-  handle = css(".plan li:nth-child(3) > button:first-child")
+  handle = css(".plan li:nth-child(3) .sortable-handle")
   is_dragged = each(true, false)
   if is_dragged {
     tab.hover(handle)
