@@ -32,10 +32,14 @@ live drawn_works = if marking.is_looking_ahead {
   hand.sketch.works
 }
 
+live benches = List.filled_by(game.shift.works.vats.size, index => {
+  forecast.bench_at(marking.shown_works, game.future.works, index)
+})
+
 live scene = Scene.of(@drawn_works, game.puzzle.yard.clutter, pump.stroke, list_tokens())
 
 fn list_tokens() -> List<Token> {
-  var tokens = forecast.on_benches(marking.shown_works, game.future.works)
+  var tokens = forecast.on_benches(@benches)
   if pump.is_idle {
     if not marking.is_looking_ahead {
       tokens.append(forecast.beside_pipes(game.shift.works, game.future.works))
@@ -125,7 +129,7 @@ pub view Stage() {
       on.keydown={press_key(event)}
       on.keyup={if event.key == "Shift" { hand.release(:keys) }}
     ></canvas>
-    if @has_gpu == true { <Labels lens={@lens}/> }
+    if @has_gpu == true { <Labels lens={@lens} benches={@benches}/> }
     if @has_gpu == false {
       <p class="notice">"This page needs WebGPU to draw the works."</p>
     }

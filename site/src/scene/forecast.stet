@@ -1,6 +1,7 @@
 // Lays out the tokens that show the orders and the preview.
 import shading { Vec2, vec2 }
 import ../rules/liquid { Liquid }
+import ../rules/shift { keeps_strokes }
 import ../rules/vat { Vat, dyes_in }
 import ../rules/works { Stall, Works }
 import ./paint { center_of }
@@ -21,24 +22,46 @@ const first_few = 16
 const first_few_length: F32 = 3.4
 pub const count_start = row_start + first_few_length
 
-pub fn on_benches(works: Works, future: Works) -> List<Token> {
-  var tokens = List<Token>()
-  for index, vat in works.vats {
-    (dyed, promised) = (works.bolt(index), future.bolt(index))
-    tokens.append(order_row(vat, dyed, promised))
-    tokens.append(coming_row(vat, dyed, promised))
-  }
+// What a vat's bolt has, and what's coming to it. The beads and the page's words are both made from
+// this. The last `left_out` of the units that are coming have no bead, and are only counted.
+pub type Bench {
+  pub readonly vat: Vat,
+  pub readonly dyed: List<Liquid>,
+  pub readonly coming: List<Liquid>,
+  pub readonly left_out: Size,
+}
+  claim @coming.size - @left_out == (if @coming.size <= 48 { @coming.size } else { 16 })
 
-  tokens
+fn Bench.new(take vat: Vat, take dyed: List<Liquid>, take coming: List<Liquid>) -> Bench {
+  left_out = if coming.size > most_beads { coming.size - first_few } else { 0 }
+  Bench { vat, dyed, coming, left_out }
 }
 
-fn order_row(vat: Vat, dyed: [Liquid], promised: [Liquid]) -> List<Token> {
+// `future` is a later stage of the works.
+pub fn bench_at(works: Works, future: Works, index: Size) -> Bench {
+  // What's coming is all that the vat has yet to get, in order.
+  claim result.vat == works.vats[index] and result.dyed == works.bolt(index)
+  claim if keeps_strokes(works, future) { result.dyed + result.coming == future.bolt(index) }
+
+  Bench(works.vats[index], works.bolt(index), shift.coming(works, future, index))
+}
+
+pub fn on_benches(benches: [Bench]) -> List<Token> {
+  benches.flat_map(bench => order_row(bench) + coming_row(bench))
+}
+
+// How many of the order's stripes the bolt will have, up to its first wrong one.
+fn Bench.promised(self) -> Size { @vat.matched(@dyed + @coming) }
+
+fn order_row(bench: Bench) -> List<Token> {
+  vat = bench.vat
   order = vat.order else return []
+  (delivered, promised) = (vat.matched(bench.dyed), bench.promised())
   spacing = min(pitch, row_length / F32(order.size))
   List.filled_by(order.size, i => Token {
-    kind: if i < vat.matched(dyed) {
+    kind: if i < delivered {
       :delivered_swatch
-    } else if i < vat.matched(promised) {
+    } else if i < promised {
       :promised_swatch
     } else {
       :swatch
@@ -49,27 +72,20 @@ fn order_row(vat: Vat, dyed: [Liquid], promised: [Liquid]) -> List<Token> {
   })
 }
 
-// How many of the units that are coming to a vat have no bead.
-pub fn left_out(units: Size) -> Size {
-  if units > most_beads { units - first_few } else { 0 }
-}
-
 // The first dye that would spoil the order is crossed out. Water's beads are small, and a long row
 // is squeezed to fit.
-fn coming_row(vat: Vat, dyed: [Liquid], promised: [Liquid]) -> List<Token> {
-  require dyed.size <= promised.size
-
+fn coming_row(bench: Bench) -> List<Token> {
   // The beads are the vat's next units, and with the count of the rest they're all that it gets.
-  spec units = promised.size - dyed.size
-  claim result.map(token => token.liquid) == promised[dyed.size..dyed.size + result.size]
-  claim result.size + left_out(units) == units
+  spec units = bench.coming.size
+  claim result.map(token => token.liquid) == bench.coming[..result.size]
+  claim result.size + bench.left_out == units
   claim result.size == (if units <= 48 { units } else { 16 })
 
-  rest = left_out(promised.size - dyed.size)
-  shown = promised[dyed.size..promised.size - rest]
-  (water_room, dye_room) = share_out(if rest == 0 { row_length } else { first_few_length }, shown)
-  matched = vat.matched(promised)
-  var tokens = List<Token>(), x = row_start, dyes_so_far = dyes_in(dyed).size
+  (vat, matched) = (bench.vat, bench.promised())
+  shown = bench.coming[..bench.coming.size - bench.left_out]
+  length = if bench.left_out == 0 { row_length } else { first_few_length }
+  (water_room, dye_room) = share_out(length, shown)
+  var tokens = List<Token>(), x = row_start, dyes_so_far = dyes_in(bench.dyed).size
   for liquid in shown {
     if liquid != :water { dyes_so_far += 1 }
     is_wrong = liquid != :water and vat.order is not none and dyes_so_far == matched + 1
