@@ -1,4 +1,4 @@
-// A puzzle as it's written down. rules/chart.stet explains the picture and the marks for liquids.
+// A puzzle as it's written down. rules/chart.stet explains the picture and the symbols for liquids.
 import ../rules/chart { liquids }
 import ../rules/grid { Cell, Spot, cell }
 import ../rules/laying { Yard }

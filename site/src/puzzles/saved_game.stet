@@ -2,7 +2,7 @@
 import json { Json }
 import ../rules/liquid { Liquid }
 import ../rules/network { Network }
-import ../rules/plan { Plan, max_length }
+import ../rules/plan { Plan, max_saved_length }
 import ../rules/shift { Shift }
 import ../rules/works { Works }
 import ./puzzle { Puzzle }
@@ -89,7 +89,7 @@ fn has_fixed_pipes(works: Works, given: Network) -> Bool {
 const max_step_id = 1_000_000_000
 
 fn is_sound(plan: Plan, network: Network) -> Bool {
-  var ids = Set<Int>(), room = max_length
+  var ids = Set<Int>(), room = max_saved_length
   for step in plan.steps {
     if step.id >= plan.next_id or ids.has(step.id) or step.count > room { return false }
     if step.action is :turn(valve, exit) and not network.leads_to(valve, exit) { return false }

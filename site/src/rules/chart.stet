@@ -24,15 +24,15 @@ pub fn read(picture: Str) -> Chart {
   for y in 0..grid.rows {
     for x in 0..grid.columns {
       here = cell(x, y)
-      mark = mark_at(lines, 2 * x, 2 * y)
-      match mark {
+      symbol = symbol_at(lines, 2 * x, 2 * y)
+      match symbol {
         '.' | ' ' => {}
         '#' => clutter.push(here)
         'V' => vats.push(Spot { cell: here })
         else => add_pipes(edit pipes, lines, here)
       }
 
-      if mark == 'P' { pump = Spot { cell: here } }
+      if symbol == 'P' { pump = Spot { cell: here } }
     }
   }
 
@@ -40,10 +40,10 @@ pub fn read(picture: Str) -> Chart {
 }
 
 fn add_pipes(edit pipes: Map<Spot, Pipe>, lines: [Str], here: Cell) {
-  holds = liquid_for(mark_at(lines, 2 * here.x, 2 * here.y))
+  holds = liquid_for(symbol_at(lines, 2 * here.x, 2 * here.y))
   pipes[Spot { cell: here }] = Pipe { holds, is_fixed: true }
   for (arrow, east, south) in arrows {
-    if mark_at(lines, 2 * here.x + east, 2 * here.y + south) != arrow { continue }
+    if symbol_at(lines, 2 * here.x + east, 2 * here.y + south) != arrow { continue }
     exit = spot_on_way(lines, cell(here.x + east, here.y + south), east != 0)
     pipes.get_or_insert(spot_on_way(lines, here, east != 0), Pipe { is_fixed: true }).exits
       .push(exit)
@@ -51,16 +51,16 @@ fn add_pipes(edit pipes: Map<Spot, Pipe>, lines: [Str], here: Cell) {
 }
 
 fn spot_on_way(lines: [Str], cell: Cell, is_east_west: Bool) -> Spot {
-  is_bridge = is_east_west and mark_at(lines, 2 * cell.x, 2 * cell.y) == '+'
+  is_bridge = is_east_west and symbol_at(lines, 2 * cell.x, 2 * cell.y) == '+'
   Spot { cell, layer: if is_bridge { :east_west_bridge } else { :floor } }
 }
 
-fn mark_at(lines: [Str], column: Int, row: Int) -> u8 {
+fn symbol_at(lines: [Str], column: Int, row: Int) -> u8 {
   (lines.get(row) else "").bytes.get(column) else ' '
 }
 
-// The dye with this initial, or water for any other mark.
-fn liquid_for(mark: u8) -> Liquid { dyes.first_where(dye => dye.name[0] == mark) else :water }
+// The dye with this initial, or water for any other symbol.
+fn liquid_for(symbol: u8) -> Liquid { dyes.first_where(dye => dye.name[0] == symbol) else :water }
 
 // Reads a row of units, such as "rr~g".
-pub fn liquids(marks: Str) -> List<Liquid> { marks.bytes.map(liquid_for) }
+pub fn liquids(symbols: Str) -> List<Liquid> { symbols.bytes.map(liquid_for) }

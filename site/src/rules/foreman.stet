@@ -3,7 +3,7 @@
 import random
 import ./grid { Spot }
 import ./liquid { Liquid, dyes }
-import ./plan { Count, max_length }
+import ./plan { Count, max_saved_length }
 import ./shift { Shift }
 import ./works { Works }
 
@@ -24,8 +24,8 @@ pub fn Foreman.top_up(edit self, edit shift: Shift) {
     shorter = copy shift.plan
     @add_batch(edit shift)
 
-    // The player may have left him a few batches that fill the plan.
-    if shift.plan.length() > max_length {
+    // The player may have left him a few batches that are as much as can be saved.
+    if shift.plan.length() > max_saved_length {
       shift.plan = shorter
       return
     }

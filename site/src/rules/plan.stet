@@ -13,8 +13,8 @@ pub data Step is Json { key id: Int, action: Action, count: Count = 1 }
 pub data Plan is Json { steps: List<Step> = [], next_id: Int = 0 }
 
 // A saved plan with more units and turns than this counts as damage, since previewing a huge one
-// would hang the page. So such a plan isn't saved.
-pub const max_length = 100_000
+// would hang the page. A longer one can be played, but isn't saved.
+pub const max_saved_length = 100_000
 
 // More of the same liquid makes the last batch longer, and a valve that's turned twice running
 // only needs to go to its final setting.

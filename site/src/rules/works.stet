@@ -120,7 +120,8 @@ pub fn Works.are_orders_filled(self) -> Bool {
   @vats.any(vat => vat.order is not none)
 }
 
-// The first vat whose order can no longer be filled.
+// The first vat whose bolt has a wrong or extra dye. An order whose dye has gone to another vat
+// isn't spoiled, though it may be just as impossible to fill.
 pub fn Works.first_spoiled(self) -> Size? {
   claim if result is some(index) { index < @vats.size and @is_spoiled(index) }
   claim every index in 0..(result else @vats.size) { not @is_spoiled(index) }
