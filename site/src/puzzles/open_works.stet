@@ -3,7 +3,6 @@ import ../rules/chart
 import ../rules/foreman { Foreman }
 import ../rules/laying { Yard }
 import ../rules/shift { Shift }
-import ../rules/vat { Vat }
 import ../rules/works { Works }
 import ./puzzle { Puzzle }
 
@@ -12,7 +11,7 @@ const head_start = 14
 
 pub fn puzzle(seed: Int) -> Puzzle {
   floor = floor_plan()
-  var shift = Shift { works: Works(floor.network, floor.vats.map(spot => Vat { spot }), :endless) }
+  var shift = Shift { works: floor.endless_works() }
   var foreman = Foreman(seed)
   for vat in 0..floor.vats.size {
     while shift.works.bolt(vat).size < head_start {

@@ -11,6 +11,8 @@
 import ./grid { Cell, Spot, cell }
 import ./liquid { Liquid, dyes }
 import ./network { Network, Pipe }
+import ./vat { Vat }
+import ./works { Works }
 
 // The vats are listed from north to south.
 pub data Chart { network: Network, vats: List<Spot>, clutter: List<Cell> }
@@ -37,6 +39,11 @@ pub fn read(picture: Str) -> Chart {
   }
 
   Chart { network: Network(pump else panic("a chart has a pump"), pipes), vats, clutter }
+}
+
+// Works on this floor whose tanks never run out, and whose vats take anything.
+pub fn Chart.endless_works(self) -> Works {
+  Works(@network, @vats.map(spot => Vat { spot }), :endless)
 }
 
 fn add_pipes(edit pipes: Map<Spot, Pipe>, lines: [Str], here: Cell) {

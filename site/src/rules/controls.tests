@@ -3,7 +3,6 @@ import ./grid { spot }
 import ./laying { Yard }
 import ./liquid { Liquid }
 import ./shift { coming }
-import ./vat { Vat }
 import ../puzzles/book
 
 const valve = spot(1, 1)
@@ -17,7 +16,7 @@ fn three_ways() -> Shift {
     . V
     """)
 
-  Shift { works: Works(floor.network, floor.vats.map(spot => Vat { spot }), :endless) }
+  Shift { works: floor.endless_works() }
 }
 
 test "a valve goes round its exits, and a full circle leaves the plan as it was" {

@@ -1,6 +1,5 @@
 import ./grid { cell, spot }
 import ./liquid { Liquid }
-import ./vat { Vat }
 import ./works { Supply }
 import ./chart
 
@@ -16,7 +15,7 @@ fn unfinished() -> Works {
     V<g<g
     """)
 
-  Works(floor.network, floor.vats.map(spot => Vat { spot }), :endless)
+  floor.endless_works()
 }
 
 fn through(corners: [(Int, Int)]) -> List<Cell> {

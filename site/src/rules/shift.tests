@@ -1,7 +1,6 @@
 import ./chart { liquids }
 import ./grid { spot }
 import ./liquid { Liquid }
-import ./vat { Vat }
 
 const valve = spot(3, 0)
 const exits = [spot(2, 0), spot(3, 1)]
@@ -13,7 +12,7 @@ fn fork() -> Shift {
     . V<o<g
     """)
 
-  Shift { works: Works(floor.network, floor.vats.map(spot => Vat { spot }), :endless) }
+  Shift { works: floor.endless_works() }
 }
 
 test "the preview shows what each vat will get, with the plugs that the pump will add" {
