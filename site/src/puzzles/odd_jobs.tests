@@ -1,6 +1,6 @@
 import crc
-import ../rules/controls { Deed, act }
 import ../rules/liquid
+import ../test_helpers/deeds { Deed, act }
 import ./book
 
 test "an odd job needs its valves, and the foreman's plan fills its orders" {

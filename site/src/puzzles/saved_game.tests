@@ -1,8 +1,9 @@
-import ../rules/controls { Deed, act }
 import ../rules/foreman { Foreman }
 import ../rules/grid { spot }
 import ../rules/laying { Yard }
 import ../rules/marked { Addition, Marked, TooLong }
+import ../test_helpers/deeds { Deed, act }
+import ../test_helpers/titles { puzzle_titled }
 import ./book
 import ./odd_jobs
 import ./open_works
@@ -24,10 +25,6 @@ fn check_play(puzzle: Puzzle, deeds: [Deed]) {
   check_comes_back(unattended(puzzle.start), puzzle)
   for deed in deeds {
     act(edit shift, puzzle.yard, deed) catch _ { continue }
-    if deed is :run(beats) {
-      for _ in 0..beats { _ = shift.beat() }
-    }
-
     check_comes_back(unattended(shift), puzzle)
   }
 }
@@ -38,7 +35,15 @@ test "every puzzle's solution comes back at each beat" {
 }
 
 test "a puzzle with pipe to lay comes back after any play" (deeds: List<Deed>) {
-  check_play(book.dockets[each(1, 6, 7, 9, 10, 11)].puzzle(), deeds)
+  title = each(
+    "The Missing Length",
+    "A Valve of Your Own",
+    "Over the Top",
+    "Salvage",
+    "Back to Front",
+    "The Guild's Commission",
+  )
+  check_play(puzzle_titled(title), deeds)
 }
 
 test "so does an odd job" (number: u8, deeds: List<Deed>) {
@@ -57,7 +62,7 @@ test "so do the open works, on a visit that began with other cloth" (deeds: List
 
 test "anything but a copy can be added to the longest plan that comes back, which then doesn't fit" {
   set_time_limit(4m)
-  puzzle = book.dockets[3].puzzle()
+  puzzle = puzzle_titled("Yesterday's Leavings")
   var shift = puzzle.start
   shift.plan.add(:pump(:water), 99_999)
   shift.plan.add(:pump(:green))
@@ -96,9 +101,9 @@ test "a game fits no puzzle but its own" {
   }
 }
 
-// "A Valve of Your Own", with its pipe laid, part way through its solution.
+// A puzzle with its pipe laid, part way through its solution.
 fn half_done() -> (Puzzle, Shift) {
-  puzzle = book.dockets[6].puzzle()
+  puzzle = puzzle_titled("A Valve of Your Own")
   var shift = puzzle.solution else panic("a docket has a solution")
   for _ in 0..3 { _ = shift.beat() }
   (puzzle, shift)

@@ -1,9 +1,9 @@
 import ./chart { liquids }
 import ./grid { spot }
-import ./laying { Yard }
 import ./liquid { Liquid }
 import ./shift { coming }
-import ../puzzles/book
+import ../test_helpers/deeds { Deed, act }
+import ../test_helpers/titles { puzzle_titled }
 
 const valve = spot(1, 1)
 
@@ -47,48 +47,6 @@ test "a turn toward a branch goes when the branch does" {
 
 // ## Changing things while the pump runs
 
-// A Pick chooses one of whatever there is, so that most deeds find a valve, a piece or a step.
-pub type Pick = Int where 0 <= it < 60
-pub type Beats = Int where 1 <= it <= 6
-pub type Heading = north | east | south | west
-
-pub type Deed =
-  | run(Beats)
-  | add(Liquid, Beats)
-  | flush
-  | turn(Pick)
-  | shorten(Pick)
-  | swap(Pick, Pick)
-  | draw(from: Pick, List<Heading>)
-  | lift(Pick)
-
-pub fn act(edit shift: Shift, yard: Yard, deed: Deed) {
-  network = shift.works.network
-  (pieces, valves, steps) = (network.pipes.keys(), network.valves(), shift.plan.steps.size)
-  match deed {
-    :run(_) => {}
-    :add(liquid, count) => shift.request(:pump(liquid), count)
-    :flush => flush(edit shift)
-    :turn(pick) => if valves.size > 0 { turn_valve(edit shift, valves[pick % valves.size]) }
-    :shorten(pick) => if steps > 0 { shift.plan.shorten(pick % steps) }
-    :swap(a, b) => if steps > 0 { shift.plan.steps.swap(a % steps, b % steps) }
-    :draw(pick, headings) => {
-      var trail: List<Cell> = [pieces[pick % pieces.size].cell]
-      for heading in headings {
-        (east, south) = [(0, -1), (1, 0), (0, 1), (-1, 0)][Int(heading)]
-        last = trail[trail.size - 1]
-        laying.extend(edit trail, grid.cell(last.x + east, last.y + south))
-      }
-
-      shift.works = laying.sketch(shift.works, yard, trail).works
-    }
-    :lift(pick) => {
-      own = pieces.filter(piece => not network.pipes[piece].is_fixed)
-      if own.size > 0 { lift(edit shift, own[pick % own.size].cell) }
-    }
-  }
-}
-
 fn all_coming(shift: Shift) -> List<List<Liquid>> {
   future = shift.preview().works
   List.filled_by(shift.works.vats.size, vat => coming(shift.works, future, vat))
@@ -101,29 +59,37 @@ fn total(works: Works, bolts: [List<Liquid>], dye: Liquid) -> Int {
     + bolts.sum(bolt => bolt.count(unit => unit == dye))
 }
 
+fn beat_by_beat(deeds: [Deed]) -> List<Deed> {
+  deeds.flat_map(deed => if deed is :run(beats) { List.filled(beats, Deed.run(1)) } else { [deed] })
+}
+
 // Each game starts from a puzzle's solution, so it has pipe of the player's and a long plan. The
 // test's own bolts get only what was last shown as coming.
 test "the bolts get what was shown as coming, whatever is changed between beats" (
   deeds: List<Deed>,
 ) {
-  puzzle = book.dockets[each(3, 6, 7, 10, 11)].puzzle()
+  title = each(
+    "Yesterday's Leavings",
+    "A Valve of Your Own",
+    "Over the Top",
+    "Back to Front",
+    "The Guild's Commission",
+  )
+  puzzle = puzzle_titled(title)
   var shift = puzzle.solution else panic("a docket has a solution")
   var bolts = shift.works.vats.map(_ => List<Liquid>()), shown = all_coming(shift)
   totals = liquid.dyes.map(dye => total(shift.works, bolts, dye))
-  for deed in deeds + [:run(6)] {
-    if deed is :run(beats) {
-      for _ in 0..beats {
-        made = shift.works.strokes.size
-        if not shift.beat() { expect shown.all(units => units.is_empty()) }
-        for stroke in shift.works.strokes[made..] {
-          bolts[stroke.vat].push(shown[stroke.vat].remove(0))
-        }
-
-        expect all_coming(shift) == shown
+  for deed in beat_by_beat(deeds + [:run(6)]) {
+    before = copy shift
+    act(edit shift, puzzle.yard, deed) catch _ { expect shift == before }
+    if deed is :run(_) {
+      if shift == before { expect shown.all(units => units.is_empty()) }
+      for stroke in shift.works.strokes[before.works.strokes.size..] {
+        bolts[stroke.vat].push(shown[stroke.vat].remove(0))
       }
+
+      expect all_coming(shift) == shown
     } else {
-      before = copy shift
-      act(edit shift, puzzle.yard, deed) catch _ { expect shift == before }
       shown = all_coming(shift)
     }
 
@@ -133,7 +99,7 @@ test "the bolts get what was shown as coming, whatever is changed between beats"
 }
 
 test "after any play, a flush leaves no dye on the route, and wastes no water" (deeds: List<Deed>) {
-  puzzle = book.dockets[each(3, 10)].puzzle()
+  puzzle = puzzle_titled(each("Yesterday's Leavings", "Back to Front"))
   var shift = puzzle.start
   for deed in deeds {
     act(edit shift, puzzle.yard, deed) catch _ { continue }

@@ -1,8 +1,8 @@
 import ./chart { liquids }
-import ./controls { Deed }
 import ./grid { spot }
-import ./marked { meddled, one_by_one, stages }
 import ./vat { Vat }
+import ../test_helpers/deeds { Deed, meddled }
+import ../test_helpers/plain_model { one_by_one, stages }
 
 // The vat wants only the blue, so the second stroke spoils its order.
 fn one_pipe(units: Str) -> Shift {
@@ -48,6 +48,7 @@ fn fault_by_trying(shift: Shift) -> Fault? {
 test "the fault is the first unit that spoils an order or stalls, when each is tried in turn" (
   deeds: List<Deed>,
 ) {
-  shift = meddled(each(2, 4, 5, 11), deeds)
+  title = each("A Plug of Water", "Two Customers", "Keep Them Apart", "The Guild's Commission")
+  shift = meddled(title, deeds)
   expect first_fault(shift, shift.preview()) == fault_by_trying(shift)
 }

@@ -1,13 +1,14 @@
 import ./chart { liquids }
-import ./controls { Deed, Pick, act }
 import ./grid { spot }
 import ./plan { Action, Plan }
 import ./works { Stall }
-import ../puzzles/book
+import ../test_helpers/deeds { Deed, Pick, meddled }
+import ../test_helpers/plain_model { one_by_one, stages }
+import ../test_helpers/titles { puzzle_titled }
 
 // The start of one of the book's puzzles, with a plan to pump these units.
-fn planned(docket: Size, units: Str) -> Marked {
-  var shift = book.dockets[docket].puzzle().start
+fn planned(title: Str, units: Str) -> Marked {
+  var shift = puzzle_titled(title).start
   for liquid in liquids(units) { shift.plan.add(:pump(liquid)) }
   Marked(shift)
 }
@@ -18,12 +19,13 @@ fn strokes_at(take marked: Marked, position: Int) -> Int {
 }
 
 test "a plug goes with the color that needs it" {
-  expect [-1, 0, 1, 2, 3, 4].map(position => strokes_at(planned(2, "grr"), position))
-    == [0, 0, 1, 3, 4, 4]
+  expect [-1, 0, 1, 2, 3, 4].map(
+    position => strokes_at(planned("A Plug of Water", "grr"), position)
+  ) == [0, 0, 1, 3, 4, 4]
 }
 
 test "the mark stops before a stall, and an empty plan has none" {
-  var stalling = planned(0, "bbb~~"), empty = planned(0, "")
+  var stalling = planned("Always Full", "bbb~~"), empty = planned("Always Full", "")
   stalling.put_mark(each(2..=5))
   empty.put_mark(0)
   expect stalling.mark == 2 and empty.mark is none
@@ -32,7 +34,7 @@ test "the mark stops before a stall, and an empty plan has none" {
 fn counts(marked: Marked) -> List<Int> { marked.shift.plan.steps.map(step => Int(step.count)) }
 
 test "another liquid splits a batch, which is whole again when that's taken back" {
-  var marked = planned(0, "~~~~~")
+  var marked = planned("Always Full", "~~~~~")
   marked.put_mark(2)
   marked.add(:liquid(:water))
   expect counts(marked) == [6] and marked.mark == 3
@@ -43,14 +45,14 @@ test "another liquid splits a batch, which is whole again when that's taken back
 }
 
 test "batches that come to touch away from the mark stay apart" {
-  var marked = planned(0, "~~b~~~")
+  var marked = planned("Always Full", "~~b~~~")
   marked.put_mark(5)
   marked.remove(2)
   expect counts(marked) == [2, 3] and marked.mark == 4
 }
 
 test "a flush with nothing to add leaves the plan just as it was" {
-  var marked = planned(0, "~".repeat(20))
+  var marked = planned("Always Full", "~".repeat(20))
   marked.put_mark(15)
   before = copy marked
   marked.add(:flush)
@@ -59,7 +61,7 @@ test "a flush with nothing to add leaves the plan just as it was" {
 
 test "a turn just after the mark keeps its exit, and one just before it goes round" {
   (valve, north, south) = (spot(4, 4), spot(4, 3), spot(4, 5))
-  var marked = planned(3, "")
+  var marked = planned("Yesterday's Leavings", "")
   marked.add(:turn(valve))
   marked.put_mark(0)
   marked.add(:turn(valve))
@@ -73,7 +75,7 @@ test "a turn just after the mark keeps its exit, and one just before it goes rou
 }
 
 test "a copy joins the batches at both of its ends, and no others" {
-  var marked = planned(0, "~~b~~~")
+  var marked = planned("Always Full", "~~b~~~")
   marked.remove(2)
   marked.put_mark(4)
   marked.add(:repeat)
@@ -81,7 +83,7 @@ test "a copy joins the batches at both of its ends, and no others" {
 }
 
 test "with nothing before the mark, there's nothing to repeat" {
-  var marked = planned(0, each("", "~b~"))
+  var marked = planned("Always Full", each("", "~b~"))
   marked.put_mark(0)
   before = copy marked
   marked.add(:repeat)
@@ -89,7 +91,7 @@ test "with nothing before the mark, there's nothing to repeat" {
 }
 
 test "a copy is refused whole, though the pump would only stall at its last unit" {
-  var marked = planned(2, "~g~g")
+  var marked = planned("A Plug of Water", "~g~g")
   if each(true, false) { marked.put_mark(4) }
   before = copy marked
   expect marked.add(:repeat) fails Stall.empty_tank(:green)
@@ -97,56 +99,19 @@ test "a copy is refused whole, though the pump would only stall at its last unit
 }
 
 test "a copy that's too long is refused for that, even if the pump would also stall in it" {
-  var marked = planned(0, "bb" + "~".repeat(999))
+  var marked = planned("Always Full", "bb" + "~".repeat(999))
   expect marked.add(:repeat) fails TooLong {}
   marked.remove(2)
   expect marked.add(:repeat) fails Stall.empty_tank(:blue)
 }
 
-// ## A plain model, in which a plan is a list of single units and turns
-
-pub fn one_by_one(plan: Plan) -> List<Action> {
-  plan.steps.flat_map(step => List.filled(step.count, step.action))
-}
-
-// The works before any of these, and after each one that the pump gets through.
-pub fn stages(take works: Works, actions: [Action]) -> List<Works> {
-  var all: List<Works> = [works]
-  for action in actions {
-    match action {
-      :turn(valve, exit) => works.turn(valve, exit)
-      :pump(liquid) => loop {
-        stroke = works.pump(liquid) catch _ { return all }
-        if stroke.pumped == liquid { break }
-      }
-    }
-
-    all.push(works)
-  }
-
-  all
-}
-
-// A solution that's been meddled with, so it may be part done, or stall, or spoil an order.
-pub fn meddled(docket: Size, deeds: [Deed]) -> Shift {
-  puzzle = book.dockets[docket].puzzle()
-  var shift = puzzle.solution else panic("a docket has a solution")
-  for deed in deeds {
-    if deed is :run(beats) {
-      for _ in 0..beats { _ = shift.beat() }
-    }
-
-    act(edit shift, puzzle.yard, deed) catch _ { continue }
-  }
-
-  shift
-}
+// ## Comparing with the plain model
 
 test "the pump stops at the mark, with the works as they were shown and the rest of the plan" (
   deeds: List<Deed>,
   wanted: Pick,
 ) {
-  shift = meddled(each(2, 5, 11), deeds)
+  shift = meddled(each("A Plug of Water", "Keep Them Apart", "The Guild's Commission"), deeds)
   actions = one_by_one(shift.plan)
   works = stages(shift.works, actions)
   mark = min(wanted, works.size - 1)
@@ -197,7 +162,9 @@ test "changes at the mark do what they would to a list of single units and turns
   deeds: List<Deed>,
   edits: List<Edit>,
 ) {
-  var marked = Marked(meddled(each(3, 5, 11), deeds))
+  var marked = Marked(
+    meddled(each("Yesterday's Leavings", "Keep Them Apart", "The Guild's Commission"), deeds)
+  )
   (works, valves) = (copy marked.shift.works, marked.shift.works.network.valves())
   var actions = one_by_one(marked.shift.plan), mark: Int? = none
   for change in [Edit.move(7)] + edits {
@@ -274,7 +241,8 @@ test "in any plan, a copy keeps its steps apart, and is only joined at its ends"
   wanted: Pick?,
 ) {
   // The tanks are endless, so that most copies are accepted.
-  var shift = meddled(each(3, 4, 11), deeds)
+  var shift =
+    meddled(each("Yesterday's Leavings", "Two Customers", "The Guild's Commission"), deeds)
   shift.works = Works(shift.works.network, shift.works.vats, :endless)
   var marked = Marked(shift)
   if wanted is some(position) { marked.put_mark(position) }
