@@ -1,7 +1,9 @@
 // Tests of the Coming rows of long plans.
 import test_tabs { BrowserTab, css, wait }
+import ../rules/grid { spot }
 import ../rules/liquid { Liquid }
-import ../scene/forecast { beads_for }
+import ../rules/vat { Vat }
+import ../scene/forecast { Bench }
 import ../test_helpers/boxes { is_within }
 import ../test_helpers/canvas { hue_at, look, tap }
 import ../test_helpers/open_page { open_gpu_page }
@@ -17,7 +19,9 @@ fn check_rows(tab: BrowserTab) -> (Int, Int) {
   look(tab, () => {
     for vat, names in read_coming(tab) {
       units = names.map(name => Liquid.from_name(name) else panic("{name} isn't a liquid"))
-      beads = beads_for(units, 2 * vat + 1)
+
+      // A vat with no order has only beads on its bench.
+      beads = forecast.on_benches([Bench(Vat { spot: spot(0, 2 * vat + 1) }, [], units)])
       for i, bead in beads {
         // A bead's middle has its motif, and a plug is only a pixel or two across.
         (x, y, off) = (bead.center.x, bead.center.y, bead.radius * 0.6)

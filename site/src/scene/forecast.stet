@@ -32,7 +32,7 @@ pub type Bench {
 }
   claim @coming.size - @left_out == (if @coming.size <= 48 { @coming.size } else { 16 })
 
-fn Bench.new(take vat: Vat, take dyed: List<Liquid>, take coming: List<Liquid>) -> Bench {
+pub fn Bench.new(take vat: Vat, take dyed: List<Liquid>, take coming: List<Liquid>) -> Bench {
   left_out = if coming.size > most_beads { coming.size - first_few } else { 0 }
   Bench { vat, dyed, coming, left_out }
 }

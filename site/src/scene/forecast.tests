@@ -42,8 +42,3 @@ test "nor does a dye hide the water before it, in any row that's shown whole" {
     }
   }
 }
-
-// The beads for these units, on the bench in this row.
-pub fn beads_for(units: [Liquid], row: Int) -> List<Token> {
-  coming_row(Bench(Vat { spot: spot(0, row) }, [], units))
-}
