@@ -29,12 +29,16 @@ pub type Bench {
   pub readonly dyed: List<Liquid>,
   pub readonly coming: List<Liquid>,
   pub readonly left_out: Size,
+
+  // How many of the order's stripes the bolt will have, up to its first wrong one.
+  promised: Size,
 }
   claim @coming.size - @left_out == (if @coming.size <= 48 { @coming.size } else { 16 })
 
 pub fn Bench.new(take vat: Vat, take dyed: List<Liquid>, take coming: List<Liquid>) -> Bench {
   left_out = if coming.size > most_beads { coming.size - first_few } else { 0 }
-  Bench { vat, dyed, coming, left_out }
+  promised = vat.matched(dyed + coming)
+  Bench { vat, dyed, coming, left_out, promised }
 }
 
 // `future` is a later stage of the works.
@@ -50,13 +54,10 @@ pub fn on_benches(benches: [Bench]) -> List<Token> {
   benches.flat_map(bench => order_row(bench) + coming_row(bench))
 }
 
-// How many of the order's stripes the bolt will have, up to its first wrong one.
-fn Bench.promised(self) -> Size { @vat.matched(@dyed + @coming) }
-
 fn order_row(bench: Bench) -> List<Token> {
   vat = bench.vat
   order = vat.order else return []
-  (delivered, promised) = (vat.matched(bench.dyed), bench.promised())
+  (delivered, promised) = (vat.matched(bench.dyed), bench.promised)
   spacing = min(pitch, row_length / F32(order.size))
   List.filled_by(order.size, i => Token {
     kind: if i < delivered {
@@ -81,7 +82,7 @@ fn coming_row(bench: Bench) -> List<Token> {
   claim result.size + bench.left_out == units
   claim result.size == (if units <= 48 { units } else { 16 })
 
-  (vat, matched) = (bench.vat, bench.promised())
+  (vat, matched) = (bench.vat, bench.promised)
   shown = bench.coming[..bench.coming.size - bench.left_out]
   length = if bench.left_out == 0 { row_length } else { first_few_length }
   (water_room, dye_room) = share_out(length, shown)
