@@ -114,13 +114,11 @@ main {
 .taps .tap { flex-shrink: 1; min-width: 0; }
 .tap { gap: 0.4rem; padding-inline: 0.6rem; font-size: 1.1rem; }
 
-.marks { grid-area: marks; display: flex; justify-content: end; }
-.marks button { gap: 0.15rem; padding-inline: 0.5rem; touch-action: manipulation; }
-
-/* A desk with no room for the words on the mark's buttons says `--if-icons-only: ;`. Anywhere else
-   that's unset, and so these two have no effect. */
-.marks span { display: var(--if-icons-only) none; }
-.marks button { width: var(--if-icons-only) var(--small-control); }
+/* A desk with no room for the words on the mark's buttons says `--mark-words: none`. That's no
+   length, so it takes away their padding too, and they shrink to their least width. */
+.marks { --mark-padding: 0.5rem; grid-area: marks; display: flex; justify-content: end; }
+.marks span { display: var(--mark-words, inline); }
+.marks button { gap: 0.15rem; min-width: var(--small-control); padding-inline: var(--mark-words, var(--mark-padding)); touch-action: manipulation; }
 
 .switch { grid-area: switch; flex-wrap: nowrap; justify-content: end; }
 .switch .primary { flex: none; min-width: 7rem; font-size: 1.05rem; }
@@ -162,7 +160,8 @@ dialog header { display: flex; align-items: center; justify-content: space-betwe
   .plan p { font-size: 0.85rem; }
   .taps { gap: min(0.25rem, 0.6vw); }
   .taps button { flex: 1; gap: 0.1rem; padding-inline: 0.2rem; font-size: 0.9rem; }
-  .marks button { height: 2.2rem; padding-inline: 0.3rem; font-size: 0.75rem; }
+  .marks { --mark-padding: 0.3rem; }
+  .marks button { height: 2.2rem; font-size: 0.75rem; }
   .verdict { justify-content: start; gap: 0.15rem 0.5rem; }
   .verdict button { height: 1.7rem; min-height: 0; padding-inline: 0.5rem; font-size: 0.75rem; }
   .verdict p { font-size: 0.7rem; text-align: start; }
@@ -205,7 +204,7 @@ dialog header { display: flex; align-items: center; justify-content: space-betwe
 @media (height < 30rem) {
   .masthead { padding-block: 0.1rem; }
   .masthead p { font-size: 0.7rem; line-height: 1.1; }
-  .desk { --if-icons-only: ; row-gap: 0.15rem; padding-block: 0.2rem; }
+  .desk { --mark-words: none; row-gap: 0.15rem; padding-block: 0.2rem; }
   .tools button, .plan, .taps button, .marks button, .switch button { height: var(--small-control); }
   .tools button, .plan, .plan ul { min-height: 0; }
 
@@ -243,7 +242,7 @@ dialog header { display: flex; align-items: center; justify-content: space-betwe
 /* Medium, where the mark's buttons have no room beside the taps. */
 @media (height >= 30rem) and (60rem <= width < 80rem) {
   .desk {
-    --if-icons-only: ;
+    --mark-words: none;
     grid-template:
       "plan marks verdict"
       "taps taps  switch" / minmax(0, 1fr) auto 24rem;
@@ -274,7 +273,7 @@ dialog header { display: flex; align-items: center; justify-content: space-betwe
     .desk:has(.foreman) .verdict { flex-wrap: nowrap; height: 2.2rem; }
 
     .desk:has(.foreman) {
-      --if-icons-only: ;
+      --mark-words: none;
       grid-template-areas:
         "plan    plan"
         "taps    taps"
